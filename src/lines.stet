@@ -17,9 +17,12 @@ spec fn is_ranked(bosses: [Position?], ranks: [Int]) -> Bool {
   }
 }
 
+// Gets smaller with each step up the chart, so a proof can show that a climb ends.
+pub spec fn Lines.rank(self, position: Position) -> Int { @ranks.of.get(position) else 0 }
+
 // A team is its head and every position beneath that, however far down.
 pub spec fn Lines.is_in_team(self, position: Position, head: Position) -> Bool {
-  decreases @ranks.of.get(position) else 0
+  decreases @rank(position)
 
   position == head or (@bosses.get(position) is some(some(boss)) and @is_in_team(boss, head))
 }
@@ -44,7 +47,7 @@ proof fn head_ranks_lowest(lines: Lines, position: Position, head: Position) {
 
 // Ranks under which the whole of this team comes after `boss`.
 spec fn Lines.ranks_after(self, head: Position, boss: Position?) -> Ranks {
-  step = if boss is some(above) { (@ranks.of.get(above) else 0) + 1 } else { 0 }
+  step = if boss is some(above) { @rank(above) + 1 } else { 0 }
   Ranks {
     of: range_list(0, @bosses.size)
       .map(at => @ranks.of[at] + if @is_in_team(at, head) { step } else { 0 }),

@@ -1,0 +1,60 @@
+// One version of the organization: its reporting lines, and each position's holder and budget.
+// It has no names or titles, since those are the same in every draft.
+import ./lines { Lines, Position }
+
+pub type Money = Decimal(2)
+
+// A person is known by their position in the starting chart, since two people may share a name.
+pub data Person { started_in: Position }
+
+pub data Chart { lines: Lines, holders: List<Person?>, budgets: List<Money> }
+  where holders.size == lines.bosses.size and budgets.size == holders.size
+
+pub fn Chart.size(self) -> Size { @holders.size }
+
+pub fn Chart.boss(self, position: Position) -> Position? { @lines.bosses[position] }
+
+pub fn Chart.head_count(self) -> Size { @holders.count(holder => holder is not none) }
+
+pub fn Chart.total_budget(self) -> Money { @budgets.sum() }
+
+// The holder of the nearest filled position above this one.
+pub spec fn Chart.nearest_above(self, position: Position) -> Person? {
+  decreases @lines.rank(position)
+
+  some(some(boss)) = @lines.bosses.get(position) else return none
+  if @holders[boss] is some(person) { person } else { @nearest_above(boss) }
+}
+
+// The person to whom this position's holder actually reports.
+pub fn Chart.manager(self, position: Position) -> Person? {
+  require position < @size()
+
+  claim result == @nearest_above(position)
+  claim terminates
+
+  var at = position
+  while @boss(at) is some(boss) {
+    invariant at < @size() and @nearest_above(at) == @nearest_above(position)
+    decreases @lines.rank(at)
+
+    if @holders[boss] is some(person) { return person }
+    at = boss
+  }
+
+  none
+}
+
+// Vacancies never leave someone without a manager while there's anyone at all above them.
+pub proof fn nobody_is_stranded(chart: Chart, position: Position, above: Position) {
+  require position < chart.holders.size and above < chart.holders.size
+  require above != position and chart.lines.is_in_team(position, above)
+  require chart.holders[above] is not none
+  decreases chart.lines.rank(position)
+
+  claim chart.nearest_above(position) is not none
+
+  if chart.lines.bosses[position] is some(boss) and boss != above {
+    nobody_is_stranded(chart, boss, above)
+  }
+}
