@@ -10,6 +10,13 @@ pub data Person { started_in: Position }
 pub data Chart { lines: Lines, holders: List<Person?>, budgets: List<Money> }
   where holders.size == lines.bosses.size and budgets.size == holders.size
 
+// In a starting chart, everyone is in the position that they're known by.
+pub spec fn Chart.is_starting(self) -> Bool {
+  every position, holder in @holders {
+    if holder is some(person) { person.started_in == position }
+  }
+}
+
 pub fn Chart.size(self) -> Size { @holders.size }
 
 pub fn Chart.boss(self, position: Position) -> Position? { @lines.bosses[position] }

@@ -1,0 +1,108 @@
+// The organization as it is today, read from a CSV file.
+import csv
+import unicode
+import ./chart { Chart, Money, Person }
+import ./lines { Lines, Position }
+
+// `holder` is who has the position in the starting chart.
+pub data Listing { id: Text, title: Text, holder: Text? }
+
+pub type Org {
+  pub readonly start: Chart,
+  pub readonly listings: List<Listing>,
+  by_id: Map<Text, Position>,
+}
+  claim @start.is_starting()
+
+pub data Problem { message: Text }
+
+data Row { line: Size, listing: Listing, boss_id: Text, budget: Money }
+
+const columns = ["id", "title", "reports_to", "holder", "budget"]
+
+pub fn Org.read(text: Str) -> Org {
+  rows = read_rows(text) catch csv.ParseError(e) { fail Problem { message: "{e}" } }
+  if rows.is_empty() { fail Problem { message: "it has no positions" } }
+
+  var by_id = Map<Text, Position>(), total: Money = 0
+  for position, row in rows {
+    if by_id.put(row.listing.id, position) is some(earlier) {
+      fail problem(row.line, "line {rows[earlier].line} already has the id {row.listing.id}")
+    }
+
+    total =
+      total.checked_add(row.budget) else fail problem(row.line, "the total budget is too large")
+  }
+
+  start = Chart {
+    lines: link(rows, by_id),
+    holders: List.filled_by(rows.size, at => rows[at].listing.holder.map(_ => Person {
+      started_in: at,
+    })),
+    budgets: rows.map(row => row.budget),
+  }
+
+  Org { start, listings: rows.map(row => row.listing), by_id }
+}
+
+fn problem(line: Size, message: Str) -> Problem { Problem { message: "line {line}: {message}" } }
+
+fn read_rows(text: Str) -> List<Row> {
+  var reader = csv.named_reader(text, csv.guess_separator(text)), rows = List<Row>()
+  reader.rename_columns(name => name.trim().lower_ascii().replace(" ", "_"))
+  for column in columns {
+    if not reader.names.any(name => name == column) {
+      fail Problem { message: "it has no column called {column}. It needs {columns.join(", ")}" }
+    }
+  }
+
+  while reader.next() {
+    // A spreadsheet writes an empty row as a line of commas.
+    if not reader.row.all(text_in_cell => text_in_cell.is_blank()) { rows.push(read_row(reader)) }
+  }
+
+  rows
+}
+
+fn read_row(reader: csv.Reader) -> Row {
+  line = reader.line
+  (id, title, holder) = (cell(reader, "id"), cell(reader, "title"), cell(reader, "holder"))
+  if id.is_empty() { fail problem(line, "the position has no id") }
+  if title.is_empty() { fail problem(line, "the position has no title") }
+
+  amount = cell(reader, "budget")
+  budget = Money.read(amount)
+    else fail problem(line, "the budget should be like 85000 or 85000.50, but is \"{amount}\"")
+  if budget < 0 { fail problem(line, "the budget is negative") }
+
+  listing = Listing { id, title, holder: if holder.is_empty() { none } else { holder } }
+  Row { line, listing, boss_id: cell(reader, "reports_to"), budget }
+}
+
+// A cell may have line breaks or tabs, but is always shown on one line.
+fn cell(reader: csv.Reader, column: Str) -> Text {
+  text = reader.get(column) else panic("the header has every column")
+  unicode.words(text).join(" ")
+}
+
+fn link(rows: [Row], by_id: Map<Text, Position>) -> Lines {
+  var lines = Lines.new(rows.size)
+  for position, row in rows {
+    if row.boss_id.is_empty() { continue }
+    boss =
+      by_id.get(row.boss_id) else fail problem(row.line, "no position has the id {row.boss_id}")
+    if not lines.set_boss(position, boss) {
+      fail problem(row.line, "{row.listing.id} reports to itself, directly or through others")
+    }
+  }
+
+  lines
+}
+
+pub fn Org.find(self, id: Str) -> Position? { @by_id.get(id) }
+
+pub fn Org.title(self, position: Position) -> Str { @listings[position].title }
+
+pub fn Org.name(self, person: Person) -> Str {
+  @listings[person.started_in].holder else panic("a person starts in a filled position")
+}

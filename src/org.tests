@@ -1,0 +1,57 @@
+const header = "id,title,reports_to,holder,budget\n"
+
+test "rows can be in any order, and a blank holder is a vacancy" {
+  org = Org.read(header + "b,Clerk,c,Bo,50.25\nc,Lead,a,,0\na,Chief,,Ann,100\n")
+  expect org.start.lines.bosses == [1, 2, none]
+  expect org.start.holders == [Person { started_in: 0 }, none, Person { started_in: 2 }]
+  expect org.start.budgets == [50.25, 0, 100]
+  expect org.find("c") == 1 and org.title(1) == "Lead"
+  expect org.name(Person { started_in: 2 }) == "Ann"
+}
+
+test "a spreadsheet's export is read as it is" {
+  heading = "\u{feff}Holder;Site; ID;Title;Reports to;Budget\r\n"
+  org = Org.read(heading + "Lee, Ann ;x; a ;\"Head of\nSales\";;7\r\n;;;;;\r\n")
+  expect org.listings == [Listing { id: "a", title: "Head of Sales", holder: "Lee, Ann" }]
+}
+
+test "two people may share a name" {
+  expect Org.read(header + "a,Chief,,Kim,1\nb,Clerk,a,Kim,1\n").start.head_count() == 2
+}
+
+fn refusal(rows: Str) -> Text {
+  _ = Org.read(header + rows) catch e { return e.message }
+  "accepted"
+}
+
+test "a mistake is reported with its line" {
+  expect refusal("") == "it has no positions"
+  expect refusal(",Chief,,Ann,1") == "line 2: the position has no id"
+  expect refusal("a, ,,Ann,1") == "line 2: the position has no title"
+  expect refusal("a,A,,Ann,1\na,B,,Bo,1") == "line 3: line 2 already has the id a"
+  expect refusal("a,A,z,Ann,1") == "line 2: no position has the id z"
+  expect refusal("a,A,,Ann").contains("line 2")
+}
+
+test "a loop is refused" {
+  expect refusal("a,A,a,Ann,1") == "line 2: a reports to itself, directly or through others"
+  expect refusal("a,A,c,Ann,1\nb,B,a,,1\nc,C,b,Cy,1").starts_with("line 4: c reports to itself")
+}
+
+test "a budget is never guessed or rounded" {
+  expect refusal("a,A,,Ann,{each("", "lots", "1.005", `"1,500"`)}").contains("the budget should be")
+  expect refusal("a,A,,Ann,-1") == "line 2: the budget is negative"
+  expect refusal("a,A,,,90000000000000000\nb,B,,,90000000000000000")
+    == "line 3: the total budget is too large"
+}
+
+test "a missing column is named" {
+  expect Org.read("id,title,holder,budget\n") fails Problem {
+    message: "it has no column called reports_to. It needs id, title, reports_to, holder, budget",
+  }
+}
+
+test "no text makes the reader panic" (text: Text) {
+  _ = refusal(text)
+  _ = Org.read(text) catch _ { return }
+}
