@@ -122,9 +122,10 @@ pub spec fn Lines.boss_after_hand_over(
   from: Position,
   heir: Position?,
 ) -> Position? {
-  require at < @bosses.size and from < @bosses.size
+  require at < @bosses.size
 
-  if heir == some(at) and @is_in_team(at, from) { return @bosses[from] }
+  above = @bosses.get(from) else none
+  if heir == some(at) and @is_in_team(at, from) { return above }
   if @bosses[at] != some(from) { return @bosses[at] }
-  if heir is none { @bosses[from] } else { heir }
+  if heir is none { above } else { heir }
 }
