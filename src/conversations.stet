@@ -1,0 +1,102 @@
+// Who needs to be told about a draft, and by whom.
+import ./chart { Chart, Person }
+import ./lines { Position }
+import ./outline { Outline }
+
+pub data Conversation {
+  person: Person,
+  // Their manager in the starting chart, who holds the conversation.
+  host: Person?,
+  new_position: Position,
+  new_manager: Person?,
+}
+
+pub fn between(start: Chart, draft: Chart) -> List<Conversation> {
+  proved require start.is_starting() and is_permutation(draft.holders, start.holders)
+
+  // A person is listed just if their position or their actual manager differs.
+  claim every was in 0..start.holders.size {
+    every now in 0..draft.holders.size {
+      if start.holders[was] is some(person) and draft.holders[now] == person {
+        result.any(talk => talk.person == person)
+          == (now != was or draft.nearest_above(now) != start.nearest_above(was))
+      }
+    }
+  }
+
+  claim every talk in result { is_accurate(talk, start, draft) }
+
+  // Nobody is listed twice.
+  claim every j in 0..result.size {
+    every i in 0..j { result[i].person != result[j].person }
+  }
+
+  // Each manager's conversations are together.
+  claim every k in 0..result.size {
+    every j in 0..k {
+      every i in 0..j {
+        if result[i].host == result[k].host { result[j].host == result[k].host }
+      }
+    }
+  }
+
+  proof each_has_one_position(start, draft)
+  var talks = List<Conversation>()
+  for new_position, holder in draft.holders {
+    invariant every talk in talks {
+      talk.new_position < new_position and is_accurate(talk, start, draft) and is_news(talk)
+    }
+
+    invariant every j in 0..talks.size {
+      every i in 0..j { talks[i].new_position < talks[j].new_position }
+    }
+
+    invariant every now in 0..new_position {
+      if draft.holders[now] is some(person)
+          and (now != person.started_in
+            or draft.nearest_above(now) != start.nearest_above(person.started_in)) {
+        talks.any(talk => talk.person == person)
+      }
+    }
+
+    person = holder else continue
+    host = start.manager(person.started_in)
+    new_manager = draft.manager(new_position)
+    if new_position != person.started_in or new_manager != host {
+      talks.push(Conversation { person, host, new_position, new_manager })
+    }
+  }
+
+  // Senior managers go first, so that each has heard their own news before passing any on.
+  standings = Outline.of(start).standings
+  talks.sorted_by(talk => {
+    host = talk.host else return (-1, -1)
+    (Int(standings[host.started_in].depth), Int(host.started_in))
+  })
+}
+
+spec fn is_news(talk: Conversation) -> Bool {
+  talk.new_position != talk.person.started_in or talk.new_manager != talk.host
+}
+
+spec fn is_accurate(talk: Conversation, start: Chart, draft: Chart) -> Bool {
+  start.holders.get(talk.person.started_in) == some(some(talk.person))
+    and draft.holders.get(talk.new_position) == some(some(talk.person))
+    and talk.host == start.nearest_above(talk.person.started_in)
+    and talk.new_manager == draft.nearest_above(talk.new_position)
+}
+
+// Everyone in a draft comes from the starting chart, and holds just one position.
+pub proof fn each_has_one_position(start: Chart, draft: Chart) {
+  require start.is_starting() and is_permutation(draft.holders, start.holders)
+
+  claim every holder in draft.holders {
+    if holder is some(person) { start.holders.get(person.started_in) == some(holder) }
+  }
+
+  claim every j in 0..draft.holders.size {
+    every i in 0..j {
+      draft.holders[i] is none or draft.holders[i] != draft.holders[j]
+    }
+  }
+}
