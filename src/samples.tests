@@ -1,6 +1,8 @@
 // Charts for other modules' tests.
 import ./chart { Chart, Money, Person }
 import ./lines { Lines, Position }
+import ./moves { Move }
+import ./org { Org }
 
 pub fn person(started_in: Position) -> Person { Person { started_in } }
 
@@ -37,4 +39,32 @@ pub fn chart_from(first: Seed, rest: [Seed]) -> Chart {
 pub fn path_up(chart: Chart, position: Position) -> List<Position> {
   boss = chart.lines.bosses[position] else return []
   [boss] + path_up(chart, boss)
+}
+
+// The same chart with ids and names. Position 3 is p3, has the title T3, and is held by N3.
+pub fn org_of(chart: Chart) -> Org {
+  var text = "id,title,reports_to,holder,budget\n"
+  for at, holder in chart.holders {
+    boss = if chart.boss(at) is some(above) { "p{above}" } else { "" }
+    text.add("p{at},T{at},{boss},{if holder is none { "" } else { "N{at}" }},{chart.budgets[at]}\n")
+  }
+
+  Org.read(text)
+}
+
+pub data MoveSeed { kind: u8, first: Small, second: Small, third: Small }
+
+// Any move among this many positions, including those that are refused.
+pub fn move_from(seed: MoveSeed, count: Size) -> Move {
+  (a, b, c) = (seed.first % count, seed.second % count, seed.third % count)
+  match seed.kind % 8 {
+    0 => :person(a, b, :stay)
+    1 => :person(a, b, :report_to(c))
+    2 => :person(a, b, :led_by(c))
+    3 => :position(a, b, none)
+    4 => :position(a, b, c)
+    5 => :position(a, none, c)
+    6 => :team(a, b)
+    else => :team(a, none)
+  }
 }
