@@ -1,7 +1,7 @@
 // One version of the reorganization: the moves that were made, and where they lead.
 import ./chart { Chart, Person }
 import ./conversations { Conversation }
-import ./flags { Flag, Limits }
+import ./flags { Flag, Kind, Limits }
 import ./lines { Position }
 import ./moves { Move }
 import ./org { Org }
@@ -91,4 +91,9 @@ pub fn Draft.redo(edit self) -> Step? {
   @make(move) catch _ { panic("the move was accepted before") }
   @undone = later
   @steps.last()
+}
+
+pub fn Draft.flags_at(self, position: Position) -> List<Kind> {
+  is_filled = @chart.holders[position] is not none
+  Kind.all.filter(kind => flags.is_flagged(kind, is_filled, @outline.standings[position], @limits))
 }

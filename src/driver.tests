@@ -1,0 +1,51 @@
+// Runs the whole interface with no terminal, for the tests of each page.
+import extra/term_ui as ui
+import extra/tui { Frame }
+import ./app { App }
+import ./flags { Limits }
+import ./org { Org }
+import ./view
+
+pub const up = "\x1b[A"
+pub const down = "\x1b[B"
+pub const right = "\x1b[C"
+pub const left = "\x1b[D"
+pub const escape = "\x1b"
+
+pub const company = """
+  id,title,reports_to,holder,budget
+  ceo,Chief,,Ann,1000
+  ops,Ops Head,ceo,Bo,500
+  o1,Packer,ops,Cy,100
+  o2,Driver,ops,Di,100.50
+  sales,Sales Head,ceo,,400
+  s1,Seller,sales,Ed,200
+  """
+
+pub const limits = Limits { max_reports: 2, max_chain: 2 }
+
+pub data Driver { app: App, session: ui.Session }
+
+pub fn Driver.new(chart: Str = company, size: (Int, Int) = (80, 20)) -> Driver {
+  Driver { app: App.new(Org.read(chart), limits), session: ui.Session.new(size) }
+}
+
+pub fn Driver.frame(edit self) -> Frame {
+  @session.render((edit provider) => with ui.View = edit provider { view.show(edit @app) })
+}
+
+// Types the keys, and returns the screen's text.
+pub fn Driver.press(edit self, keys: Str) -> Text {
+  @session.send_keys(keys)
+  @frame().text()
+}
+
+pub fn screen_after(keys: Str) -> Text {
+  var driver = Driver.new()
+  driver.press(keys)
+}
+
+// Whether a row of the screen reads like this, apart from the spaces between its words.
+pub fn has_row(screen: Str, row: Str) -> Bool {
+  screen.lines().any(line => line.words().list().join(" ") == row)
+}
