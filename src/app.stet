@@ -1,8 +1,14 @@
 // The state of the interface, and what the user can do to it. It knows nothing about the screen.
 import ./draft { Draft }
 import ./flags { Limits }
+import ./interview { Choice, Next, Question, Subject }
 import ./lines { Position }
+import ./moves { Move }
 import ./org { Org }
+import ./wording
+
+// A line that's shown until the next key.
+pub type Notice = done(Text) | refused(Text)
 
 pub data App {
   org: Frozen<Org>,
@@ -11,6 +17,9 @@ pub data App {
   // The cursor follows a position, wherever that moves. It's never inside a folded team.
   cursor: Position,
   folded: Set<Position> = Set(),
+  // What's being asked, while a move is put together.
+  question: Question? = none,
+  notice: Notice? = none,
 }
 
 pub fn App.new(take org: Org, limits: Limits) -> App {
@@ -47,3 +56,74 @@ pub fn App.fold(edit self) {
 }
 
 pub fn App.unfold(edit self) { _ = @folded.swap_remove(@cursor) }
+
+// Puts the cursor on a position, and unfolds the teams that hide it.
+pub fn App.go_to(edit self, position: Position) {
+  @cursor = position
+  var at = position
+  while @draft().chart.boss(at) is some(boss) {
+    _ = @folded.swap_remove(boss)
+    at = boss
+  }
+}
+
+pub fn App.refuse(edit self, reason: Str) { @notice = :refused(reason) }
+
+pub fn App.begin_move(edit self, subject: Subject) {
+  @question = interview.begin(@draft().chart, subject, @cursor) catch e {
+    return @refuse(e.message)
+  }
+}
+
+pub fn App.cancel_move(edit self) {
+  if @question.take() is some(question) { @go_to(question.source()) }
+}
+
+// After a refusal the question stays open, so that another position can be picked.
+pub fn App.pick(edit self) {
+  question = @question else return
+  @go_on(interview.pick(@draft().chart, question, @cursor) catch e { return @refuse(e.message) })
+}
+
+pub fn App.pick_top(edit self) {
+  question = @question else return
+  @go_on(interview.pick_top(@draft().chart, question) catch e { return @refuse(e.message) })
+}
+
+pub fn App.choose(edit self, move: Move, choice: Choice) { @go_on(interview.choose(move, choice)) }
+
+fn App.go_on(edit self, next: Next) {
+  match next {
+    :ask(question) => {
+      @question = question
+      @go_to(question.source())
+    }
+    :make(move) => @make(move)
+  }
+}
+
+fn App.make(edit self, move: Move) {
+  var moved = copy @draft()
+  moved.make(move) catch e { return @refuse(e.message) }
+  if moved.chart.lines.bosses == @draft().chart.lines.bosses
+      and moved.chart.holders == @draft().chart.holders {
+    return @refuse("It's already there.")
+  }
+
+  @notice = :done(wording.step(@org, moved.steps[moved.steps.size - 1]))
+  @drafts[@current] = moved
+  @question = none
+  @go_to(if move is :person(_, to, _) { to } else { move.source() })
+}
+
+pub fn App.undo(edit self) {
+  step = @drafts[@current].undo() else return @refuse("There's no move to undo.")
+  @notice = :done("Undone: {wording.step(@org, step)}")
+  @go_to(step.move.source())
+}
+
+pub fn App.redo(edit self) {
+  step = @drafts[@current].redo() else return @refuse("There's no move to redo.")
+  @notice = :done("Redone: {wording.step(@org, step)}")
+  @go_to(step.move.source())
+}

@@ -3,6 +3,7 @@ import extra/term_ui as ui
 import extra/tui { Run, Style }
 import ./app { App }
 import ./lines { Position }
+import ./move_prompts
 import ./wording
 
 const muted = Style { dim: true }
@@ -32,6 +33,7 @@ pub fn show(edit app: App) {
 
   if ui.is_pressed(:left) { app.fold() }
   if ui.is_pressed(:right) { app.unfold() }
+  move_prompts.handle_keys(edit app)
 }
 
 fn cell(app: App, at: Position, column: Size, screen_width: Size) {
@@ -66,9 +68,11 @@ fn title_in_tree(app: App, position: Position, max_levels: Size) -> List<Run> {
 
   is_folded = app.folded.has(position) and app.has_team(position)
   hidden = draft.outline.standings[position].positions_beneath
+  is_moving = app.question?.source() == position
+  title = Style { bold: app.has_team(position), color: if is_moving { :magenta } else { :usual } }
   [
     Run { text: guides.reversed().join(""), style: muted },
-    Run { text: app.org.title(position), style: Style { bold: app.has_team(position) } },
+    Run { text: app.org.title(position), style: title },
     Run { text: if is_folded { " +{hidden}" } else { "" }, style: muted },
   ]
 }

@@ -49,3 +49,9 @@ pub fn screen_after(keys: Str) -> Text {
 pub fn has_row(screen: Str, row: Str) -> Bool {
   screen.lines().any(line => line.words().list().join(" ") == row)
 }
+
+// Puts the cursor on the position with this id, and then types the keys.
+pub fn Driver.press_at(edit self, id: Str, keys: Str) -> Text {
+  @app.go_to(@app.org.find(id) else panic("there's no such id"))
+  @press(keys)
+}

@@ -27,6 +27,13 @@ pub table Refusal | message: Str {
   under_own_team  | "A team can't report to a position inside it."
 }
 
+// The position that moves, or whose holder does.
+pub fn Move.source(self) -> Position {
+  match self {
+    :person(source, _, _) | :position(source, _, _) | :team(source, _) => source
+  }
+}
+
 pub fn Move.positions(self) -> List<Position> {
   match self {
     :person(from, to, :stay) => [from, to]

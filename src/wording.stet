@@ -1,6 +1,6 @@
 // How people, positions and figures are put into words, on the screen and in files.
 import ./chart { Money, Person }
-import ./draft { Draft }
+import ./draft { Draft, Step }
 import ./flags { Kind }
 import ./lines { Position }
 import ./org { Org }
@@ -18,6 +18,48 @@ pub fn holder(org: Org, person: Person?) -> Text {
 
 pub fn manager(org: Org, person: Person?) -> Text {
   if person is some(known) { org.name(known) } else { "nobody" }
+}
+
+pub fn place(org: Org, boss: Position?) -> Str {
+  if boss is some(at) { org.title(at) } else { "the top of the chart" }
+}
+
+pub fn step(org: Org, made: Step) -> Text {
+  match made.move {
+    :person(from, to, left_behind) => {
+      mover = holder(org, made.holder(from))
+      rest = match left_behind {
+        :stay => if made.holder(to) is some(other) {
+          ", swapping with {org.name(other)}"
+        } else {
+          ""
+        }
+        :report_to(heir) if heir == to => "{displaced(org, made, to, from)}; the reports follow"
+        :report_to(heir) => "{displaced(org, made, to, from)}; the reports go to {org.title(heir)}"
+        :led_by(successor) =>
+          "{displaced(org, made, to, successor)}; {holder(org, made.holder(successor))} steps in"
+      }
+
+      "{mover} moves from {org.title(from)} to {org.title(to)}{rest}."
+    }
+    :position(moved, boss, heir) => {
+      rest = if heir is some(at) { "; its reports go to {org.title(at)}" } else { "" }
+      "The position {org.title(moved)} moves {destination(org, boss)}{rest}."
+    }
+    :team(head, boss) => "{org.title(head)} and its team move {destination(org, boss)}."
+  }
+}
+
+fn displaced(org: Org, made: Step, from: Position, to: Position) -> Text {
+  if made.holder(from) is some(person) {
+    "; {org.name(person)} becomes {org.title(to)}"
+  } else {
+    ""
+  }
+}
+
+fn destination(org: Org, boss: Position?) -> Text {
+  "{if boss is none { "to" } else { "under" }} {place(org, boss)}"
 }
 
 pub fn flag_badge(draft: Draft, at: Position, kind: Kind) -> Text {
