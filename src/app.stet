@@ -10,10 +10,15 @@ import ./wording
 // A line that's shown until the next key.
 pub type Notice = done(Text) | refused(Text)
 
+pub type Page = chart | flags | conversations
+
 pub data App {
   org: Frozen<Org>,
   drafts: List<Draft>,
   current: Size = 0,
+  page: Page = :chart,
+  // The selected row, on a page that's a list.
+  row: Size = 0,
   // The cursor follows a position, wherever that moves. It's never inside a folded team.
   cursor: Position,
   folded: Set<Position> = Set(),
@@ -65,6 +70,13 @@ pub fn App.go_to(edit self, position: Position) {
     _ = @folded.swap_remove(boss)
     at = boss
   }
+}
+
+pub fn App.open(edit self, page: Page) { (@page, @row) = (page, 0) }
+
+pub fn App.show_on_chart(edit self, position: Position) {
+  @open(:chart)
+  @go_to(position)
 }
 
 pub fn App.refuse(edit self, reason: Str) { @notice = :refused(reason) }

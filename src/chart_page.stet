@@ -4,10 +4,12 @@ import extra/tui { Run, Style }
 import ./app { App }
 import ./lines { Position }
 import ./move_prompts
+import ./report
 import ./wording
 
 const muted = Style { dim: true }
 const warning = Style { color: :yellow }
+const changed = Style { color: :cyan }
 
 const columns = [
   ui.TableColumn { title: "Position" },
@@ -29,7 +31,7 @@ pub fn show(edit app: App) {
   })
 
   ui.separator()
-  ui.column(height: :fixed(3), () => details(app, app.cursor))
+  ui.column(height: :fixed(4), () => details(app, app.cursor))
 
   if ui.is_pressed(:left) { app.fold() }
   if ui.is_pressed(:right) { app.unfold() }
@@ -42,6 +44,9 @@ fn cell(app: App, at: Position, column: Size, screen_width: Size) {
   standing = draft.outline.standings[at]
   match column {
     0 => ui.styled_text(title_in_tree(app, at, screen_width / 12), wraps: false)
+    1 if draft.talk_at(at) is not none => {
+      ui.label("*{wording.holder(app.org, holder)}", style: changed)
+    }
     1 => ui.label(wording.holder(app.org, holder), style: Style { dim: holder is none })
     2 => {
       badges = draft.flags_at(at).map(kind => wording.flag_badge(draft, at, kind))
@@ -95,6 +100,11 @@ fn details(app: App, at: Position) {
   ui.label(
     if holder is none { "Under {manager}." } else { "Reports to {manager}. Manages {reports}." }
   )
+
+  if draft.talk_at(at) is some(talk) {
+    host = if talk.host is some(person) { app.org.name(person) } else { "you" }
+    ui.label("*To be told by {host}: {report.news(app.org, talk)}.", style: changed)
+  }
 
   flags = draft.flags_at(at).map(kind => wording.flag(app.org, draft, at, kind))
   ui.label(flags.join(" "), style: warning)

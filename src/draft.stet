@@ -97,3 +97,8 @@ pub fn Draft.flags_at(self, position: Position) -> List<Kind> {
   is_filled = @chart.holders[position] is not none
   Kind.all.filter(kind => flags.is_flagged(kind, is_filled, @outline.standings[position], @limits))
 }
+
+// The conversation that this position's holder is owed, if any.
+pub fn Draft.talk_at(self, position: Position) -> Conversation? {
+  @talks.first_where(talk => talk.new_position == position)
+}

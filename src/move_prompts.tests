@@ -14,7 +14,7 @@ test "a person with no reports moves without a question" {
   var driver = moving("p", "o1", "sales")
   screen = driver.press("")
   expect screen.contains("Cy moves from Packer to Sales Head.")
-  expect has_row(screen, "│ ├ Packer (vacant) 0 100") and has_row(screen, "└ Sales Head Cy 2 600")
+  expect has_row(screen, "│ ├ Packer (vacant) 0 100") and has_row(screen, "└ Sales Head *Cy 2 600")
 }
 
 test "a person's reports can stay or follow" {
@@ -64,7 +64,7 @@ test "a team moves whole, and can be undone and redone" {
 test "a team that moves into a folded one stays in view" {
   var driver = Driver.new()
   _ = driver.press_at("o1", "t")
-  expect has_row(driver.press_at("sales", left + "\r"), "├ Packer Cy 1 100")
+  expect has_row(driver.press_at("sales", left + "\r"), "├ Packer *Cy 1 100")
 }
 
 test "a move that's refused says why, and isn't kept" {

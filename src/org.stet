@@ -11,6 +11,7 @@ pub type Org {
   pub readonly start: Chart,
   pub readonly listings: List<Listing>,
   by_id: Map<Text, Position>,
+  name_counts: Map<Text, Int>,
 }
   claim @start.is_starting()
 
@@ -42,7 +43,12 @@ pub fn Org.read(text: Str) -> Org {
     budgets: rows.map(row => row.budget),
   }
 
-  Org { start, listings: rows.map(row => row.listing), by_id }
+  var name_counts = Map<Text, Int>()
+  for row in rows {
+    if row.listing.holder is some(name) { name_counts.increment(name) }
+  }
+
+  Org { start, listings: rows.map(row => row.listing), by_id, name_counts }
 }
 
 fn problem(line: Size, message: Str) -> Problem { Problem { message: "line {line}: {message}" } }
@@ -103,6 +109,9 @@ pub fn Org.find(self, id: Str) -> Position? { @by_id.get(id) }
 
 pub fn Org.title(self, position: Position) -> Str { @listings[position].title }
 
-pub fn Org.name(self, person: Person) -> Str {
-  @listings[person.started_in].holder else panic("a person starts in a filled position")
+// People who share a name are told apart by the id of the position that they started in.
+pub fn Org.name(self, person: Person) -> Text {
+  listing = @listings[person.started_in]
+  name = listing.holder else panic("a person starts in a filled position")
+  if @name_counts.get(name) == 1 { name } else { "{name} [{listing.id}]" }
 }

@@ -16,7 +16,8 @@ test "a spreadsheet's export is read as it is" {
 }
 
 test "two people may share a name" {
-  expect Org.read(header + "a,Chief,,Kim,1\nb,Clerk,a,Kim,1\n").start.head_count() == 2
+  org = Org.read(header + "a,Chief,,Kim,1\nb,Clerk,a,Kim,1\n")
+  expect org.start.head_count() == 2 and org.name(Person { started_in: 1 }) == "Kim [b]"
 }
 
 fn refusal(rows: Str) -> Text {

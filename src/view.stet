@@ -1,8 +1,9 @@
 // The frame around every page, and the keys that work on all of them.
 import extra/term_ui as ui
 import extra/tui { Style }
-import ./app { App }
+import ./app { App, Page }
 import ./chart_page
+import ./list_pages
 import ./move_prompts
 import ./wording
 
@@ -14,7 +15,13 @@ pub fn show(edit app: App) {
   })
 
   heading(app)
-  chart_page.show(edit app)
+  tabs(edit app)
+  match app.page {
+    :chart => chart_page.show(edit app)
+    :flags => list_pages.show_flags(edit app)
+    :conversations => list_pages.show_conversations(edit app)
+  }
+
   if app.question is none {
     if ui.is_pressed(:char('u'), help: "undo") { app.undo() }
     if ui.is_pressed(:char('r'), help: "redo") { app.redo() }
@@ -33,6 +40,33 @@ fn heading(app: App) {
     ui.label(draft.name, style: Style { bold: true }, width: :fill)
     ui.label("{wording.people(heads)} · {draft.chart.size() - heads} vacant · budget {budget}")
   })
+}
+
+fn tabs(edit app: App) {
+  ui.row(
+    gap: 3,
+    () => for index, page in Page.all {
+      key = "1234".char_list()[index]
+      is_open = page == app.page
+      style = Style { bold: is_open, underline: is_open, dim: not is_open }
+      ui.row(() => {
+        ui.label("{key} {tab_title(app, page)}", style: style)
+        if app.question is none and (ui.is_pressed(:char(key)) or ui.is_clicked()) {
+          app.open(page)
+        }
+      })
+    },
+  )
+
+  ui.separator()
+}
+
+fn tab_title(app: App, page: Page) -> Text {
+  match page {
+    :chart => "Chart"
+    :flags => "Flags ({app.draft().flags.size})"
+    :conversations => "Conversations ({app.draft().talks.size})"
+  }
 }
 
 fn status(app: App) {

@@ -1,0 +1,48 @@
+import ./driver { Driver, down, has_row, screen_after }
+
+// Bo has left Ops Head vacant, and is Sales Head.
+fn after_a_move() -> Driver {
+  var driver = Driver.new()
+  _ = driver.press_at("ops", "p")
+  _ = driver.press_at("sales", "\r1")
+  driver
+}
+
+test "the flags are listed, and Enter shows one on the chart" {
+  var driver = after_a_move()
+  screen = driver.press("2")
+  expect has_row(screen, "1 Chart 2 Flags (2) 3 Conversations (4)")
+  expect has_row(screen, "Overloaded: 3 reports, and the limit is 2.")
+  expect has_row(screen, "Vacancy: 2 people beneath, covered by Ann.")
+  expect driver.press(down + "\r").contains("(vacant) · Ops Head [ops] · budget 500")
+}
+
+test "the conversations are listed under the managers who hold them" {
+  var driver = after_a_move()
+  expect driver.press("3").lines()[3..9].map(line => line.trim_end()) == [
+    "Ann (Chief): 2 conversations",
+    "  Bo (Ops Head): moves to Sales Head [sales].",
+    "  Ed (Seller): will report to Bo.",
+    "Bo (Ops Head): 2 conversations",
+    "  Cy (Packer): will report to Ann.",
+    "  Di (Driver): will report to Ann.",
+  ]
+  expect driver.press(down + down + "\r").contains("*To be told by Ann: will report to Bo.")
+}
+
+test "someone with no manager is told by the user" {
+  var driver = Driver.new()
+  screen = driver.press("p" + down + "\r13")
+  expect has_row(screen, "You, for those with no manager: 1 conversation")
+  expect has_row(screen, "Ann (Chief): moves to Ops Head [ops], and will report to Bo.")
+  expect has_row(screen, "Bo (Ops Head): moves to Chief [ceo], and will report to nobody.")
+}
+
+test "a list follows an undo" {
+  var driver = after_a_move()
+  expect driver.press("3\x1b[Fu\r").contains("Nobody's position or manager differs")
+}
+
+test "the pages can't be changed in the middle of a move" {
+  expect screen_after("t2").contains("Team budget")
+}
