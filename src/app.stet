@@ -1,5 +1,7 @@
 // The state of the interface, and what the user can do to it. It knows nothing about the screen.
+import unicode
 import ./draft { Draft }
+import ./draft_names
 import ./flags { Limits }
 import ./interview { Choice, Next, Question, Subject }
 import ./lines { Position }
@@ -10,7 +12,9 @@ import ./wording
 // A line that's shown until the next key.
 pub type Notice = done(Text) | refused(Text)
 
-pub type Page = chart | flags | conversations
+pub type Page = chart | flags | conversations | drafts
+
+pub type Dialog = rename | delete
 
 pub data App {
   org: Frozen<Org>,
@@ -24,6 +28,9 @@ pub data App {
   folded: Set<Position> = Set(),
   // What's being asked, while a move is put together.
   question: Question? = none,
+  dialog: Dialog? = none,
+  // The text in the dialog's input.
+  typed: Text = "",
   notice: Notice? = none,
 }
 
@@ -138,4 +145,47 @@ pub fn App.redo(edit self) {
   step = @drafts[@current].redo() else return @refuse("There's no move to redo.")
   @notice = :done("Redone: {wording.step(@org, step)}")
   @go_to(step.move.source())
+}
+
+pub fn App.open_dialog(edit self, dialog: Dialog, typed: Str = "") {
+  @dialog = dialog
+  @typed = typed
+}
+
+pub fn App.switch_to(edit self, index: Size) {
+  @current = index
+  @go_to(@cursor)
+}
+
+pub fn App.switch_by(edit self, offset: Int) {
+  @switch_to((@current + offset).floor_mod(@drafts.size))
+}
+
+pub fn App.add_draft(edit self, is_copy: Bool) {
+  name = draft_names.unused(@drafts)
+  var added = if is_copy { copy @draft() } else { Draft.new(name, @org, @draft().limits) }
+  added.name = name
+  @drafts.push(added)
+  @switch_to(@drafts.size - 1)
+}
+
+pub fn App.rename(edit self) {
+  name = unicode.words(@typed).join(" ")
+  if draft_names.objection(name, @drafts, @current) is some(reason) { return @refuse(reason) }
+  @drafts[@current].name = name
+  @dialog = none
+}
+
+pub fn App.ask_to_delete(edit self) {
+  if @drafts.size == 1 {
+    @refuse("The only draft can't be deleted.")
+  } else {
+    @open_dialog(:delete)
+  }
+}
+
+pub fn App.delete_draft(edit self) {
+  _ = @drafts.remove(@current)
+  @dialog = none
+  @switch_to(min(@current, @drafts.size - 1))
 }

@@ -3,6 +3,7 @@ import extra/term_ui as ui
 import extra/tui { Style }
 import ./app { App, Page }
 import ./chart_page
+import ./drafts_page
 import ./list_pages
 import ./move_prompts
 import ./wording
@@ -20,16 +21,24 @@ pub fn show(edit app: App) {
     :chart => chart_page.show(edit app)
     :flags => list_pages.show_flags(edit app)
     :conversations => list_pages.show_conversations(edit app)
+    :drafts => drafts_page.show(edit app)
   }
 
   if app.question is none {
     if ui.is_pressed(:char('u'), help: "undo") { app.undo() }
     if ui.is_pressed(:char('r'), help: "redo") { app.redo() }
+    if ui.is_pressed(:char('[')) { app.switch_by(-1) }
+    if ui.is_pressed(:char(']')) { app.switch_by(1) }
     if ui.is_pressed(:char('q'), help: "quit") { ui.quit() }
   }
 
   status(app)
   ui.key_help()
+  match app.dialog {
+    some(:rename) => drafts_page.rename_dialog(edit app)
+    some(:delete) => drafts_page.delete_dialog(edit app)
+    none => {}
+  }
 }
 
 fn heading(app: App) {
@@ -66,6 +75,7 @@ fn tab_title(app: App, page: Page) -> Text {
     :chart => "Chart"
     :flags => "Flags ({app.draft().flags.size})"
     :conversations => "Conversations ({app.draft().talks.size})"
+    :drafts => "Drafts ({app.drafts.size})"
   }
 }
 

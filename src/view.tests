@@ -1,5 +1,22 @@
-import ./driver { has_row, screen_after }
+import ./driver { Driver, down, has_row, screen_after }
 
 test "the heading has the totals" {
   expect has_row(screen_after(""), "Draft 1 5 people · 1 vacant · budget 2,300.50")
+}
+
+test "no keys or clicks cause a panic, or change the totals" (choices: List<u8>) {
+  var driver = Driver.new()
+  _ = driver.frame()
+  for choice in choices.first_items(100) {
+    events = driver.session.active_events()
+    event = events[choice % events.size]
+    if event is :key(:char('q'), _) { continue }
+    driver.session.send_event(event)
+    expect driver.frame().text().contains("5 people · 1 vacant · budget 2,300.50")
+  }
+}
+
+test "every page can be drawn at any size" (columns: u8, rows: u8) {
+  var driver = Driver.new(size: (Int(columns), Int(rows % 50)))
+  for keys in ["", "p" + down + "\r", "1", "2", "3", "4", "m"] { _ = driver.press(keys) }
 }

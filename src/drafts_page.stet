@@ -1,0 +1,66 @@
+// The drafts side by side, above the moves in the one that's selected.
+import extra/term_ui as ui
+import extra/tui { Style }
+import ./app { App }
+import ./draft { Draft }
+import ./flags { Kind }
+import ./wording
+
+const columns = [
+  ui.TableColumn { title: "Draft" },
+  ui.TableColumn { title: "Moves", width: :fit, align: :right },
+  ui.TableColumn { title: " To tell", width: :fit, align: :right },
+  ui.TableColumn { title: " Overloaded", width: :fit, align: :right },
+  ui.TableColumn { title: " Long chains", width: :fit, align: :right },
+  ui.TableColumn { title: " Vacant leads", width: :fit, align: :right },
+]
+
+pub fn show(edit app: App) {
+  chosen = ui.table_list("drafts", columns, app.drafts.size, app.current, (row, column) => {
+    ui.label(cell(app.drafts[row], column), align: columns[column].align)
+  })
+
+  if chosen != app.current { app.switch_to(chosen) }
+
+  steps = app.draft().steps
+  ui.panel("Moves in {app.draft().name}", height: :fill, () => {
+    if steps.is_empty() { return ui.label("None yet.", style: Style { dim: true }) }
+    ui.scroll_list("moves", steps.size, follows_end: true, index => {
+      ui.text("{index + 1}. {wording.step(app.org, steps[index])}")
+    })
+  })
+
+  if ui.is_pressed(:enter) { app.open(:chart) }
+  if ui.is_pressed(:char('n'), help: "new") { app.add_draft(is_copy: false) }
+  if ui.is_pressed(:char('c'), help: "copy") { app.add_draft(is_copy: true) }
+  if ui.is_pressed(:char('m'), help: "rename") { app.open_dialog(:rename, app.draft().name) }
+  if ui.is_pressed(:char('d'), help: "delete") { app.ask_to_delete() }
+}
+
+fn cell(draft: Draft, column: Size) -> Text {
+  match column {
+    0 => draft.name
+    1 => "{draft.steps.size}"
+    2 => "{draft.talks.size}"
+    else => "{draft.flags.count(flag => flag.kind == Kind.all[column - 3])}"
+  }
+}
+
+pub fn rename_dialog(edit app: App) {
+  ui.dialog("rename", "Rename the draft", () => {
+    if ui.text_input("name", edit app.typed) { app.rename() }
+    if ui.is_pressed(:escape, help: "cancel") { app.dialog = none }
+    ui.key_help()
+  })
+}
+
+pub fn delete_dialog(edit app: App) {
+  ui.dialog("delete", "Delete the draft?", gap: 1, () => {
+    ui.text(
+      "{app.draft().name} has {app.draft().steps.size.with_noun("move", "moves")}. This can't be undone."
+    )
+    if ui.is_pressed(:char('y'), help: "delete") { app.delete_draft() }
+    if ui.is_pressed(:escape, help: "keep") { app.dialog = none }
+    ui.key_help()
+  })
+}

@@ -1,0 +1,46 @@
+import ./driver { Driver, down, escape, has_row, left, screen_after, up }
+
+// Moves the Ops Head's team under the Sales Head.
+const team_move = down + "t" + down + down + down + "\r"
+const clear = "\x15"
+
+test "a new draft starts from the starting chart, and a copy from its original" {
+  screen = screen_after(team_move + "4cn" + up)
+  expect has_row(screen, "Draft 1 1 0 0 0 1") and has_row(screen, "Draft 2 1 0 0 0 1")
+  expect has_row(screen, "Draft 3 0 0 0 0 1")
+  expect screen.contains("1. Ops Head and its team move under Sales Head.")
+}
+
+test "a change to a copy leaves its original alone" {
+  var driver = Driver.new()
+  _ = driver.press(team_move + "4c\ru")
+  _ = driver.press_at("o1", "t")
+  _ = driver.press_at("ceo", "\r")
+  expect has_row(driver.press("4"), "Draft 1 1 0 0 0 1")
+  expect has_row(driver.press(""), "Draft 2 1 1 1 0 1")
+}
+
+test "[ and ] go round the drafts, and keep the cursor in view" {
+  var driver = Driver.new()
+  _ = driver.press(team_move + "4n\r")
+  _ = driver.press_at("sales", left)
+  expect driver.press_at("o1", "]").starts_with("Draft 1")
+  expect driver.press("[").starts_with("Draft 2")
+}
+
+test "a draft can be renamed, but not to nothing or to another's name" {
+  expect screen_after("4m" + clear + " Flat  ops \r").starts_with("Flat ops ")
+  expect screen_after("4m" + clear + "?!\r").contains("A name needs a letter or a digit.")
+  expect screen_after("4nm" + clear + "draft/1\r").contains("already a draft called Draft 1.")
+  expect screen_after("4m" + clear + "DRAFT 1\r").starts_with("DRAFT 1")
+}
+
+test "a draft is deleted only after y, and the last one never" {
+  expect screen_after("4ndy").contains("Drafts (1)")
+  expect screen_after("4nd" + escape).contains("Drafts (2)")
+  expect screen_after("4d").contains("The only draft can't be deleted.")
+}
+
+test "a new draft's name isn't one that's in use" {
+  expect screen_after("4n" + up + "dyn").starts_with("Draft 3")
+}
