@@ -107,6 +107,8 @@ fn link(rows: [Row], by_id: Map<Text, Position>) -> Lines {
 
 pub fn Org.find(self, id: Str) -> Position? { @by_id.get(id) }
 
+pub fn Org.id(self, position: Position) -> Text { @listings[position].id }
+
 pub fn Org.title(self, position: Position) -> Str { @listings[position].title }
 
 // People who share a name are told apart by the id of the position that they started in.

@@ -10,7 +10,7 @@ pub fn money(amount: Money) -> Text { amount.text().with_commas().trim_suffix(".
 pub fn people(count: Size) -> Text { count.with_noun("person", "people") }
 
 // Titles and names can repeat, so this has the position's id.
-pub fn position(org: Org, at: Position) -> Text { "{org.title(at)} [{org.listings[at].id}]" }
+pub fn position(org: Org, at: Position) -> Text { "{org.title(at)} [{org.id(at)}]" }
 
 pub fn holder(org: Org, person: Person?) -> Text {
   if person is some(known) { org.name(known) } else { "(vacant)" }

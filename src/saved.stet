@@ -1,0 +1,121 @@
+// The drafts as they're kept between runs: each one's name and moves. Positions go by their ids, so
+// the drafts survive edits to the chart file that don't touch those moves.
+import json { Json }
+import ./chart { Person }
+import ./draft { Draft, Step }
+import ./draft_names
+import ./flags { Limits }
+import ./lines { Position }
+import ./moves { Move }
+import ./org { Org, Problem }
+
+data File { drafts: List<SavedDraft> }
+data SavedDraft { name: Text, moves: List<SavedMove> }
+type SavedMove = person(PersonMove) | position(PositionMove) | team(TeamMove)
+data PersonMove { from: Seat, to: Seat, left_behind: SavedLeftBehind }
+type SavedLeftBehind = stay | report_to(Text) | led_by(Seat)
+data PositionMove { moved: Text, boss: Text?, heir: Text? }
+data TeamMove { head: Text, boss: Text? }
+
+// A position and who held it, so that a move never falls on someone who has been hired since.
+data Seat { id: Text, holder: Text? }
+
+File is Json { is_saved = true }
+SavedMove is Json { tag = :member("move") }
+
+pub fn encode(org: Org, drafts: [Draft]) -> Text {
+  json.encode(File {
+    drafts: drafts.map(each => SavedDraft {
+      name: each.name,
+      moves: each.steps.map(step => to_saved(org, step)),
+    }),
+  })
+}
+
+fn to_saved(org: Org, step: Step) -> SavedMove {
+  match step.move {
+    :person(from, to, left_behind) => :person(PersonMove {
+      from: seat(org, from, step.holder(from)),
+      to: seat(org, to, step.holder(to)),
+      left_behind: match left_behind {
+        :stay => :stay
+        :report_to(heir) => :report_to(org.id(heir))
+        :led_by(successor) => :led_by(seat(org, successor, step.holder(successor)))
+      },
+    })
+    :position(moved, boss, heir) => :position(PositionMove {
+      moved: org.id(moved),
+      boss: boss.map(at => org.id(at)),
+      heir: heir.map(at => org.id(at)),
+    })
+    :team(head, boss) => :team(TeamMove { head: org.id(head), boss: boss.map(at => org.id(at)) })
+  }
+}
+
+fn seat(org: Org, at: Position, holder: Person?) -> Seat {
+  Seat {
+    id: org.id(at),
+    holder: if holder is some(person) { org.listings[person.started_in].holder } else { none },
+  }
+}
+
+// Makes each draft's moves again, on the chart as it is now.
+pub fn decode(bytes: [u8], org: Org, limits: Limits) -> List<Draft> {
+  file = json.decode_saved<File>(bytes) catch e { fail Problem { message: "{e}" } }
+  if file.drafts.is_empty() { fail Problem { message: "it has no drafts" } }
+
+  var drafts = List<Draft>()
+  for kept in file.drafts {
+    if draft_names.objection(kept.name, drafts) is some(reason) { fail Problem { message: reason } }
+    var rebuilt = Draft.new(kept.name, org, limits)
+    for index, move in kept.moves {
+      replay(edit rebuilt, org, move) catch e {
+        fail Problem {
+          message: "move {index + 1} of {kept.name} doesn't fit the chart: {e.message}",
+        }
+      }
+    }
+
+    drafts.push(rebuilt)
+  }
+
+  drafts
+}
+
+fn replay(edit onto: Draft, org: Org, kept: SavedMove) {
+  move: Move = match kept {
+    :person(person) => :person(
+      find_seat(org, onto, person.from),
+      find_seat(org, onto, person.to),
+      match person.left_behind {
+        :stay => :stay
+        :report_to(heir) => :report_to(find(org, heir))
+        :led_by(successor) => :led_by(find_seat(org, onto, successor))
+      },
+    )
+    :position(position) => :position(
+      find(org, position.moved),
+      find_if_given(org, position.boss),
+      find_if_given(org, position.heir),
+    )
+    :team(team) => :team(find(org, team.head), find_if_given(org, team.boss))
+  }
+
+  onto.make(move) catch refusal { fail Problem { message: refusal.message } }
+}
+
+fn find(org: Org, id: Str) -> Position {
+  org.find(id) else fail Problem { message: "no position has the id {id}" }
+}
+
+fn find_if_given(org: Org, id: Text?) -> Position? { find(org, try id) }
+
+fn find_seat(org: Org, within: Draft, expected: Seat) -> Position {
+  at = find(org, expected.id)
+  if seat(org, at, within.chart.holders[at]) != expected {
+    was = if expected.holder is some(name) { "held by {name}" } else { "vacant" }
+    fail Problem { message: "{expected.id} is no longer {was}" }
+  }
+
+  at
+}

@@ -1,0 +1,56 @@
+import ./samples { MoveSeed, Seed, chart_from, move_from, org_of }
+
+const limits = Limits { max_reports: 2, max_chain: 2 }
+const header = "id,title,reports_to,holder,budget\n"
+const rows = "a,Chief,,Ann,9\nb,Clerk,a,Bo,5\nc,Cook,a,,4\nd,Driver,a,Di,4\n"
+
+// Bo becomes the cook, and then the clerk's position goes under the driver's.
+const file = `{"drafts":[{"name":"One","moves":[{"move":"person","from":{"id":"b","holder":"Bo"},`
+  + `"to":{"id":"c"},"left_behind":"stay"},{"move":"team","head":"b","boss":"d"}]}]}`
+
+test "drafts are the same after they're saved and read back" (
+  first: Seed,
+  rest: List<Seed>,
+  seeds: List<MoveSeed>,
+) {
+  org = org_of(chart_from(first, rest))
+  var moved = Draft.new("Two", org, limits)
+  for seed in seeds.first_items(12) {
+    moved.make(move_from(seed, org.start.size())) catch _ {}
+  }
+
+  [one, two] = decode(encode(org, [Draft.new("One", org, limits), moved]), org, limits)
+    else panic("there were two drafts")
+  expect one.name == "One" and one.steps.is_empty()
+  expect two.name == "Two" and two.steps == moved.steps and two.talks == moved.talks
+}
+
+test "drafts survive new rows, titles and budgets, and a new order" {
+  org = Org.read(
+    header + "d,Driver,a,Di,4\ne,Extra,a,Ed,1\nc,Chef,a,,7\nb,Clerk,a,Bo,5\na,Chief,,Ann,9"
+  )
+  drafts = decode(file, org, limits)
+  expect drafts[0].steps.map(step => step.move) == [:person(3, 2, :stay), :team(3, 0)]
+  expect encode(org, drafts) == file
+}
+
+fn refusal(chart_rows: Str, saved: Str = file) -> Text {
+  _ = decode(saved, Org.read(header + chart_rows), limits) catch e { return e.message }
+  "accepted"
+}
+
+test "a move that no longer fits the chart is named" {
+  expect refusal(rows.replace("Bo", "Bea"))
+    == "move 1 of One doesn't fit the chart: b is no longer held by Bo"
+  expect refusal(rows.replace("Cook,a,", "Cook,a,Cy")).ends_with("c is no longer vacant")
+  expect refusal(rows.replace("d,Driver", "e,Driver")).ends_with("no position has the id d")
+  expect refusal(rows.replace("Driver,a", "Driver,b")).starts_with("move 2 of One doesn't fit")
+}
+
+test "a damaged file is refused" {
+  expect refusal(rows) == "accepted"
+  expect refusal(rows, each("", `{"drafts":[]}`, file[..40])) != "accepted"
+  expect refusal(rows, file.replace(`"boss"`, `"bos"`)) != "accepted"
+  expect refusal(rows, `{"drafts":[{"name":"a","moves":[]},{"name":"A","moves":[]}]}`)
+    == "There's already a draft called a."
+}
