@@ -2,7 +2,6 @@
 import unicode
 import ./draft { Draft }
 import ./draft_names
-import ./flags { Limits }
 import ./interview { Choice, Next, Question, Subject }
 import ./lines { Position }
 import ./moves { Move }
@@ -32,11 +31,12 @@ pub data App {
   // The text in the dialog's input.
   typed: Text = "",
   notice: Notice? = none,
+  // Shown for as long as the drafts can't be saved.
+  save_problem: Text? = none,
 }
 
-pub fn App.new(take org: Org, limits: Limits) -> App {
-  first = Draft.new("Draft 1", org, limits)
-  App { cursor: first.outline.order[0], org: Frozen.of(org), drafts: [first] }
+pub fn App.new(take org: Org, take drafts: List<Draft>) -> App {
+  App { cursor: drafts[0].outline.order[0], org: Frozen.of(org), drafts }
 }
 
 pub fn App.draft(self) -> read Draft { @drafts[@current] }

@@ -2,6 +2,7 @@
 import extra/term_ui as ui
 import extra/tui { Frame }
 import ./app { App }
+import ./draft { Draft }
 import ./flags { Limits }
 import ./org { Org }
 import ./view
@@ -27,7 +28,8 @@ pub const limits = Limits { max_reports: 2, max_chain: 2 }
 pub data Driver { app: App, session: ui.Session }
 
 pub fn Driver.new(chart: Str = company, size: (Int, Int) = (80, 20)) -> Driver {
-  Driver { app: App.new(Org.read(chart), limits), session: ui.Session.new(size) }
+  org = Org.read(chart)
+  Driver { app: App.new(org, [Draft.new("Draft 1", org, limits)]), session: ui.Session.new(size) }
 }
 
 pub fn Driver.frame(edit self) -> Frame {

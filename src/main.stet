@@ -1,4 +1,4 @@
-// reorg CHART
+// reorg CHART FOLDER
 //
 // Tries out reorganizations of the chart in a CSV file.
 import cli
@@ -9,29 +9,33 @@ import terminal
 import extra/term_ui as ui
 import ./app { App }
 import ./flags { Limits }
-import ./org { Org }
+import ./org { Org, Problem }
+import ./saved
+import ./storage { Storage }
 import ./view
 
 // Tries out reorganizations. CHART is a CSV file with the columns id, title, reports_to, holder and
-// budget.
+// budget. The drafts are kept in FOLDER.
 data Options {
   chart: cli.File,
+  folder: cli.File,
   max_reports: Size = 8,  // flag a manager with more than N actual reports
   max_chain: Size = 5,    // flag a person with more than N managers above them
 }
 
-Options is cli.Cli { chart as "CHART" }
+Options is cli.Cli { chart as "CHART", folder as "FOLDER" }
 
-type Failure { message: Text }
+type State { app: App, storage: Storage }
 
 // How long the program has to finish after a signal such as SIGTERM.
 const time_to_stop = 5s
 
 // Takes over the terminal, runs the view until it ends, and then puts the terminal back.
-fn run_on_screen(edit app: App) -> ui.Ending {
+fn run_on_screen(edit state: State) -> ui.Ending {
   (ending, received) = terminal.full_screen(time_to_stop, screen => with ScreenIo = screen.io() {
-    ui.run(edit app, (edit draft, edit provider) => with ui.View = edit provider {
-      view.show(edit draft)
+    ui.run(edit state, (edit draft, edit provider) => with ui.View = edit provider {
+      view.show(edit draft.app)
+      draft.storage.autosave(edit draft.app)
     })
   })
 
@@ -41,14 +45,38 @@ fn run_on_screen(edit app: App) -> ui.Ending {
 }
 
 fn read_chart(path: Path) -> Org {
-  text = io.read_text(path) catch e { fail Failure { message: "can't read the chart: {e}" } }
-  Org.read(text) catch e { fail Failure { message: "{path.display()}: {e.message}" } }
+  text = io.read_text(path) catch e { fail Problem { message: "can't read the chart: {e}" } }
+  Org.read(text) catch e { fail Problem { message: "{path.display()}: {e.message}" } }
 }
 
 fn run(options: Options) -> ui.Ending {
+  org = read_chart(options.chart.path())
+  folder = options.folder.path()
+  _lock = storage.reserve(folder) catch e {
+    if e.reason is :busy {
+      fail Problem { message: "{folder.display()} is open in another window" }
+    }
+
+    fail Problem { message: "can't use the folder: {e}" }
+  }
+
   limits = Limits { max_reports: options.max_reports, max_chain: options.max_chain }
-  var app = App.new(read_chart(options.chart.path()), limits)
-  run_on_screen(edit app) catch e { fail Failure { message: "can't use the terminal: {e}" } }
+  (opened, drafts) = storage.load(folder, org, limits)
+  var state = State { app: App.new(org, drafts), storage: opened }
+  ending = run_on_screen(edit state) catch e {
+    save_at_exit(edit state)
+    fail Problem { message: "can't use the terminal: {e}" }
+  }
+
+  save_at_exit(edit state)
+  ending
+}
+
+fn save_at_exit(edit state: State) {
+  state.storage.save_changes(state.app) catch e {
+    Console.print(saved.encode(state.app.org, state.app.drafts))
+    fail Problem { message: "can't save the drafts, so they're printed above: {e}" }
+  }
 }
 
 fn main() -> u8 {

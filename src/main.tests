@@ -12,7 +12,7 @@ fn disk_with_chart() -> FakeDisk {
   disk
 }
 
-with Env = FakeEnv { vars: Map(), arguments: ["chart.csv"] },
+with Env = FakeEnv { vars: Map(), arguments: ["chart.csv", "drafts"] },
   Fs, Disk, FileInfo, FileControl = disk_with_chart(),
   Log = FakeLog.new(),
   Signals = FakeSignals.new(),
@@ -50,4 +50,32 @@ test "a mistake in the chart is reported with its line" {
   run_as_written()
   Fs.files["chart.csv"].extend("d,Driver,z,Di,3\n")
   expect main() == 1 and Log.lines == ["reorg: chart.csv: line 5: no position has the id z"]
+}
+
+// Bo and Cy swap positions.
+const swap_keys = "\x1b[Bp\x1b[B\r"
+
+test "a move is saved at a quit, or at a signal, however soon that follows" {
+  run_as_written()
+  Stdin.after(1s, swap_keys)
+  if each(true, false) { Stdin.after(1010ms, "q") } else { Signals.after(1010ms, :hup) }
+  _ = main()
+  expect Fs.files["drafts/drafts.json"].contains(`"from":{"id":"b","holder":"Bo"}`)
+  expect Fs.files["chart.csv"] == chart_file
+}
+
+test "drafts that can't be saved are printed at the end" {
+  run_as_written()
+  Fs.free_bytes = 0
+  Stdin.after(1s, swap_keys)
+  Stdin.after(2s, "q")
+  expect main() == 1
+  expect Stdout.out.contains("Not saved") and Stdout.out.contains(`"holder":"Bo"`)
+}
+
+test "a damaged drafts file is left alone" {
+  run_as_written()
+  io.make_folders("drafts")
+  io.save("drafts/drafts.json", "shopping list")
+  expect main() == 1 and Fs.files["drafts/drafts.json"] == "shopping list"
 }

@@ -8,6 +8,8 @@ import ./list_pages
 import ./move_prompts
 import ./wording
 
+const alarm = Style { color: :red, bold: true }
+
 // This runs several times for each key, so it changes the state only inside a handler.
 pub fn show(edit app: App) {
   ui.intercept_keys(_ => {
@@ -80,9 +82,10 @@ fn tab_title(app: App, page: Page) -> Text {
 }
 
 fn status(app: App) {
+  if app.save_problem is some(problem) { ui.label(problem, style: alarm) }
   match app.notice {
     some(:done(text)) => ui.text(text, style: Style { color: :green })
-    some(:refused(text)) => ui.text(text, style: Style { color: :red, bold: true })
+    some(:refused(text)) => ui.text(text, style: alarm)
     none => {
       prompt = if app.question is some(question) { move_prompts.prompt(app, question) } else { "" }
       ui.label(prompt, style: Style { color: :magenta, bold: true })

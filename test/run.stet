@@ -27,7 +27,7 @@ fn main() {
   }
 
   io.save("chart.csv", "id,title,reports_to,holder,budget\na,Chief,,Ann,9\nb,Clerk,a,Bo,5\n")
-  :started(child) = exec.start("{program} chart.csv", options) else panic("it didn't start")
+  :started(child) = exec.start("{program} chart.csv drafts", options) else panic("it didn't start")
   terminal = Exec.stream(child, :input) else panic("it has no terminal")
   var screen = tui.Pane.new(80, 24, 0)
   wait_for(terminal, edit screen, "2 people")

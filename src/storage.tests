@@ -1,0 +1,70 @@
+// These tests run the whole program on a simulated machine.
+import extra/tui
+import server/scenarios {
+  HostProcess, becomes_true, power_loss, run_command, start_command, wait, write_file,
+}
+import ./driver { company, down }
+import ./main
+
+fn screen(program: HostProcess) -> Text {
+  var pane = tui.Pane.new(80, 24, 0)
+  _ = pane.push(program.terminal_output().bytes)
+  pane.frame(0).text()
+}
+
+fn press(program: HostProcess, keys: Str, expected: Str) {
+  program.type_text(keys)
+  expect becomes_true(1s, () => screen(program).contains(expected))
+}
+
+fn open_chart() -> HostProcess {
+  program = start_command("chart.csv drafts", has_terminal: true)
+  press(program, "", "Chief")
+  program
+}
+
+test "drafts are there after the power fails" with scenarios {
+  scenarios.run(main.main, autostart: false, () => {
+    write_file("chart.csv", company)
+    press(open_chart(), down + down + "p" + down + "\r4c", "Draft 2")
+    wait(1s)
+    power_loss()
+
+    again = open_chart()
+    press(again, "4" + down, "1. Cy moves from Packer to Driver, swapping with Di.")
+    press(again, "u", "Conversations (0)")
+    press(again, "[", "Conversations (2)")
+  })
+}
+
+test "a second copy can't open the same drafts" with scenarios {
+  scenarios.run(main.main, autostart: false, () => {
+    write_file("chart.csv", company)
+    first = open_chart()
+    second = run_command("chart.csv drafts")
+    expect second.exit_code == 1 and second.stderr == "reorg: drafts is open in another window\n"
+
+    first.type_text("q")
+    expect first.wait_for_exit(1s) == 0
+    _ = open_chart()
+  })
+}
+
+test "a crash or a full disk during a save loses no earlier work" with scenarios {
+  scenarios.run(main.main, autostart: false, () => {
+    write_file("chart.csv", company)
+    first = open_chart()
+    press(first, "4n", "Drafts (2)")
+    wait(1s)
+
+    simulate(() => {
+      first.type_text("n")
+      wait(1s)
+    })
+
+    first.signal(:kill)
+    wait(1s)
+    shown = screen(open_chart())
+    expect shown.contains("Drafts (2)") or shown.contains("Drafts (3)")
+  })
+}
