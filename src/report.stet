@@ -58,3 +58,19 @@ pub fn news(org: Org, talk: Conversation) -> Text {
 
   changes.join(", and ")
 }
+
+// The whole list as a text file, followed by the moves that led to it.
+pub fn document(org: Org, draft: Draft) -> Text {
+  var text = "Conversations for {draft.name}\n"
+  if draft.talks.is_empty() { text.add("\n{nobody_to_tell}\n") }
+  for entry in entries(draft) {
+    match entry {
+      :heading(_, _) => text.add("\n{entry.describe(org)}\n")
+      :talk(_) => text.add("  - {entry.describe(org)}\n")
+    }
+  }
+
+  if not draft.steps.is_empty() { text.add("\nMoves\n") }
+  for index, step in draft.steps { text.add("  {index + 1}. {wording.step(org, step)}\n") }
+  text
+}

@@ -1,10 +1,12 @@
-// The folder that holds the drafts.
+// The folder that holds the drafts and the exported conversation lists.
 import io
 import extra/term_ui as ui
 import ./app { App }
 import ./draft { Draft }
+import ./draft_names
 import ./flags { Limits }
 import ./org { Org, Problem }
+import ./report
 import ./saved
 
 const save_interval = 200ms
@@ -53,5 +55,17 @@ pub fn Storage.autosave(edit self, edit app: App) {
   if saved.encode(app.org, app.drafts) != @on_disk and ui.every("save", save_interval) {
     app.save_problem = none
     @save_changes(app) catch e { app.save_problem = "Not saved: {e}" }
+  }
+}
+
+// Runs as part of the view.
+pub fn Storage.offer_export(self, edit app: App) {
+  if app.page is :conversations and ui.is_pressed(:char('e'), help: "export") {
+    file: Path = "{@folder}/conversations-{draft_names.file_stem(app.draft().name)}.txt"
+    io.save(file, report.document(app.org, app.draft())) catch e {
+      return app.refuse("Not exported: {e}")
+    }
+
+    app.notice = :done("Wrote {file.display()}")
   }
 }
