@@ -13,14 +13,14 @@ pub type Notice = done(Text) | refused(Text)
 
 pub type Page = chart | flags | conversations | drafts
 
-pub type Dialog = rename | delete
+pub type Dialog = rename | delete | search | help
 
 pub data App {
   org: Frozen<Org>,
   drafts: List<Draft>,
   current: Size = 0,
   page: Page = :chart,
-  // The selected row, on a page that's a list.
+  // The selected row, on a page that's a list or in the search.
   row: Size = 0,
   // The cursor follows a position, wherever that moves. It's never inside a folded team.
   cursor: Position,
@@ -30,6 +30,8 @@ pub data App {
   dialog: Dialog? = none,
   // The text in the dialog's input.
   typed: Text = "",
+  // What the search for that text has found.
+  found: List<Position> = [],
   notice: Notice? = none,
   // Shown for as long as the drafts can't be saved.
   save_problem: Text? = none,
@@ -150,6 +152,7 @@ pub fn App.redo(edit self) {
 pub fn App.open_dialog(edit self, dialog: Dialog, typed: Str = "") {
   @dialog = dialog
   @typed = typed
+  @found.clear()
 }
 
 pub fn App.switch_to(edit self, index: Size) {

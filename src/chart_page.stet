@@ -36,6 +36,7 @@ pub fn show(edit app: App) {
   if ui.is_pressed(:left) { app.fold() }
   if ui.is_pressed(:right) { app.unfold() }
   move_prompts.handle_keys(edit app)
+  if ui.is_pressed(:char('/'), help: "find") { app.open_dialog(:search) }
 }
 
 fn cell(app: App, at: Position, column: Size, screen_width: Size) {

@@ -4,8 +4,10 @@ import extra/tui { Style }
 import ./app { App, Page }
 import ./chart_page
 import ./drafts_page
+import ./help
 import ./list_pages
 import ./move_prompts
+import ./search
 import ./wording
 
 const alarm = Style { color: :red, bold: true }
@@ -31,6 +33,7 @@ pub fn show(edit app: App) {
     if ui.is_pressed(:char('r'), help: "redo") { app.redo() }
     if ui.is_pressed(:char('[')) { app.switch_by(-1) }
     if ui.is_pressed(:char(']')) { app.switch_by(1) }
+    if ui.is_pressed(:char('?'), help: "help") { app.open_dialog(:help) }
     if ui.is_pressed(:char('q'), help: "quit") { ui.quit() }
   }
 
@@ -39,6 +42,8 @@ pub fn show(edit app: App) {
   match app.dialog {
     some(:rename) => drafts_page.rename_dialog(edit app)
     some(:delete) => drafts_page.delete_dialog(edit app)
+    some(:search) => search.dialog(edit app)
+    some(:help) => help.dialog(edit app)
     none => {}
   }
 }

@@ -1,4 +1,4 @@
-import ./driver { Driver, down, has_row, screen_after }
+import ./driver { Driver, down, escape, has_row, screen_after }
 
 test "the heading has the totals" {
   expect has_row(screen_after(""), "Draft 1 5 people · 1 vacant · budget 2,300.50")
@@ -19,4 +19,9 @@ test "no keys or clicks cause a panic, or change the totals" (choices: List<u8>)
 test "every page can be drawn at any size" (columns: u8, rows: u8) {
   var driver = Driver.new(size: (Int(columns), Int(rows % 50)))
   for keys in ["", "p" + down + "\r", "1", "2", "3", "4", "m"] { _ = driver.press(keys) }
+}
+
+test "? lists the keys, until Esc" {
+  expect screen_after("?").contains("Undo or redo a move")
+  expect not screen_after("?" + escape).contains("Undo or redo a move")
 }

@@ -1,0 +1,36 @@
+// The list of keys.
+import extra/term_ui as ui
+import extra/tui { Style }
+import ./app { App }
+
+const keys = [
+  ("1 2 3 4", "Open the chart, the flags, the conversations or the drafts"),
+  ("↑ ↓ ← →", "Move the cursor, and fold or unfold a team"),
+  ("/", "Find a name, a title or an id, even during a move"),
+  ("p", "Move a person to another position"),
+  ("o", "Move a position and its holder, without its reports"),
+  ("t", "Move a position with its whole team"),
+  ("Enter ^", "During a move, choose this position, or the chart's top"),
+  ("u r", "Undo or redo a move"),
+  ("[ ]", "Go to the previous or the next draft"),
+  ("e", "On page 3, export the conversations"),
+  ("n c m d", "On page 4, add, copy, rename or delete a draft"),
+  ("q", "Quit. Drafts are saved as you go"),
+]
+
+pub fn dialog(edit app: App) {
+  ui.dialog("help", "Keys", width: :fixed(74), gap: 1, () => {
+    ui.column(
+      () => for (key, meaning) in keys {
+        ui.row(() => {
+          ui.label(key, style: Style { bold: true }, width: :fixed(9))
+          ui.text(meaning, width: :fill)
+        })
+      }
+    )
+
+    ui.text("On the chart, * marks someone who has to be told, and ! marks a flag.")
+    if ui.is_pressed(:escape, help: "close") or ui.is_pressed(:char('?')) { app.dialog = none }
+    ui.key_help()
+  })
+}

@@ -1,0 +1,40 @@
+// Finds a position by its id, its title or its holder's name.
+import text_search
+import extra/term_ui as ui
+import ./app { App }
+import ./lines { Position }
+import ./wording
+
+fn describe(app: App, at: Position) -> Text {
+  "{wording.holder(app.org, app.draft().chart.holders[at])} · {wording.position(app.org, at)}"
+}
+
+// The positions whose descriptions have every word, whatever its case or accents.
+fn find(app: App, query: Str) -> List<Position> {
+  words = text_search.fold(query).words().map(word => Text(word))
+  if words.is_empty() { return [] }
+  app.draft().outline.order.filter(at => {
+    description = text_search.fold(describe(app, at))
+    words.all(word => description.contains(word))
+  })
+}
+
+pub fn dialog(edit app: App) {
+  ui.dialog("search", "Find", width: :fixed(64), height: :fixed(14), () => {
+    is_entered = ui.text_input("query", edit app.typed, placeholder: "A name, a title or an id")
+    if ui.has_changed("query", app.typed) { (app.found, app.row) = (find(app, app.typed), 0) }
+
+    ui.separator()
+    app.row = ui.list("found", app.found.size, app.row, takes_focus: false, row => {
+      ui.label(describe(app, app.found[row]))
+    })
+
+    if is_entered and app.found.get(app.row) is some(position) {
+      app.dialog = none
+      app.show_on_chart(position)
+    }
+
+    if ui.is_pressed(:escape, help: "cancel") { app.dialog = none }
+    ui.key_help()
+  })
+}
