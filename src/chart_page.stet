@@ -102,11 +102,11 @@ fn details(app: App, at: Position) {
     if holder is none { "Under {manager}." } else { "Reports to {manager}. Manages {reports}." }
   )
 
+  flags = draft.flags_at(at).map(kind => wording.flag(app.org, draft, at, kind))
+  if not flags.is_empty() { ui.text(flags.join(" "), style: warning) }
+
   if draft.talk_at(at) is some(talk) {
     host = if talk.host is some(person) { app.org.name(person) } else { "you" }
-    ui.label("*To be told by {host}: {report.news(app.org, talk)}.", style: changed)
+    ui.text("*To be told by {host}: {report.news(app.org, talk)}.", style: changed)
   }
-
-  flags = draft.flags_at(at).map(kind => wording.flag(app.org, draft, at, kind))
-  ui.label(flags.join(" "), style: warning)
 }

@@ -34,8 +34,8 @@ const time_to_stop = 5s
 fn run_on_screen(edit state: State) -> ui.Ending {
   (ending, received) = terminal.full_screen(time_to_stop, screen => with ScreenIo = screen.io() {
     ui.run(edit state, (edit draft, edit provider) => with ui.View = edit provider {
-      view.show(edit draft.app)
       draft.storage.offer_export(edit draft.app)
+      view.show(edit draft.app)
       draft.storage.autosave(edit draft.app)
     })
   })
