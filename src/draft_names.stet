@@ -2,11 +2,12 @@
 import unicode
 import ./draft { Draft }
 
-// The name's letters and digits, in lower case, with a hyphen between words.
+// The name in lower case, with a hyphen for each run of spaces and punctuation.
 pub fn file_stem(name: Str) -> Text {
   var spaced = ""
   for char in unicode.name_key(name).chars {
-    spaced.push_char(if unicode.is_letter(char) or unicode.is_digit(char) { char } else { ' ' })
+    is_kept = unicode.is_printable(char) and not unicode.is_punctuation_or_symbol(char)
+    spaced.push_char(if is_kept { char } else { ' ' })
   }
 
   spaced.words().list().join("-")
