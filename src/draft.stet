@@ -33,6 +33,7 @@ pub type Draft {
   claim @chart.head_count() == @start.head_count() and @chart.budgets == @start.budgets
   // Its conversation list is never out of date.
   claim @talks == conversations.between(@start, @chart)
+  claim every method { identical(@start, old @start) }
 
 pub fn Draft.new(name: Str, org: Org, limits: Limits) -> Draft {
   claim result.start == org.start and result.chart == org.start

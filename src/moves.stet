@@ -44,6 +44,20 @@ pub fn Move.positions(self) -> List<Position> {
 }
 
 pub fn refusal(chart: Chart, move: Move) -> Refusal? {
+  // A move that makes sense is always allowed.
+  claim match move {
+    :person(from, to, left_behind) => (result is none)
+      == (chart.holders[from] is not none and to != from and match left_behind {
+        :stay => true
+        :report_to(heir) => heir != from
+        :led_by(successor) =>
+          successor != from and successor != to and chart.holders[successor] is not none
+      })
+    :position(moved, boss, heir) => (result is none) == (boss != moved and heir != moved)
+    :team(head, boss) =>
+      (result is none) == not (boss is some(at) and chart.lines.is_in_team(at, head))
+  }
+
   match move {
     :person(from, _, _) if chart.holders[from] is none => :vacant
     :person(from, to, _) if to == from => :same_position
