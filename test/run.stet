@@ -1,6 +1,4 @@
-// Types into the built program, PROGRAM, on a terminal of its own, and checks what it draws.
-//
-// Keep this to starting, a key or two and quitting. Test whole screens with a ui.Session.
+// Reorganizes a chart of 100,000 positions in the built program, on a terminal of its own.
 import exec
 import io
 import net
@@ -16,6 +14,13 @@ fn wait_for(terminal: net.Conn, edit screen: tui.Pane, text: Str) {
   }
 }
 
+// Each position has six beneath it.
+fn large_chart() -> Text {
+  var text = "id,title,reports_to,holder,budget\np0,Title 0,,Name 0,10\n"
+  for at in 1..100_000 { text.add("p{at},Title {at},p{(at - 1) / 6},Name {at},10\n") }
+  text
+}
+
 fn main() {
   program = settings.program("PROGRAM") else panic("PROGRAM isn't set")
   options = exec.Start {
@@ -26,16 +31,28 @@ fn main() {
     input_permit: exec.any_input(),
   }
 
-  io.save("chart.csv", "id,title,reports_to,holder,budget\na,Chief,,Ann,9\nb,Clerk,a,Bo,5\n")
+  io.save("chart.csv", large_chart())
   :started(child) = exec.start("{program} chart.csv drafts", options) else panic("it didn't start")
   terminal = Exec.stream(child, :input) else panic("it has no terminal")
   var screen = tui.Pane.new(80, 24, 0)
-  wait_for(terminal, edit screen, "2 people")
-  terminal.add("\x1b[B".bytes)
-  wait_for(terminal, edit screen, "Reports to Ann")
+  for (keys, expected) in [
+    ("", "100,000 people · 0 vacant · budget 1,000,000"),
+    ("\x1b[Bp/p99999\r\r", "Those left behind"),
+    ("1", "Conversations (8)"),
+    ("u", "Conversations (0)"),
+    ("r3e", "Wrote drafts/conversations-draft-1.txt"),
+  ] {
+    terminal.add(keys.bytes)
+    wait_for(terminal, edit screen, expected)
+  }
+
   terminal.add("q".bytes)
 
   // Read to the end, since it can't end while the terminal's buffer is full.
   while tasks.limit_waits(10s, () => terminal.next()) is not none {}
   if not exec.wait_for_end(child) is :exited(0) { panic("it didn't end cleanly") }
+
+  list = io.read_text("drafts/conversations-draft-1.txt")
+  if not list.contains("Name 7 (Title 7): will report to Name 99999.") { panic("it wrote {list}") }
+  if not io.read_text("drafts/drafts.json").contains("Name 99999") { panic("it didn't save") }
 }
