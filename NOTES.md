@@ -13,3 +13,18 @@
 5. Nobody ends up reporting to themselves, directly or through others.
 6. A move changes only what I asked for, and one that's refused changes nothing.
 7. Trying things is safe: my chart file is never changed, one draft never affects another, and my drafts are there when I come back.
+
+## Other rules
+- A chart may have several positions at the top, and a top position may be vacant. Staff with no filled position above them report to nobody.
+- Two rows with the same holder's name are two people. They're shown with the ids of their starting positions.
+- A budget is a number of at least 0, with at most two decimal places, and no currency sign or thousands separator. A blank one is refused.
+- The chart may be separated by commas, semicolons, tabs or bars. Extra columns and empty rows are ignored. A repeated id, an unknown `reports_to` or a loop is refused, with its line.
+- A manager's load counts people, including those under vacancies. A chain counts people, and not vacancies, and everyone past the limit is flagged. A vacancy is flagged if anyone is beneath it, at any depth.
+- A successor's own position is left vacant. If the move displaced someone, they take that position instead.
+- If reports are handed to a position inside the same team, that position first moves up beside its old leader's.
+- A move that would change nothing is refused.
+- The groups of conversations go from the top of the starting chart down, so a manager hears their own news before passing any on.
+- Drafts are saved as their moves, in drafts.json, and those are made again on the chart at each start. If one no longer fits (an id is gone, a moved person's position has another holder, or there'd be a loop), the program names it, stops, and leaves the file alone. Moves can still be undone after a restart, but what was undone before it can't be redone.
+- If a save fails, the screen says so and it's tried again. If it still fails at exit, the drafts are printed, and the exit code is 1.
+- Only one copy of the program can have a folder open.
+- Draft names must differ in more than case and punctuation, since they name the exported files. An export replaces the last one of that name, and isn't updated by later moves.
