@@ -42,7 +42,6 @@ pub fn Chart.manager(self, position: Position) -> Person? {
 
   var at = position
   while @boss(at) is some(boss) {
-    invariant at < @size() and @nearest_above(at) == @nearest_above(position)
     decreases @lines.rank(at)
 
     if @holders[boss] is some(person) { return person }

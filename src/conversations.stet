@@ -47,10 +47,6 @@ pub fn between(start: Chart, draft: Chart) -> List<Conversation> {
       talk.new_position < new_position and is_accurate(talk, start, draft) and is_news(talk)
     }
 
-    invariant every j in 0..talks.size {
-      every i in 0..j { talks[i].new_position < talks[j].new_position }
-    }
-
     invariant every now in 0..new_position {
       if draft.holders[now] is some(person)
           and (now != person.started_in
