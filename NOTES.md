@@ -24,7 +24,7 @@
 - If reports are handed to a position inside the same team, that position first moves up beside its old leader's.
 - A move that would change nothing is refused.
 - The groups of conversations go from the top of the starting chart down, so a manager hears their own news before passing any on.
-- Drafts are saved as their moves, in drafts.json, and those are made again on the chart at each start. If one no longer fits (an id is gone, a moved person's position has another holder, or there'd be a loop), the program names it, stops, and leaves the file alone. Moves can still be undone after a restart, but what was undone before it can't be redone.
+- Drafts are saved as their moves, in drafts.json, and those are made again on the chart at each start. If one no longer fits (an id is gone, a position in a person's move has a different holder, or there'd be a loop), the program names it, stops, and leaves the file alone. Moves can still be undone after a restart, but what was undone before it can't be redone.
 - If a save fails, the screen says so and it's tried again. If it still fails at exit, the drafts are printed, and the exit code is 1.
 - Only one copy of the program can have a folder open.
 - Draft names must differ in more than case and punctuation, since they name the exported files. An export replaces the last one of that name, and isn't updated by later moves.
