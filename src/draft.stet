@@ -10,6 +10,10 @@ import ./outline { Outline }
 // A move that was made. `holders` has who was in each of its positions just before.
 pub data Step { move: Move, holders: List<(Position, Person?)> }
 
+pub fn Step.of(before: Chart, move: Move) -> Step {
+  Step { move, holders: move.positions().map(position => (position, before.holders[position])) }
+}
+
 pub fn Step.holder(self, position: Position) -> Person? {
   (_, holder) =
     @holders.first_where(pair => pair.0 == position) else panic("the position is part of the move")
@@ -31,12 +35,22 @@ pub type Draft {
   // Whatever has been moved, undone or redone, it has the starting chart's people and budgets.
   claim @start.is_starting() and is_permutation(@chart.holders, @start.holders)
   claim @chart.head_count() == @start.head_count() and @chart.budgets == @start.budgets
-  // Its conversation list is never out of date.
+  // Its chart is where its moves lead, so what's saved and listed is what's shown.
+  claim identical(chart_after(@start, @steps), some(@chart.value))
+  // Its conversation list, its outline and its flags are never out of date.
   claim @talks == conversations.between(@start, @chart)
-  claim every method { identical(@start, old @start) }
+  claim @outline == Outline.of(@chart) and @flags == flags.find_all(@chart, @outline, @limits)
+  claim every method { identical(@start, old @start) and @limits == old @limits }
+
+// The chart that these moves lead to, or none if one of them is refused.
+pub spec fn chart_after(start: Chart, steps: [Step]) -> Chart? {
+  last = steps.last() else return start
+  moves.applied(try chart_after(start, steps[..steps.size - 1]), last.move)
+}
 
 pub fn Draft.new(name: Str, org: Org, limits: Limits) -> Draft {
   claim result.start == org.start and result.chart == org.start
+  claim result.name == name and result.limits == limits and result.steps.is_empty()
 
   outline = Outline.of(org.start)
   Draft {
@@ -52,7 +66,8 @@ pub fn Draft.new(name: Str, org: Org, limits: Limits) -> Draft {
   }
 }
 
-fn Draft.show(edit self, take chart: Chart) {
+fn Draft.show(edit self, take steps: List<Step>, take chart: Chart) {
+  proved require identical(chart_after(@start, steps), some(chart))
   proved require is_permutation(chart.holders, @start.holders)
   proved require chart.head_count() == @start.head_count() and chart.budgets == @start.budgets
 
@@ -60,33 +75,54 @@ fn Draft.show(edit self, take chart: Chart) {
   @flags = Frozen.of(flags.find_all(chart, @outline, @limits))
   @talks = Frozen.of(conversations.between(@start, chart))
   @chart = Frozen.of(chart)
+  @steps = steps
 }
 
 pub fn Draft.make(edit self, move: Move) {
+  claim fails == (moves.refusal(old @chart, move) is not none)
   claim if fails { identical(self, old self) }
+  claim if succeeds {
+    identical(moves.applied(old @chart, move), some(@chart.value))
+      and @steps == old @steps + [Step.of(old @chart, move)]
+      and @undone.is_empty()
+  }
 
   var chart: Chart = @chart
-  holders = move.positions().map(position => (position, chart.holders[position]))
   moves.apply(edit chart, move)
-  @show(chart)
-  @steps.push(Step { move, holders })
+  @show(@steps + [Step.of(@chart, move)], chart)
   @undone.clear()
 }
 
 // Takes back the last move and returns it. The rest are made again, so no old charts are kept.
 pub fn Draft.undo(edit self) -> Step? {
-  last = try @steps.pop()
-  var chart: Chart = @start
-  for step in @steps {
+  claim result == (old @steps).last()
+  claim if result is some(last) {
+    old @steps == @steps + [last] and @undone == old @undone + [last.move]
+  } else {
+    identical(self, old self)
+  }
+
+  var steps = copy @steps, chart: Chart = @start
+  last = try steps.pop()
+  for index, step in steps {
+    invariant identical(chart_after(@start, steps[..index]), some(chart))
+
     moves.apply(edit chart, step.move) catch _ { panic("the move was accepted before") }
   }
 
-  @show(chart)
+  @show(steps, chart)
   @undone.push(last.move)
   last
 }
 
 pub fn Draft.redo(edit self) -> Step? {
+  claim result?.move == (old @undone).last()
+  claim if result is some(step) {
+    @steps == old @steps + [step] and old @undone == @undone + [step.move]
+  } else {
+    identical(self, old self)
+  }
+
   move = try @undone.pop()
   later = replace(edit @undone, [])
   @make(move) catch _ { panic("the move was accepted before") }

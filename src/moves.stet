@@ -106,6 +106,13 @@ pub fn apply(edit chart: Chart, move: Move) {
   }
 }
 
+// The chart that `apply` leaves, or none if it refuses the move. Claims can't call `apply` itself.
+pub fn applied(chart: Chart, move: Move) -> Chart? {
+  var moved = copy chart
+  apply(edit moved, move) catch _ { return none }
+  moved
+}
+
 // The position whose holder, or vacancy, ends up at `at`.
 pub spec fn holder_source(move: Move, at: Position) -> Position {
   match move {
