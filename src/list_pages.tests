@@ -46,3 +46,17 @@ test "a list follows an undo" {
 test "the pages can't be changed in the middle of a move" {
   expect screen_after("t2").contains("Team budget")
 }
+
+test "every conversation of a group that's longer than the screen can be reached" {
+  var chart = "id,title,reports_to,holder,budget\na,Chief,,Ann,1\nb,Lead,a,Bo,1\nc,Spare,a,,1\n"
+  for at in 0..40 { chart.add("w{at},Packer,b,Worker {at},1\n") }
+  var driver = Driver.new(chart)
+  _ = driver.press_at("b", "p")
+  _ = driver.press_at("c", "\r1")
+  expect driver.press("3" + down + down).contains("Bo (Lead): 40 conversations")
+  for at in 0..40 {
+    expect driver.press(down).contains("Worker {at} (Packer): will report to Ann.")
+  }
+
+  expect driver.press("\r").contains("Worker 39 · Packer [w39] · budget 1")
+}
