@@ -61,6 +61,22 @@ test "a team moves whole, and can be undone and redone" {
   expect driver.press("r").contains("Redone") and made(driver) == [:team(1, 5)]
 }
 
+test "a team that moves to the top takes everyone with it" {
+  var driver = Driver.new()
+  screen = driver.press_at("ops", "t^")
+  expect screen.contains("Ops Head and its team move to the top of the chart.")
+  expect has_row(screen, "Chief Ann 2 1,600") and has_row(screen, "Ops Head *Bo 3 700.50")
+  expect made(driver) == [:team(1, none)]
+}
+
+test "a person can't move to the top, or a position to itself" {
+  var driver = Driver.new()
+  expect driver.press_at("ops", "p^").contains("Move Bo to which position?")
+  _ = driver.press(escape)
+  expect driver.press("o\r").contains("That's the position that the move starts from.")
+  expect made(driver).is_empty()
+}
+
 test "a team that moves into a folded one stays in view" {
   var driver = Driver.new()
   _ = driver.press_at("o1", "t")
