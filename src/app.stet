@@ -1,6 +1,6 @@
 // The state of the interface, and what the user can do to it. It knows nothing about the screen.
 import unicode
-import ./draft { Draft }
+import ./draft { Draft, Step }
 import ./draft_names
 import ./interview { Choice, Next, Question, Subject }
 import ./lines { Position }
@@ -15,27 +15,48 @@ pub type Page = chart | flags | conversations | drafts
 
 pub type Dialog = rename | delete | search | help
 
-pub data App {
-  org: Frozen<Org>,
-  drafts: List<Draft>,
-  current: Size = 0,
-  page: Page = :chart,
+pub type App {
+  pub readonly org: Frozen<Org>,
+  pub readonly drafts: List<Draft>,
+  pub readonly current: Size = 0,
+  pub page: Page = :chart,
   // The selected row, on a page that's a list or in the search.
-  row: Size = 0,
+  pub row: Size = 0,
   // The cursor follows a position, wherever that moves. It's never inside a folded team.
-  cursor: Position,
-  folded: Set<Position> = Set(),
+  pub cursor: Position,
+  pub folded: Set<Position> = Set(),
   // What's being asked, while a move is put together.
-  question: Question? = none,
-  dialog: Dialog? = none,
+  pub question: Question? = none,
+  pub dialog: Dialog? = none,
   // The text in the dialog's input.
-  typed: Text = "",
+  pub typed: Text = "",
   // What the search for that text has found.
-  found: List<Position> = [],
-  notice: Notice? = none,
+  pub found: List<Position> = [],
+  pub notice: Notice? = none,
   // Shown for as long as the drafts can't be saved.
-  save_problem: Text? = none,
+  pub save_problem: Text? = none,
 }
+  claim @current < @drafts.size
+  // One draft never affects another: only the open one can change.
+  claim every method except [delete_draft] {
+    @drafts.size >= (old @drafts).size and every at in 0..(old @drafts).size {
+      at == old @current or identical(@drafts[at], (old @drafts)[at])
+    }
+  }
+  // Nor does the open one change while the user looks around, begins a move or cancels it.
+  claim every method except [
+    pick,
+    pick_top,
+    choose,
+    go_on,
+    make,
+    undo,
+    redo,
+    rename,
+    delete_draft,
+  ] {
+    identical(@drafts.get(old @current), (old @drafts).get(old @current))
+  }
 
 pub fn App.new(take org: Org, take drafts: List<Draft>) -> App {
   App { cursor: drafts[0].outline.order[0], org: Frozen.of(org), drafts }
@@ -102,18 +123,53 @@ pub fn App.cancel_move(edit self) {
 
 // After a refusal the question stays open, so that another position can be picked.
 pub fn App.pick(edit self) {
+  claim if old @question is some(asked)
+      and interview.pick((old self).draft().chart, asked, old @cursor) returns next {
+    @has_gone_on(old self, next)
+  } else {
+    identical(@drafts, old @drafts)
+  }
+
   question = @question else return
   @go_on(interview.pick(@draft().chart, question, @cursor) catch e { return @refuse(e.message) })
 }
 
 pub fn App.pick_top(edit self) {
+  claim if old @question is some(asked)
+      and interview.pick_top((old self).draft().chart, asked) returns next {
+    @has_gone_on(old self, next)
+  } else {
+    identical(@drafts, old @drafts)
+  }
+
   question = @question else return
   @go_on(interview.pick_top(@draft().chart, question) catch e { return @refuse(e.message) })
 }
 
-pub fn App.choose(edit self, move: Move, choice: Choice) { @go_on(interview.choose(move, choice)) }
+pub fn App.choose(edit self, move: Move, choice: Choice) {
+  claim @has_gone_on(old self, interview.choose(move, choice))
+
+  @go_on(interview.choose(move, choice))
+}
+
+// Whether the next question is being asked, or else the move was made in the open draft. A move
+// that's refused, or that would change nothing, leaves every draft as it was.
+spec fn App.has_gone_on(self, before: App, next: Next) -> Bool {
+  was = before.draft()
+  @current == before.current and match next {
+    :ask(question) => @question == question and identical(@drafts, before.drafts)
+    :make(move) => if moves.applied(was.chart, move) is some(moved)
+        and (moved.lines.bosses != was.chart.lines.bosses or moved.holders != was.chart.holders) {
+      @draft().steps == was.steps + [Step.of(was.chart, move)] and @question is none
+    } else {
+      identical(@drafts, before.drafts) and @notice is some(:refused(_))
+    }
+  }
+}
 
 fn App.go_on(edit self, next: Next) {
+  claim @has_gone_on(old self, next)
+
   match next {
     :ask(question) => {
       @question = question
@@ -138,12 +194,20 @@ fn App.make(edit self, move: Move) {
 }
 
 pub fn App.undo(edit self) {
+  claim @current == old @current
+  claim @draft().steps
+    == (old self).draft().steps.first_items(max((old self).draft().steps.size - 1, 0))
+
   step = @drafts[@current].undo() else return @refuse("There's no move to undo.")
   @notice = :done("Undone: {wording.step(@org, step)}")
   @go_to(step.move.source())
 }
 
 pub fn App.redo(edit self) {
+  claim @current == old @current
+  claim @draft().steps.map(step => step.move)
+    == (old self).draft().steps.map(step => step.move) + (old self).draft().undone.last_items(1)
+
   step = @drafts[@current].redo() else return @refuse("There's no move to redo.")
   @notice = :done("Redone: {wording.step(@org, step)}")
   @go_to(step.move.source())
@@ -156,6 +220,8 @@ pub fn App.open_dialog(edit self, dialog: Dialog, typed: Str = "") {
 }
 
 pub fn App.switch_to(edit self, index: Size) {
+  require index < @drafts.size
+
   @current = index
   @go_to(@cursor)
 }
@@ -165,6 +231,9 @@ pub fn App.switch_by(edit self, offset: Int) {
 }
 
 pub fn App.add_draft(edit self, is_copy: Bool) {
+  claim @drafts.size == (old @drafts).size + 1 and @current == (old @drafts).size
+  claim if is_copy { @draft().steps == (old self).draft().steps } else { @draft().steps.is_empty() }
+
   name = draft_names.unused(@drafts)
   var added = if is_copy { copy @draft() } else { Draft.new(name, @org, @draft().limits) }
   added.name = name
@@ -173,6 +242,8 @@ pub fn App.add_draft(edit self, is_copy: Bool) {
 }
 
 pub fn App.rename(edit self) {
+  claim @current == old @current and @draft().steps == (old self).draft().steps
+
   name = unicode.words(@typed).join(" ")
   if draft_names.objection(name, @drafts, @current) is some(reason) { return @refuse(reason) }
   @drafts[@current].name = name
@@ -188,7 +259,12 @@ pub fn App.ask_to_delete(edit self) {
 }
 
 pub fn App.delete_draft(edit self) {
+  require @drafts.size > 1
+
+  claim identical(@drafts, (old @drafts).without(old @current))
+
   _ = @drafts.remove(@current)
+  @current = min(@current, @drafts.size - 1)
   @dialog = none
-  @switch_to(min(@current, @drafts.size - 1))
+  @go_to(@cursor)
 }

@@ -26,7 +26,7 @@ pub type Draft {
   pub readonly start: Frozen<Chart>,
   pub readonly limits: Limits,
   pub readonly steps: List<Step>,
-  undone: List<Move>,
+  pub readonly undone: List<Move>,
   pub readonly chart: Frozen<Chart>,
   pub readonly outline: Frozen<Outline>,
   pub readonly flags: Frozen<List<Flag>>,

@@ -20,6 +20,18 @@ test "a change to a copy leaves its original alone" {
   expect has_row(driver.press(""), "Draft 2 1 1 1 0 1")
 }
 
+test "each draft has its own undo and redo" {
+  var driver = Driver.new()
+  _ = driver.press(team_move + "u4n\r")
+  expect driver.press("r").contains("There's no move to redo.")
+  _ = driver.press_at("ops", "t^u")
+  expect driver.press("r").contains("Redone: Ops Head and its team move to the top of the chart.")
+  expect driver.press("[u").contains("There's no move to undo.")
+  expect driver.press("r").contains("Redone: Ops Head and its team move under Sales Head.")
+  expect driver.app.drafts.map(draft => draft.steps.map(step => step.move))
+    == [[:team(1, 4)], [:team(1, none)]]
+}
+
 test "[ and ] go round the drafts, and keep the cursor in view" {
   var driver = Driver.new()
   _ = driver.press(team_move + "4n\r")
