@@ -14,6 +14,7 @@ pub type Org {
   name_counts: Map<Text, Int>,
 }
   claim @start.is_starting()
+  claim every id, position in @by_id { position < @listings.size and @listings[position].id == id }
 
 pub data Problem { message: Text }
 
@@ -27,6 +28,8 @@ pub fn Org.read(text: Str) -> Org {
 
   var by_id = Map<Text, Position>(), total: Money = 0
   for position, row in rows {
+    invariant every id, at in by_id { at < position and rows[at].listing.id == id }
+
     if by_id.put(row.listing.id, position) is some(earlier) {
       fail problem(row.line, "line {rows[earlier].line} already has the id {row.listing.id}")
     }

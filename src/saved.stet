@@ -61,14 +61,27 @@ fn seat(org: Org, at: Position, holder: Person?) -> Seat {
 
 // Makes each draft's moves again, on the chart as it is now.
 pub fn decode(bytes: [u8], org: Org, limits: Limits) -> List<Draft> {
+  // No draft or move is skipped or altered, so the next save can't lose any of them.
+  claim if succeeds {
+    json.decode_saved<File>(bytes) returns saved
+      and result.size == saved.drafts.size
+      and every at in 0..result.size { is_saved_as(org, result[at], saved.drafts[at]) }
+  }
+
   file = json.decode_saved<File>(bytes) catch e { fail Problem { message: "{e}" } }
   if file.drafts.is_empty() { fail Problem { message: "it has no drafts" } }
 
   var drafts = List<Draft>()
-  for kept in file.drafts {
+  for done, kept in file.drafts {
+    invariant drafts.size == done
+    invariant every at in 0..done { is_saved_as(org, drafts[at], file.drafts[at]) }
+
     if draft_names.objection(kept.name, drafts) is some(reason) { fail Problem { message: reason } }
     var rebuilt = Draft.new(kept.name, org, limits)
     for index, move in kept.moves {
+      invariant rebuilt.name == kept.name and rebuilt.steps.size == index
+      invariant every at in 0..index { to_saved(org, rebuilt.steps[at]) == kept.moves[at] }
+
       replay(edit rebuilt, org, move) catch e {
         fail Problem {
           message: "move {index + 1} of {kept.name} doesn't fit the chart: {e.message}",
@@ -82,7 +95,20 @@ pub fn decode(bytes: [u8], org: Org, limits: Limits) -> List<Draft> {
   drafts
 }
 
+spec fn is_saved_as(org: Org, made: Draft, kept: SavedDraft) -> Bool {
+  made.name == kept.name
+    and made.steps.size == kept.moves.size
+    and every at in 0..made.steps.size { to_saved(org, made.steps[at]) == kept.moves[at] }
+}
+
 fn replay(edit onto: Draft, org: Org, kept: SavedMove) {
+  // The move that's made names the same positions as the saved one, and moves the same people.
+  claim if succeeds {
+    onto.steps.last() is some(step)
+      and onto.steps == old onto.steps + [step]
+      and to_saved(org, step) == kept
+  }
+
   move: Move = match kept {
     :person(person) => :person(
       find_seat(org, onto, person.from),

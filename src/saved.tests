@@ -47,6 +47,17 @@ test "a move that no longer fits the chart is named" {
   expect refusal(rows.replace("Driver,a", "Driver,b")).starts_with("move 2 of One doesn't fit")
 }
 
+// Bo becomes the cook, and Di steps in as the clerk.
+const with_successor = `{"drafts":[{"name":"One","moves":[{"move":"person",`
+  + `"from":{"id":"b","holder":"Bo"},"to":{"id":"c"},`
+  + `"left_behind":{"led_by":{"id":"d","holder":"Di"}}}]}]}`
+
+test "someone who has been hired since doesn't become a successor" {
+  expect refusal(rows, with_successor) == "accepted"
+  expect refusal(rows.replace("Di", each("Dot", "")), with_successor)
+    == "move 1 of One doesn't fit the chart: d is no longer held by Di"
+}
+
 test "a damaged file is refused" {
   expect refusal(rows) == "accepted"
   expect refusal(rows, each("", `{"drafts":[]}`, file[..40])) != "accepted"
