@@ -62,7 +62,7 @@ fn run(options: Options) -> ui.Ending {
   }
 
   limits = Limits { max_reports: options.max_reports, max_chain: options.max_chain }
-  (opened, drafts) = storage.load(folder, org, limits)
+  (opened, drafts) = storage.load(options.chart.path(), folder, org, limits)
   var state = State { app: App.new(org, drafts), storage: opened }
   ending = run_on_screen(edit state) catch e {
     save_at_exit(edit state)

@@ -98,6 +98,16 @@ test "e exports the conversation list, under a name that stays in the folder" {
     """
 }
 
+test "e exports the open draft, and leaves the other drafts' files alone" {
+  run_as_written()
+  Stdin.after(1s, "3e4n\r" + swap_keys + "3e")
+  Stdin.after(2s, "q")
+  expect main() == 0
+  expect Fs.files["drafts/conversations-draft-1.txt"].contains("Nobody's position or manager")
+  second = Fs.files["drafts/conversations-draft-2.txt"]
+  expect second.starts_with("Conversations for Draft 2\n\nAnn (Chief): 2 conversations\n")
+}
+
 test "an export that fails says so" {
   run_as_written()
   Fs.free_bytes = 0

@@ -12,7 +12,7 @@ import ./saved
 const save_interval = 200ms
 
 // `on_disk` is the drafts as they were last read or written.
-pub type Storage { folder: Path, on_disk: Text }
+pub type Storage { chart_file: Path, folder: Path, on_disk: Text }
 
 fn drafts_file(folder: Path) -> Path { "{folder}/drafts.json" }
 
@@ -22,7 +22,7 @@ pub fn reserve(folder: Path) -> io.Lock {
   io.lock("{folder}/", 0s)
 }
 
-pub fn load(folder: Path, org: Org, limits: Limits) -> (Storage, List<Draft>) {
+pub fn load(chart_file: Path, folder: Path, org: Org, limits: Limits) -> (Storage, List<Draft>) {
   file = drafts_file(folder)
   contents: List<u8>? = some(io.read(file)) catch e {
     if e.reason is not :missing { fail Problem { message: "can't read the drafts: {e}" } }
@@ -37,7 +37,7 @@ pub fn load(folder: Path, org: Org, limits: Limits) -> (Storage, List<Draft>) {
     [Draft.new("Draft 1", org, limits)]
   }
 
-  (Storage { folder, on_disk: saved.encode(org, drafts) }, drafts)
+  (Storage { chart_file, folder, on_disk: saved.encode(org, drafts) }, drafts)
 }
 
 pub fn Storage.save_changes(edit self, app: App) {
@@ -61,11 +61,33 @@ pub fn Storage.autosave(edit self, edit app: App) {
 // Runs as part of the view.
 pub fn Storage.offer_export(self, edit app: App) {
   if app.page is :conversations and ui.is_pressed(:char('e'), help: "export") {
-    file: Path = "{@folder}/conversations-{draft_names.file_stem(app.draft().name)}.txt"
-    io.save(file, report.document(app.org, app.draft())) catch e {
-      return app.refuse("Not exported: {e}")
-    }
-
+    file = @export(app) catch e { return app.refuse("Not exported: {e.message}") }
     app.notice = :done("Wrote {file.display()}")
   }
+}
+
+fn Storage.export_file(self, name: Str) -> Path {
+  "{@folder}/conversations-{draft_names.file_stem(name)}.txt"
+}
+
+// Writes the open draft's conversation list, and returns the file's path.
+pub fn Storage.export(self, app: App) -> Path {
+  claim never uses files except [files.read, io.save]
+  claim before io.save(file, text, _) {
+    file == @export_file(app.draft().name) and text == report.document(app.org, app.draft())
+  }
+
+  claim if succeeds { io.save returned _ }
+
+  // The chart may be in the folder too, under any name.
+  claim before io.save(file, _, _) { io.is_same_file(file, @chart_file) returned false }
+
+  file = @export_file(app.draft().name)
+  is_chart = io.is_same_file(file, @chart_file) catch e { fail Problem { message: "{e}" } }
+  if is_chart {
+    fail Problem { message: "{file.display()} is your chart. Rename the draft." }
+  }
+
+  io.save(file, report.document(app.org, app.draft())) catch e { fail Problem { message: "{e}" } }
+  file
 }

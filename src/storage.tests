@@ -1,7 +1,7 @@
 // These tests run the whole program on a simulated machine.
 import extra/tui
 import server/scenarios {
-  HostProcess, becomes_true, power_loss, run_command, start_command, wait, write_file,
+  HostProcess, becomes_true, power_loss, read_file, run_command, start_command, wait, write_file,
 }
 import ./driver { company, down }
 import ./main
@@ -66,5 +66,23 @@ test "a crash or a full disk during a save loses no earlier work" with scenarios
     wait(1s)
     shown = screen(open_chart())
     expect shown.contains("Drafts (2)") or shown.contains("Drafts (3)")
+  })
+}
+
+test "an export never replaces the chart" with scenarios {
+  scenarios.run(main.main, autostart: false, () => {
+    write_file("work/conversations-draft-1.txt", company)
+    program = start_command("work/conversations-draft-1.txt work", has_terminal: true)
+    press(program, "3e", "Not exported: work/conversations-draft-1.txt is your chart.")
+    press(program, "4n3e", "Wrote work/conversations-draft-2.txt")
+    expect read_file("work/conversations-draft-1.txt") == company
+  })
+}
+
+test "a chart that has the drafts' name isn't opened" with scenarios {
+  scenarios.run(main.main, autostart: false, () => {
+    write_file("work/drafts.json", company)
+    ended = run_command("work/drafts.json work", has_terminal: true)
+    expect ended.exit_code == 1 and read_file("work/drafts.json") == company
   })
 }
