@@ -25,6 +25,9 @@ data Options {
 
 Options is cli.Cli { chart as "CHART", folder as "FOLDER" }
 
+// Nothing else may write, so nothing else can harm the chart or the drafts.
+claim never uses files except [files.read, storage.reserve, Storage.save_changes, Storage.export]
+
 type State { app: App, storage: Storage }
 
 // How long the program has to finish after a signal such as SIGTERM.

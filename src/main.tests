@@ -52,6 +52,18 @@ test "a mistake in the chart is reported with its line" {
   expect main() == 1 and Log.lines == ["reorg: chart.csv: line 5: no position has the id z"]
 }
 
+test "a chart that can't be read is reported" {
+  run_as_written()
+  _ = Fs.files.swap_remove("chart.csv")
+  expect main() == 1 and Log.lines.any(line => line.starts_with("reorg: can't read the chart"))
+}
+
+test "drafts that can't be read aren't taken for missing" {
+  run_as_written()
+  io.make_folders("drafts/drafts.json")
+  expect main() == 1 and Log.lines.any(line => line.starts_with("reorg: can't read the drafts"))
+}
+
 // Bo and Cy swap positions.
 const swap_keys = "\x1b[Bp\x1b[B\r"
 

@@ -18,6 +18,8 @@ fn drafts_file(folder: Path) -> Path { "{folder}/drafts.json" }
 
 // Until the lock is dropped, no other copy of the program can overwrite these drafts.
 pub fn reserve(folder: Path) -> io.Lock {
+  claim never uses files except [io.make_folders, io.lock]
+
   io.make_folders(folder)
   io.lock("{folder}/", 0s)
 }
@@ -41,6 +43,18 @@ pub fn load(chart_file: Path, folder: Path, org: Org, limits: Limits) -> (Storag
 }
 
 pub fn Storage.save_changes(edit self, app: App) {
+  claim never uses files except [io.save]
+  claim before io.save(file, text, is_durable) {
+    file == drafts_file(old @folder) and text == saved.encode(app.org, app.drafts) and is_durable
+  }
+
+  // It skips the save only if these very drafts are known to be on the disk.
+  claim if succeeds {
+    io.save returned _ or old @on_disk == saved.encode(app.org, app.drafts)
+  }
+
+  claim @on_disk == if succeeds { saved.encode(app.org, app.drafts) } else { "" }
+
   text = saved.encode(app.org, app.drafts)
   if text == @on_disk { return }
 

@@ -1,7 +1,8 @@
 // These tests run the whole program on a simulated machine.
 import extra/tui
 import server/scenarios {
-  HostProcess, becomes_true, power_loss, read_file, run_command, start_command, wait, write_file,
+  HostProcess, becomes_true, power_loss, read_file, run_command, set_disk_fault, start_command,
+  wait, write_file,
 }
 import ./driver { company, down }
 import ./main
@@ -66,6 +67,20 @@ test "a crash or a full disk during a save loses no earlier work" with scenarios
     wait(1s)
     shown = screen(open_chart())
     expect shown.contains("Drafts (2)") or shown.contains("Drafts (3)")
+  })
+}
+
+test "a save that fails is shown, and is made once there's room" with scenarios {
+  scenarios.run(main.main, autostart: false, () => {
+    write_file("chart.csv", company)
+    program = open_chart()
+    set_disk_fault(:full)
+    press(program, "4n", "Not saved")
+    set_disk_fault(:ok)
+    expect becomes_true(1s, () => not screen(program).contains("Not saved"))
+
+    power_loss()
+    press(open_chart(), "", "Drafts (2)")
   })
 }
 
