@@ -4,7 +4,7 @@ import server/scenarios {
   HostProcess, becomes_true, power_loss, read_file, run_command, set_disk_fault, start_command,
   wait, write_file,
 }
-import ./driver { company, down }
+import ./driver { company, down, has_row }
 import ./main
 
 fn screen(program: HostProcess) -> Text {
@@ -18,8 +18,8 @@ fn press(program: HostProcess, keys: Str, expected: Str) {
   expect becomes_true(1s, () => screen(program).contains(expected))
 }
 
-fn open_chart() -> HostProcess {
-  program = start_command("chart.csv drafts", has_terminal: true)
+fn open_chart(options: Str = "") -> HostProcess {
+  program = start_command("chart.csv drafts {options}", has_terminal: true)
   press(program, "", "Chief")
   program
 }
@@ -99,5 +99,34 @@ test "a chart that has the drafts' name isn't opened" with scenarios {
     write_file("work/drafts.json", company)
     ended = run_command("work/drafts.json work", has_terminal: true)
     expect ended.exit_code == 1 and read_file("work/drafts.json") == company
+  })
+}
+
+// The Chief has nine reports. One of them heads a chain, whose last person has six managers above.
+fn chart_just_past_the_limits() -> Text {
+  var chart = "id,title,reports_to,holder,budget\nc0,Chief,,Ann,1\n"
+  for at in 1..=6 { chart.add("c{at},Link,c{at - 1},Link {at},1\n") }
+  for at in 1..=8 { chart.add("r{at},Clerk,c0,Clerk {at},1\n") }
+  chart
+}
+
+test "the options set the limits of new, added and reloaded drafts" with scenarios {
+  // Each row has a draft's moves, conversations, overloaded managers, long chains and vacancies.
+  (options, row) = each(
+    ("", "0 0 1 1 0"),
+    ("--max-reports 9", "0 0 0 1 0"),
+    ("--max-chain 6", "0 0 1 0 0"),
+    ("--max-chain 2 --max-reports 0", "0 0 6 4 0"),
+  )
+
+  scenarios.run(main.main, autostart: false, () => {
+    write_file("chart.csv", chart_just_past_the_limits())
+    for keys in ["4n", "4"] {
+      program = open_chart(options)
+      press(program, keys, "Moves in")
+      expect has_row(screen(program), "Draft 1 {row}") and has_row(screen(program), "Draft 2 {row}")
+      program.type_text("q")
+      expect program.wait_for_exit(1s) == 0
+    }
   })
 }
