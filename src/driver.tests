@@ -28,7 +28,10 @@ pub const limits = Limits { max_reports: 2, max_chain: 2 }
 pub data Driver { app: App, session: ui.Session }
 
 pub fn Driver.new(chart: Str = company, size: (Int, Int) = (80, 20)) -> Driver {
-  org = Org.read(chart)
+  Driver.of(Org.read(chart), size)
+}
+
+pub fn Driver.of(org: Org, size: (Int, Int)) -> Driver {
   Driver { app: App.new(org, [Draft.new("Draft 1", org, limits)]), session: ui.Session.new(size) }
 }
 

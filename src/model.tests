@@ -1,0 +1,160 @@
+// A slow, plain version of the rules, written from README.md and NOTES.md. It has to stay apart
+// from the program's code, so that one slip can't change both. It names things as `org_of` does.
+import ./samples { Small }
+
+// A person is the number of the position that they started in.
+pub data Model { bosses: List<Size?>, holders: List<Size?> }
+
+// A move as the user thinks of it. A `boss` of none is the top.
+pub type Wish =
+  | person(from: Small, to: Small, reports: Reports)
+  | position(moved: Small, boss: Small?, heir: Small?)
+  | team(head: Small, boss: Small?)
+
+pub type Reports = stay | follow | led_by(Small) | go_to(Small)
+
+pub fn Model.positions(self) -> List<Size> { List.filled_by(@bosses.size, at => Size(at)) }
+
+// The positions above this one, the nearest first.
+fn Model.above(self, at: Size) -> List<Size> {
+  boss = @bosses[at] else return []
+  [boss] + @above(boss)
+}
+
+// The people above this position, the nearest first.
+fn Model.managers(self, at: Size) -> List<Size> { @above(at).filter_map(up => @holders[up]) }
+
+fn Model.manager(self, at: Size) -> Size? { @managers(at).first() }
+
+fn Model.staff(self) -> List<Size> { @positions().filter(at => @holders[at] is not none) }
+
+fn Model.hand_over(edit self, from: Size, heir: Size?) {
+  if heir is some(to) and @above(to).has(from) { @bosses[to] = @bosses[from] }
+  for at in @positions() {
+    if @bosses[at] == from { @bosses[at] = heir else @bosses[from] }
+  }
+}
+
+// Whether the user is asked about those left behind.
+pub fn Model.asks(self, wish: Wish) -> Bool {
+  match wish {
+    :person(from, to, _) => @holders[from] is not none and to != from and @bosses.has(from)
+    :position(moved, boss, _) => boss != moved and @bosses.has(moved)
+    :team(_, _) => false
+  }
+}
+
+// Returns none if the move is refused.
+pub fn Model.after(self, wish: Wish) -> Model? {
+  var next = copy self
+  match wish {
+    :person(from, to, reports) => {
+      if @holders[from] is none or to == from { return none }
+      (next.holders[to], next.holders[from]) = (@holders[from], @holders[to])
+      match if @asks(wish) { reports } else { Reports.stay } {
+        :stay => {}
+        :follow => next.hand_over(from, to)
+        :go_to(heir) if heir == from => return none
+        :go_to(heir) => next.hand_over(from, heir)
+        :led_by(at) if at == from or at == to or @holders[at] is none => return none
+        :led_by(at) => (next.holders[from], next.holders[at]) = (@holders[at], @holders[to])
+      }
+    }
+    :position(moved, boss, heir) => {
+      if boss == moved or (@asks(wish) and heir == moved) { return none }
+      if @asks(wish) { next.hand_over(moved, heir) }
+      next.bosses[moved] = boss
+    }
+    :team(head, boss) => {
+      if boss is some(at) and (at == head or @above(at).has(head)) { return none }
+      next.bosses[head] = boss
+    }
+  }
+
+  if next == self { none } else { next }
+}
+
+fn name(person: Size?, otherwise: Str) -> Text {
+  if person is some(number) { "N{number}" } else { otherwise }
+}
+
+// What this position's holder has to be told, if anything.
+fn Model.news(self, start: Model, at: Size) -> Text? {
+  person = try @holders[at]
+  (moves, reports) = ("moves to T{at} [p{at}]", "will report to {name(@manager(at), "nobody")}")
+  match (at != person, @manager(at) != start.manager(person)) {
+    (true, true) => "{moves}, and {reports}."
+    (true, false) => "{moves}."
+    (false, true) => "{reports}."
+    (false, false) => none
+  }
+}
+
+// Each conversation's heading and line, sorted.
+pub fn Model.conversations(self, start: Model) -> List<(Text, Text)> {
+  told = @positions().filter_map(at => some((try @holders[at], try @news(start, at))))
+  told
+    .map(((person, news)) => {
+      host = start.manager(person)
+      count = told.count(other => start.manager(other.0) == host)
+      who = if host is some(number) {
+        "N{number} (T{number})"
+      } else {
+        "You, for those with no manager"
+      }
+
+      ("{who}: {count.with_noun("conversation", "conversations")}", "N{person} (T{person}): {news}")
+    })
+    .sorted()
+}
+
+fn Model.load(self, at: Size) -> Size {
+  @staff().count(other => @holders[at] is not none and @manager(other) == @holders[at])
+}
+
+// The sentences that explain this position's flags, when both limits are 2.
+pub fn Model.flags(self, at: Size) -> List<Text> {
+  var flags = List<Text>()
+  (chain, beneath) = (@managers(at).size, @staff().count(other => @above(other).has(at)))
+  if @load(at) > 2 {
+    flags.push("Overloaded: {@load(at)} reports, and the limit is 2.")
+  }
+
+  if @holders[at] is not none and chain > 2 {
+    flags.push("Long chain: {chain} managers above, and the limit is 2.")
+  }
+
+  if @holders[at] is none and beneath > 0 {
+    cover = name(@manager(at), "nobody")
+    flags.push("Vacancy: {beneath.with_noun("person", "people")} beneath, covered by {cover}.")
+  }
+
+  flags
+}
+
+pub fn Model.describe(self, at: Size) -> Text { "{name(@holders[at], "(vacant)")} · T{at} [p{at}]" }
+
+// The title and the holder in this position's row of the chart.
+pub fn Model.row(self, start: Model, at: Size) -> Text {
+  "T{at} {if @news(start, at) is none { "" } else { "*" }}{name(@holders[at], "(vacant)")} "
+}
+
+// The lines under the chart, when the cursor is on this position.
+pub fn Model.details(self, start: Model, at: Size) -> List<Text> {
+  manager = name(@manager(at), "nobody")
+  var lines: List<Text> = ["{@describe(at)} · budget {(100 * (at + 1)).with_commas()}"]
+  lines.push(
+    if @holders[at] is none {
+      "Under {manager}."
+    } else {
+      "Reports to {manager}. Manages {@load(at).with_noun("person", "people")}."
+    }
+  )
+
+  if not @flags(at).is_empty() { lines.push(@flags(at).join(" ")) }
+  if @holders[at] is some(person) and @news(start, at) is some(news) {
+    lines.push("*To be told by {name(start.manager(person), "you")}: {news}")
+  }
+
+  lines
+}
