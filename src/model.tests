@@ -158,3 +158,43 @@ pub fn Model.details(self, start: Model, at: Size) -> List<Text> {
 
   lines
 }
+
+// A draft keeps every chart that it has passed through, the starting one first.
+pub data ModelDraft { charts: List<Model>, undone: List<Model> = [] }
+
+pub fn ModelDraft.now(self) -> Model { @charts[@charts.size - 1] }
+
+pub data ModelDrafts { all: List<ModelDraft>, open: Size = 0 }
+
+pub type Action = move(Wish) | undo | redo | next | previous | add | duplicate | delete | restart
+
+pub fn ModelDrafts.act(edit self, action: Action) {
+  var draft = copy @all[@open]
+  match action {
+    :move(wish) => if draft.now().after(wish) is some(next) {
+      @all[@open] = ModelDraft { charts: draft.charts + [next] }
+    }
+    :undo => if draft.charts.size > 1 {
+      draft.undone.push(draft.charts.remove(draft.charts.size - 1))
+      @all[@open] = draft
+    }
+    :redo => if draft.undone.pop() is some(next) {
+      draft.charts.push(next)
+      @all[@open] = draft
+    }
+    :next => @open = (@open + 1) % @all.size
+    :previous => @open = (@open + @all.size - 1) % @all.size
+    :add | :duplicate => {
+      @all.push(if action is :add { ModelDraft { charts: [draft.charts[0]] } } else { draft })
+      @open = @all.size - 1
+    }
+    :delete => if @all.size > 1 {
+      _ = @all.remove(@open)
+      @open = min(@open, @all.size - 1)
+    }
+    :restart => {
+      for edit each in @all { each.undone.clear() }
+      @open = 0
+    }
+  }
+}

@@ -1,9 +1,11 @@
 // Types generated moves, and compares what the user then reads with the plain model.
+import ./app { App }
 import ./chart { Chart }
-import ./driver { Driver, escape }
-import ./model { Model, Wish }
+import ./driver { Driver, escape, limits }
+import ./model { Action, Model, ModelDraft, ModelDrafts, Wish }
 import ./report
 import ./samples { Seed, chart_from, org_of }
+import ./saved
 
 // There's a position for every number that a Wish can hold.
 type Seeds = [Seed; 12]
@@ -100,4 +102,49 @@ test "typed moves give the model's chart, details, flags and conversations" (
   }
 
   check_pages(edit driver, model_of(chart), now)
+}
+
+fn act(edit driver: Driver, now: Model, action: Action) {
+  keys = match action {
+    :move(wish) => return type_move(edit driver, now, wish)
+    :restart => return restart(edit driver)
+    :undo => "u"
+    :redo => "r"
+    :next => "]"
+    :previous => "["
+    :add => "4n"
+    :duplicate => "4c"
+    :delete => "4dy"
+  }
+
+  _ = driver.press(keys)
+}
+
+fn restart(edit driver: Driver) {
+  org = driver.app.org
+  names = driver.app.drafts.map(draft => draft.name)
+  drafts = saved.decode(saved.encode(org, driver.app.drafts), org, limits)
+  expect drafts.map(draft => draft.name) == names
+  driver.app = App.new(org, drafts)
+}
+
+// Each round has a move, or most drafts would have nothing to undo, copy or save.
+test "every draft matches the model's through undos, copies, deletions and restarts" (
+  seeds: Seeds,
+  rounds: [(Wish, Action, Action); 8],
+) {
+  chart = chart_from(seeds[0], seeds[1..])
+  start = model_of(chart)
+  var driver = open(chart), expected = ModelDrafts { all: [ModelDraft { charts: [start] }] }
+  for (wish, first, second) in rounds {
+    for action in [Action.move(wish), first, second] {
+      act(edit driver, expected.all[expected.open].now(), action)
+      expected.act(action)
+      expect driver.app.current == expected.open
+      expect driver.app.drafts.map(draft => (model_of(draft.chart), draft.steps.size + 1))
+        == expected.all.map(draft => (draft.now(), draft.charts.size))
+    }
+  }
+
+  check_pages(edit driver, start, expected.all[expected.open].now())
 }
