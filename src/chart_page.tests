@@ -19,6 +19,11 @@ test "Left folds a team or goes up, and Right unfolds it" {
   expect screen_after(down + left + right).contains("Packer")
 }
 
+test "a folded team's vacancies are hidden with it" {
+  folded = screen_after(left)
+  expect folded.contains("Chief +5") and not folded.contains("Seller")
+}
+
 test "a title is still in view at the bottom of a very deep chart" {
   var chart = "id,title,reports_to,holder,budget\n0,Top,,Ann,1\n"
   for level in 1..=200 { chart.add("{level},Level {level},{level - 1},Bo,1\n") }

@@ -53,6 +53,16 @@ test "a draft is deleted only after y, and the last one never" {
   expect screen_after("4d").contains("The only draft can't be deleted.")
 }
 
+test "the moves, the renaming and the deletion are those of the selected draft" {
+  var driver = Driver.new()
+  expect driver.press(team_move + "4nn" + up).contains("None yet.")
+  _ = driver.press("m" + clear + "Flat\r")
+  expect driver.app.drafts.map(draft => draft.name) == ["Draft 1", "Flat", "Draft 3"]
+  expect driver.press("d").contains("Flat has 0 moves.")
+  _ = driver.press("y")
+  expect driver.app.drafts.map(draft => draft.name) == ["Draft 1", "Draft 3"]
+}
+
 test "a new draft's name isn't one that's in use" {
   expect screen_after("4n" + up + "dyn").starts_with("Draft 3")
 }

@@ -28,6 +28,7 @@ test "the conversations are listed under the managers who hold them" {
     "  Di (Driver): will report to Ann.",
   ]
   expect driver.press(down + down + "\r").contains("*To be told by Ann: will report to Bo.")
+  expect driver.press("3" + down + "\r").contains("Bo · Sales Head [sales] · budget 400")
 }
 
 test "someone with no manager is told by the user" {

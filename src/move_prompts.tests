@@ -53,6 +53,19 @@ test "a position's reports move up, or go to another position" {
   expect made(driver) == [:position(1, 4, none), :position(4, none, 5)]
 }
 
+test "the questions are about the draft, and not the starting chart" {
+  var driver = moving("p", "ops", "s1")
+  _ = driver.press("1")
+  _ = driver.press_at("ops", "t")
+  _ = driver.press_at("sales", "\r")
+
+  expect driver.press_at("ops", "p").contains("Move Ed to which position?")
+  screen = driver.press_at("s1", "\r")
+  expect screen.contains("They stay, and report to Bo") and screen.contains("They follow Ed")
+  _ = driver.press(escape)
+  expect driver.press("o^").contains("They move up to Sales Head")
+}
+
 test "a team moves whole, and can be undone and redone" {
   var driver = moving("t", "ops", "s1")
   expect has_row(driver.press(""), "└ Sales Head (vacant) ! 4 beneath 4 1,300.50")

@@ -22,3 +22,25 @@ test "the document says so if there's nobody to tell" {
   expect document(org, Draft.new("Plan", org, limits))
     == "Conversations for Plan\n\nNobody's position or manager differs from the starting chart.\n"
 }
+
+test "the document lists every move, even if they cancel out" {
+  org = org_of(chart_of([none, 0, 0]))
+  var moved = Draft.new("Plan", org, limits), expected = "\nMoves\n"
+  for number in 1..=20 {
+    boss = number % 2
+    moved.make(:team(2, boss))
+    expected.add("  {number}. T2 and its team move under T{boss}.\n")
+  }
+
+  expect document(org, moved).ends_with(nobody_to_tell + "\n" + expected)
+}
+
+test "people who share a name and a title can be told apart" {
+  org = Org.read(
+    "id,title,reports_to,holder,budget\na,Lead,,Kim,1\nb,Lead,,Kim,1\nc,Cook,a,Cy,1\nd,Cook,b,Cy,1"
+  )
+  var moved = Draft.new("Plan", org, limits)
+  moved.make(:team(3, 0))
+  expect entries(moved).map(entry => entry.describe(org))
+    == ["Kim [b] (Lead): 1 conversation", "Cy [d] (Cook): will report to Kim [a]."]
+}

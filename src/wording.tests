@@ -1,0 +1,23 @@
+import ./moves { Move }
+import ./samples { chart_of, org_of }
+
+// 0 is above 1 and 4. 1 is above 2 and 3. 4 is above 5, which is vacant.
+fn words_for(move: Move) -> Text {
+  chart = chart_of([none, 0, 1, 1, 0, 4], vacant: [5])
+  step(org_of(chart), Step.of(chart, move))
+}
+
+test words_for {
+  :person(1, 5, :stay)         => "N1 moves from T1 to T5."
+  :person(1, 4, :stay)         => "N1 moves from T1 to T4, swapping with N4."
+  :person(1, 5, :report_to(5)) => "N1 moves from T1 to T5; the reports follow."
+  :person(1, 4, :report_to(4)) => "N1 moves from T1 to T4; N4 becomes T1; the reports follow."
+  :person(1, 5, :report_to(0)) => "N1 moves from T1 to T5; the reports go to T0."
+  :person(1, 4, :report_to(0)) => "N1 moves from T1 to T4; N4 becomes T1; the reports go to T0."
+  :person(1, 5, :led_by(2))    => "N1 moves from T1 to T5; N2 steps in."
+  :person(1, 4, :led_by(2))    => "N1 moves from T1 to T4; N4 becomes T2; N2 steps in."
+  :position(1, 4, none)        => "The position T1 moves under T4."
+  :position(1, none, 2)        => "The position T1 moves to the top of the chart; its reports go to T2."
+  :team(1, 5)                  => "T1 and its team move under T5."
+  :team(1, none)               => "T1 and its team move to the top of the chart."
+}
