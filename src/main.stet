@@ -54,6 +54,10 @@ fn read_chart(path: Path) -> Org {
 }
 
 fn run(options: Options) -> ui.Ending {
+  // However the screen ends, even if the terminal fails, the last changes are saved.
+  claim after run_on_screen(_) returned _ { Storage.save_changes called }
+  claim after run_on_screen(_) failed _ { Storage.save_changes called }
+
   org = read_chart(options.chart.path())
   folder = options.folder.path()
   _lock = storage.reserve(folder) catch e {
