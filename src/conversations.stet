@@ -40,6 +40,7 @@ pub fn between(start: Chart, draft: Chart) -> List<Conversation> {
     }
   }
 
+  // The loop meets each person once, which is why nobody is listed twice.
   proof each_has_one_position(start, draft)
   var talks = List<Conversation>()
   for new_position, holder in draft.holders {

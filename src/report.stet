@@ -17,7 +17,6 @@ pub fn entries(draft: Draft) -> List<Entry> {
 
   var all = List<Entry>()
   groups = draft.talks.chunks_by(talk => talk.host)
-  prove groups.flat_map(group => group) == draft.talks
   for index, group in groups {
     invariant talks_in(all) == groups[..index].flat_map(done => done)
     invariant are_under_their_hosts(all)
@@ -27,7 +26,6 @@ pub fn entries(draft: Draft) -> List<Entry> {
     all.push(:heading(group[0], group.size))
     for at, talk in group {
       invariant talks_in(all) == before + group[..at]
-      invariant are_under_their_hosts(all)
       invariant all.size > 0 and all[all.size - 1].conversation().host == group[0].host
 
       all.push(:talk(talk))

@@ -74,6 +74,8 @@ pub fn decode(bytes: [u8], org: Org, limits: Limits) -> List<Draft> {
   var drafts = List<Draft>()
   for done, kept in file.drafts {
     invariant drafts.size == done
+
+    // The drafts that are done match the file.
     invariant every at in 0..done { is_saved_as(org, drafts[at], file.drafts[at]) }
 
     if draft_names.objection(kept.name, drafts) is some(reason) { fail Problem { message: reason } }
