@@ -24,7 +24,8 @@
 - If reports are handed to a position inside the same team, that position first moves up beside its old leader's.
 - A move that would change nothing is refused.
 - The groups of conversations go from the top of the starting chart down, so a manager hears their own news before passing any on.
-- Drafts are saved as their moves, in drafts.json, and those are made again on the chart at each start. If one no longer fits (an id is gone, a position in a person's move has a different holder, or there'd be a loop), the program names it, stops, and leaves the file alone. Moves can still be undone after a restart, but what was undone before it can't be redone.
+- Drafts are saved as their moves, in drafts.json, and those are made again on the chart at each start. If one no longer fits (an id is gone, a person's move would fall on someone else, or there'd be a loop), the program names it, stops, and leaves the file alone. Moves can still be undone after a restart, but what was undone before it can't be redone.
+- A saved person's move checks who holds its starting position, its destination and any successor's position, by name. A position that only takes over reports may have a new holder.
 - If a save fails, the screen says so and it's tried again. If it still fails at exit, the drafts are printed, and the exit code is 1.
 - Only one copy of the program can have a folder open.
 - Draft names must differ in more than case and punctuation, since they name the exported files. An export replaces the last one of that name, and isn't updated by later moves. It's refused if that file is the chart itself.
