@@ -46,6 +46,12 @@ test "a budget is never guessed or rounded" {
     == "line 3: the total budget is too large"
 }
 
+test "a dot between thousands isn't taken for a decimal point" {
+  amount = each("260.000", "44.500")
+  expect refusal("a,A,,Ann,{amount}")
+    == "line 2: the budget should be like 85000 or 85000.50, but is \"{amount}\""
+}
+
 test "a missing column is named" {
   expect Org.read("id,title,holder,budget\n") fails Problem {
     message: "it has no column called reports_to. It needs id, title, reports_to, holder, budget",
