@@ -52,6 +52,23 @@ test "a dot between thousands isn't taken for a decimal point" {
     == "line 2: the budget should be like 85000 or 85000.50, but is \"{amount}\""
 }
 
+fn budget_from(amount: Str) -> Money? {
+  org = Org.read(header + "a,A,,Ann,\"{amount}\"") catch _ { return none }
+  org.start.budgets[0]
+}
+
+// Budgets are mostly round, so the amount is a few digits and then some zeros.
+test "however an amount is written, it's read exactly or refused" (digits: u16, zeros: u8) {
+  cents = Int(digits) * Int(10).pow(Int(zeros % 8))
+  (thousands, point) = (each("", ",", ".", " ", "'"), each(".", ","))
+  whole = (cents / 100).with_commas().replace(",", thousands)
+  has_cents = cents % 100 != 0 or each(true, false)
+  read = budget_from(if has_cents { "{whole}{point}{(cents % 100).zero_pad(2)}" } else { whole })
+
+  is_plain = thousands.is_empty() and point == "."
+  expect read == Money.units(cents) or (read is none and not is_plain)
+}
+
 test "a missing column is named" {
   expect Org.read("id,title,holder,budget\n") fails Problem {
     message: "it has no column called reports_to. It needs id, title, reports_to, holder, budget",
