@@ -80,12 +80,21 @@ fn read_row(reader: csv.Reader) -> Row {
   if title.is_empty() { fail problem(line, "the position has no title") }
 
   amount = cell(reader, "budget")
-  budget = Money.read(amount)
+  budget = read_amount(amount)
     else fail problem(line, "the budget should be like 85000 or 85000.50, but is \"{amount}\"")
   if budget < 0 { fail problem(line, "the budget is negative") }
 
   listing = Listing { id, title, holder: if holder.is_empty() { none } else { holder } }
   Row { line, listing, boss_id: cell(reader, "reports_to"), budget }
+}
+
+// In many countries 260.000 means 260,000, so three digits after a dot can't be trusted.
+fn read_amount(text: Str) -> Money? {
+  if text.cut('.').1 is some(rest) and rest.size == 3 and rest.parse_digits(10) is not none {
+    return none
+  }
+
+  Money.read(text)
 }
 
 // A cell may have line breaks or tabs, but is always shown on one line.
