@@ -15,6 +15,18 @@ test "a spreadsheet's export is read as it is" {
   expect org.listings == [Listing { id: "a", title: "Head of Sales", holder: "Lee, Ann" }]
 }
 
+test "empty rows and extra columns are ignored, and a heading may be wrapped" {
+  text = each(
+    ",,,,\n{header}a,Chief,,Ann,1\n",
+    "{header}a,Chief,,Ann,1\n  \n",
+    "{header}a,Chief,,Ann,1\n,,\n",
+    "id,title,reports_to,holder,budget,Notes,notes\na,Chief,,Ann,1,x,y\n",
+    "id,title,\"Reports\nto\",holder,budget\na,Chief,,Ann,1\n",
+  )
+
+  expect Org.read(text).listings == [Listing { id: "a", title: "Chief", holder: "Ann" }]
+}
+
 test "two people may share a name" {
   org = Org.read(header + "a,Chief,,Kim,1\nb,Clerk,a,Kim,1\n")
   expect org.start.head_count() == 2 and org.name(Person { started_in: 1 }) == "Kim [b]"
