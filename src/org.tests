@@ -27,6 +27,72 @@ test "empty rows and extra columns are ignored, and a heading may be wrapped" {
   expect Org.read(text).listings == [Listing { id: "a", title: "Chief", holder: "Ann" }]
 }
 
+table Separator | symbol: Str {
+  comma         | ","
+  semicolon     | ";"
+  tab           | "\t"
+  bar           | "|"
+}
+
+table Extra | heading: Str {
+  notes     | "Notes"
+  unnamed   | ""
+  listing   | "Site, floor, desk; or a, b, c, d | e"
+}
+
+type Few = Size where it < 8
+
+// How a sheet is laid out. The numbers that say where things go wrap around.
+data Layout {
+  separator: Separator,
+  quotes_all: Bool,
+  has_crlf: Bool,
+  first_column: Few,
+  extra_columns: List<(Few, Extra)>,
+  // Where each empty row goes, and how many cells it has besides its first.
+  empty_rows: List<(Few, Few)>,
+}
+
+fn Layout.write(self, sheet: [List<Text>]) -> Text {
+  var rows = List<List<Text>>()
+  for index, row in sheet {
+    var cells = row[@first_column % 5..] + row[..@first_column % 5]
+    for (at, extra) in @extra_columns {
+      cells.insert(at % (cells.size + 1), if index == 0 { extra.heading } else { "x, y" })
+    }
+
+    rows.push(cells)
+  }
+
+  for (at, width) in @empty_rows {
+    rows.insert(at % (rows.size + 1), List.filled(width + 1, Text(" ")))
+  }
+
+  symbol = @separator.symbol
+  lines = rows.map(row => {
+    row
+      .map(text => if @quotes_all or text.contains(symbol) { "\"{text}\"" } else { text })
+      .join(symbol)
+  })
+
+  lines.join(if @has_crlf { "\r\n" } else { "\n" })
+}
+
+test "a chart is the same however its sheet is laid out" (layout: Layout) {
+  org = Org.read(layout.write([
+    ["ID", "Title", "Reports to", "Holder", "Budget"],
+    ["a", "Head, Sales; EU", "", "Lee, Ann", "7"],
+    ["b", "Clerk", "a", "", "2.50"],
+  ]))
+
+  expect org.listings == [
+    Listing { id: "a", title: "Head, Sales; EU", holder: "Lee, Ann" },
+    Listing { id: "b", title: "Clerk", holder: none },
+  ]
+
+  expect org.start.lines.bosses == [none, 0] and org.start.budgets == [7, 2.50]
+}
+
 test "two people may share a name" {
   org = Org.read(header + "a,Chief,,Kim,1\nb,Clerk,a,Kim,1\n")
   expect org.start.head_count() == 2 and org.name(Person { started_in: 1 }) == "Kim [b]"
