@@ -21,6 +21,7 @@ pub data Problem { message: Text }
 data Row { line: Size, listing: Listing, boss_id: Text, budget: Money }
 
 const columns = ["id", "title", "reports_to", "holder", "budget"]
+const separators: List<csv.Separator> = [',', ';', '\t', '|']
 
 pub fn Org.read(text: Str) -> Org {
   rows = read_rows(text) catch csv.ParseError(e) { fail Problem { message: "{e}" } }
@@ -57,35 +58,69 @@ pub fn Org.read(text: Str) -> Org {
 fn problem(line: Size, message: Str) -> Problem { Problem { message: "line {line}: {message}" } }
 
 fn read_rows(text: Str) -> List<Row> {
-  var reader = csv.named_reader(text, csv.guess_separator(text)), rows = List<Row>()
-  reader.rename_columns(name => name.trim().lower_ascii().replace(" ", "_"))
+  var reader = csv.reader(text, find_separator(text)), rows = List<Row>()
+  headings = read_headings(edit reader)
   for column in columns {
-    if not reader.names.any(name => name == column) {
+    count = headings.count(heading => heading == column)
+    if count > 1 {
+      fail problem(reader.line, "more than one column is called {column}")
+    }
+
+    if count == 0 {
       fail Problem { message: "it has no column called {column}. It needs {columns.join(", ")}" }
     }
   }
 
-  while reader.next() {
-    // A spreadsheet writes an empty row as a line of commas.
-    if not reader.row.all(text_in_cell => text_in_cell.is_blank()) { rows.push(read_row(reader)) }
+  while next_row(edit reader) {
+    if reader.row.size != headings.size {
+      fail csv.ParseError { line: reader.line, kind: :wrong_cell_count }
+    }
+
+    rows.push(read_row(reader.line, headings, reader.row))
   }
 
   rows
 }
 
-fn read_row(reader: csv.Reader) -> Row {
-  line = reader.line
-  (id, title, holder) = (cell(reader, "id"), cell(reader, "title"), cell(reader, "holder"))
+// The separator that brings out the most of our columns. Other cells may hold any of the four.
+fn find_separator(text: Str) -> csv.Separator {
+  best = separators.max_by(separator => {
+    var reader = csv.reader(text, separator)
+    headings = read_headings(edit reader) catch _ { return 0 }
+    columns.count(column => headings.any(heading => heading == column))
+  })
+
+  best else panic("there are four separators")
+}
+
+fn read_headings(edit reader: csv.Reader) -> List<Text> {
+  if not next_row(edit reader) { return [] }
+  reader.row.map(heading => unicode.words(heading).join("_").lower_ascii())
+}
+
+// Skips empty rows, which a spreadsheet writes as lines of separators.
+fn next_row(edit reader: csv.Reader) -> Bool {
+  while reader.next() {
+    if not reader.row.all(text => text.is_blank()) { return true }
+  }
+
+  false
+}
+
+fn read_row(line: Size, headings: [Text], cells: [Text]) -> Row {
+  id = cell(headings, cells, "id")
+  title = cell(headings, cells, "title")
+  holder = cell(headings, cells, "holder")
   if id.is_empty() { fail problem(line, "the position has no id") }
   if title.is_empty() { fail problem(line, "the position has no title") }
 
-  amount = cell(reader, "budget")
+  amount = cell(headings, cells, "budget")
   budget = read_amount(amount)
     else fail problem(line, "the budget should be like 85000 or 85000.50, but is \"{amount}\"")
   if budget < 0 { fail problem(line, "the budget is negative") }
 
   listing = Listing { id, title, holder: if holder.is_empty() { none } else { holder } }
-  Row { line, listing, boss_id: cell(reader, "reports_to"), budget }
+  Row { line, listing, boss_id: cell(headings, cells, "reports_to"), budget }
 }
 
 // In many countries 260.000 means 260,000, so three digits after a dot can't be trusted.
@@ -98,9 +133,9 @@ fn read_amount(text: Str) -> Money? {
 }
 
 // A cell may have line breaks or tabs, but is always shown on one line.
-fn cell(reader: csv.Reader, column: Str) -> Text {
-  text = reader.get(column) else panic("the header has every column")
-  unicode.words(text).join(" ")
+fn cell(headings: [Text], cells: [Text], column: Str) -> Text {
+  at = headings.find(column) else panic("the header has every column")
+  unicode.words(cells[at]).join(" ")
 }
 
 fn link(rows: [Row], by_id: Map<Text, Position>) -> Lines {

@@ -153,6 +153,17 @@ test "a missing column is named" {
   }
 }
 
+test "a column that's needed can't be there twice" {
+  expect Org.read(",\nid,title,reports_to,holder,budget,Budget\na,A,,Ann,1,2") fails Problem {
+    message: "line 2: more than one column is called budget",
+  }
+}
+
+test "a row with a cell too many isn't cut short" {
+  expect refusal("a,A,,Ann,1,500")
+    == "a row has a different number of cells than the header, on line 2"
+}
+
 test "no text makes the reader panic" (text: Text) {
   _ = refusal(text)
   _ = Org.read(text) catch _ { return }
