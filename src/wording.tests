@@ -21,3 +21,16 @@ test words_for {
   :team(1, 5)                  => "T1 and its team move under T5."
   :team(1, none)               => "T1 and its team move to the top of the chart."
 }
+
+test "a move says which position it means, where a title is repeated" {
+  org = Org.read(
+    "id,title,reports_to,holder,budget\na,Packer,,Al,1\nb,Packer,,Bo,1\nc,Driver,,Cy,1\nd,Driver,,,1"
+  )
+  expect step(org, Step.of(org.start, :team(1, 3)))
+    == "Packer [b] and its team move under Driver [d]."
+}
+
+test "names that look the same are told apart, however their accents are stored" {
+  org = Org.read("id,title,reports_to,holder,budget\na,Lead,,Ren\u{e9}e,1\nb,Cook,,Rene\u{301}e,1")
+  expect holder(org, org.start.holders[0]) == "Ren\u{e9}e [a]"
+}
