@@ -1,5 +1,6 @@
+import unicode
 import ./moves { Move }
-import ./samples { chart_of, org_of }
+import ./samples { MoveSeed, chart_of, move_from, org_of }
 
 // 0 is above 1 and 4. 1 is above 2 and 3. 4 is above 5, which is vacant.
 fn words_for(move: Move) -> Text {
@@ -33,4 +34,31 @@ test "a move says which position it means, where a title is repeated" {
 test "names that look the same are told apart, however their accents are stored" {
   org = Org.read("id,title,reports_to,holder,budget\na,Lead,,Ren\u{e9}e,1\nb,Cook,,Rene\u{301}e,1")
   expect holder(org, org.start.holders[0]) == "Ren\u{e9}e [a]"
+}
+
+// There are so few that they often repeat. The last two look the same.
+table Word | spelling: Str {
+  plain    | "Kim"
+  composed | "Ren\u{e9}e"
+  combined | "Rene\u{301}e"
+}
+
+test "no two moves read the same, whatever the titles and names" (rows: [(Word, Word?); 4]) {
+  var text = "id,title,reports_to,holder,budget\n"
+  for at, (title, name) in rows {
+    text.add("p{at},{title.spelling},,{name?.spelling else ""},1\n")
+  }
+
+  org = Org.read(text)
+
+  var meanings = Map<Text, Move>()
+  for kind in 0..8 {
+    for at in 0..64 {
+      seed = MoveSeed { kind: u8(kind), first: at % 4, second: at / 4 % 4, third: at / 16 }
+      move = move_from(seed, 4)
+      if moves.refusal(org.start, move) is not none { continue }
+      words = unicode.name_key(step(org, Step.of(org.start, move)))
+      expect meanings.get_or_insert(words, move) == move
+    }
+  }
 }
