@@ -16,7 +16,7 @@
 
 ## Other rules
 - A chart may have several positions at the top, and a top position may be vacant. Staff with no filled position above them report to nobody.
-- Two rows with the same holder's name are two people. They're shown with the ids of their starting positions.
+- Two rows with the same holder's name are two people. They're shown with the ids of their starting positions. In a move or a question, a title that several positions share has its id too. Case doesn't set two names or titles apart.
 - A budget is a number of at least 0, in whole cents, with no currency sign, thousands separator or decimal comma. A blank one is refused, and so is one like 260.000, whose dot may separate thousands.
 - The chart is UTF-8 text, separated by commas, semicolons, tabs or bars. Its first row that isn't empty has the headings. Extra columns and empty rows are ignored. A repeated id, an unknown `reports_to` or a loop is refused, with its line.
 - A manager's load counts people, including those under vacancies. A chain counts people, and not vacancies, and everyone past the limit is flagged. A vacancy is flagged if anyone is beneath it, at any depth.

@@ -24,7 +24,7 @@ pub fn handle_keys(edit app: App) {
 }
 
 pub fn prompt(app: App, question: Question) -> Text {
-  title = app.org.title(question.source())
+  title = app.org.distinct_title(question.source())
   holder = wording.holder(app.org, app.draft().chart.holders[question.source()])
   match question {
     :destination(:person, _) => "Move {holder} to which position? If it's filled, they swap."

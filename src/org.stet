@@ -11,7 +11,8 @@ pub type Org {
   pub readonly start: Chart,
   pub readonly listings: List<Listing>,
   by_id: Map<Text, Position>,
-  name_counts: Map<Text, Int>,
+  name_counts: Tally,
+  title_counts: Tally,
 }
   claim @start.is_starting()
   claim every id, position in @by_id { position < @listings.size and @listings[position].id == id }
@@ -47,12 +48,13 @@ pub fn Org.read(text: Str) -> Org {
     budgets: rows.map(row => row.budget),
   }
 
-  var name_counts = Map<Text, Int>()
+  var name_counts = Tally {}, title_counts = Tally {}
   for row in rows {
-    if row.listing.holder is some(name) { name_counts.increment(name) }
+    title_counts.add(row.listing.title)
+    if row.listing.holder is some(name) { name_counts.add(name) }
   }
 
-  Org { start, listings: rows.map(row => row.listing), by_id, name_counts }
+  Org { start, listings: rows.map(row => row.listing), by_id, name_counts, title_counts }
 }
 
 fn problem(line: Size, message: Str) -> Problem { Problem { message: "line {line}: {message}" } }
@@ -162,5 +164,19 @@ pub fn Org.title(self, position: Position) -> Str { @listings[position].title }
 pub fn Org.name(self, person: Person) -> Text {
   listing = @listings[person.started_in]
   name = listing.holder else panic("a person starts in a filled position")
-  if @name_counts.get(name) == 1 { name } else { "{name} [{listing.id}]" }
+  @name_counts.tell_apart(name, listing.id)
+}
+
+// The title, with the position's id if another has the same one.
+pub fn Org.distinct_title(self, position: Position) -> Text {
+  @title_counts.tell_apart(@title(position), @id(position))
+}
+
+// How often each name or title is used, whatever its case and however its accents are stored.
+type Tally { counts: Map<Text, Int> = Map() }
+
+fn Tally.add(edit self, text: Str) { @counts.increment(unicode.name_key(text)) }
+
+fn Tally.tell_apart(self, text: Str, id: Str) -> Text {
+  if @counts.get(unicode.name_key(text)) == 1 { text } else { "{text} [{id}]" }
 }

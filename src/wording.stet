@@ -20,8 +20,8 @@ pub fn manager(org: Org, person: Person?) -> Text {
   if person is some(known) { org.name(known) } else { "nobody" }
 }
 
-pub fn place(org: Org, boss: Position?) -> Str {
-  if boss is some(at) { org.title(at) } else { "the top of the chart" }
+pub fn place(org: Org, boss: Position?) -> Text {
+  if boss is some(at) { org.distinct_title(at) } else { "the top of the chart" }
 }
 
 pub fn step(org: Org, made: Step) -> Text {
@@ -35,24 +35,25 @@ pub fn step(org: Org, made: Step) -> Text {
           ""
         }
         :report_to(heir) if heir == to => "{displaced(org, made, to, from)}; the reports follow"
-        :report_to(heir) => "{displaced(org, made, to, from)}; the reports go to {org.title(heir)}"
+        :report_to(heir) =>
+          "{displaced(org, made, to, from)}; the reports go to {org.distinct_title(heir)}"
         :led_by(successor) =>
           "{displaced(org, made, to, successor)}; {holder(org, made.holder(successor))} steps in"
       }
 
-      "{mover} moves from {org.title(from)} to {org.title(to)}{rest}."
+      "{mover} moves from {org.distinct_title(from)} to {org.distinct_title(to)}{rest}."
     }
     :position(moved, boss, heir) => {
-      rest = if heir is some(at) { "; its reports go to {org.title(at)}" } else { "" }
-      "The position {org.title(moved)} moves {destination(org, boss)}{rest}."
+      rest = if heir is some(at) { "; its reports go to {org.distinct_title(at)}" } else { "" }
+      "The position {org.distinct_title(moved)} moves {destination(org, boss)}{rest}."
     }
-    :team(head, boss) => "{org.title(head)} and its team move {destination(org, boss)}."
+    :team(head, boss) => "{org.distinct_title(head)} and its team move {destination(org, boss)}."
   }
 }
 
 fn displaced(org: Org, made: Step, from: Position, to: Position) -> Text {
   if made.holder(from) is some(person) {
-    "; {org.name(person)} becomes {org.title(to)}"
+    "; {org.name(person)} becomes {org.distinct_title(to)}"
   } else {
     ""
   }
