@@ -21,6 +21,14 @@ fn large_chart() -> Text {
   text
 }
 
+// The open draft is empty, and each of ten others has 400 moves.
+fn long_drafts() -> Text {
+  moves = List.filled_by(400, at => `{"move":"team","head":"p` + "{50_000 + at}" + `","boss":"p2"}`)
+  others =
+    List.filled_by(10, at => `{"name":"Plan ` + "{at}" + `","moves":[` + moves.join(",") + "]}")
+  `{"drafts":[{"name":"Draft 1","moves":[]},` + others.join(",") + "]}"
+}
+
 fn main() {
   program = settings.program("PROGRAM") else panic("PROGRAM isn't set")
   options = exec.Start {
@@ -32,11 +40,15 @@ fn main() {
   }
 
   io.save("chart.csv", large_chart())
+  io.make_folders("drafts")
+  io.save("drafts/drafts.json", long_drafts())
   :started(child) = exec.start("{program} chart.csv drafts", options) else panic("it didn't start")
   terminal = Exec.stream(child, :input) else panic("it has no terminal")
   var screen = tui.Pane.new(80, 24, 0)
   for (keys, expected) in [
     ("", "100,000 people · 0 vacant · budget 1,000,000"),
+    ("[", "Conversations (400)"),
+    ("]", "Conversations (0)"),
     ("\x1b[Bp/p99999\r\r", "Those left behind"),
     ("1", "Conversations (8)"),
     ("u", "Conversations (0)"),
