@@ -8,6 +8,7 @@ import ./flags { Limits }
 import ./lines { Position }
 import ./moves { Move }
 import ./org { Org, Problem }
+import ./outline { Outline }
 
 data File { drafts: List<SavedDraft> }
 data SavedDraft { name: Text, moves: List<SavedMove> }
@@ -68,12 +69,15 @@ pub fn decode(bytes: [u8], org: Org, limits: Limits) -> List<Draft> {
       and every at in 0..result.size { is_saved_as(org, result[at], saved.drafts[at]) }
   }
 
+  // The figures cover the whole chart, so they're worked out for each draft, and not each move.
+  claim if succeeds { Outline.of.calls.size <= 2 * result.size }
+
   file = json.decode_saved<File>(bytes) catch e { fail Problem { message: "{e}" } }
   if file.drafts.is_empty() { fail Problem { message: "it has no drafts" } }
 
   var drafts = List<Draft>()
   for done, kept in file.drafts {
-    invariant drafts.size == done
+    invariant drafts.size == done and Outline.of.calls.size <= 2 * done
 
     // The drafts that are done match the file.
     invariant every at in 0..done { is_saved_as(org, drafts[at], file.drafts[at]) }
