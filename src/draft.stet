@@ -52,17 +52,32 @@ pub fn Draft.new(name: Str, org: Org, limits: Limits) -> Draft {
   claim result.start == org.start and result.chart == org.start
   claim result.name == name and result.limits == limits and result.steps.is_empty()
 
-  outline = Outline.of(org.start)
+  Draft.after(name, org, limits, [], org.start)
+}
+
+// A draft whose moves have been made already, and led to this chart.
+pub fn Draft.after(
+  name: Str,
+  org: Org,
+  limits: Limits,
+  take steps: List<Step>,
+  take chart: Chart,
+) -> Draft {
+  proved require identical(chart_after(org.start, steps), some(chart))
+  proved require is_permutation(chart.holders, org.start.holders)
+  proved require chart.head_count() == org.start.head_count() and chart.budgets == org.start.budgets
+
+  outline = Outline.of(chart)
   Draft {
     name,
     start: Frozen.of(org.start),
     limits,
-    steps: [],
+    steps,
     undone: [],
-    chart: Frozen.of(org.start),
-    flags: Frozen.of(flags.find_all(org.start, outline, limits)),
+    flags: Frozen.of(flags.find_all(chart, outline, limits)),
     outline: Frozen.of(outline),
-    talks: Frozen.of(conversations.between(org.start, org.start)),
+    talks: Frozen.of(conversations.between(org.start, chart)),
+    chart: Frozen.of(chart),
   }
 }
 

@@ -1,7 +1,7 @@
 // The drafts as they're kept between runs: each one's name and moves. Positions go by their ids, so
 // the drafts survive edits to the chart file that don't touch those moves.
 import json { Json }
-import ./chart { Person }
+import ./chart { Chart, Person }
 import ./draft { Draft, Step }
 import ./draft_names
 import ./flags { Limits }
@@ -83,22 +83,29 @@ pub fn decode(bytes: [u8], org: Org, limits: Limits) -> List<Draft> {
     invariant every at in 0..done { is_saved_as(org, drafts[at], file.drafts[at]) }
 
     if draft_names.objection(kept.name, drafts) is some(reason) { fail Problem { message: reason } }
-    var rebuilt = Draft.new(kept.name, org, limits)
-    for index, move in kept.moves {
-      invariant rebuilt.name == kept.name and rebuilt.steps.size == index
-      invariant every at in 0..index { to_saved(org, rebuilt.steps[at]) == kept.moves[at] }
-
-      replay(edit rebuilt, org, move) catch e {
-        fail Problem {
-          message: "move {index + 1} of {kept.name} doesn't fit the chart: {e.message}",
-        }
-      }
-    }
-
-    drafts.push(rebuilt)
+    drafts.push(rebuild(org, limits, kept))
   }
 
   drafts
+}
+
+fn rebuild(org: Org, limits: Limits, kept: SavedDraft) -> Draft {
+  claim if succeeds { is_saved_as(org, result, kept) }
+  claim Outline.of.calls.size <= 2
+
+  var steps = List<Step>(), chart = copy org.start
+  for index, move in kept.moves {
+    invariant steps.size == index and identical(draft.chart_after(org.start, steps), some(chart))
+    invariant every at in 0..index { to_saved(org, steps[at]) == kept.moves[at] }
+
+    step = replay(edit chart, org, move) catch e {
+      fail Problem { message: "move {index + 1} of {kept.name} doesn't fit the chart: {e.message}" }
+    }
+
+    steps.push(step)
+  }
+
+  Draft.after(kept.name, org, limits, steps, chart)
 }
 
 spec fn is_saved_as(org: Org, made: Draft, kept: SavedDraft) -> Bool {
@@ -107,12 +114,12 @@ spec fn is_saved_as(org: Org, made: Draft, kept: SavedDraft) -> Bool {
     and every at in 0..made.steps.size { to_saved(org, made.steps[at]) == kept.moves[at] }
 }
 
-fn replay(edit onto: Draft, org: Org, kept: SavedMove) {
+fn replay(edit onto: Chart, org: Org, kept: SavedMove) -> Step {
   // The move that's made names the same positions as the saved one, and moves the same people.
   claim if succeeds {
-    onto.steps.last() is some(step)
-      and onto.steps == old onto.steps + [step]
-      and to_saved(org, step) == kept
+    to_saved(org, result) == kept
+      and result == Step.of(old onto, result.move)
+      and identical(moves.applied(old onto, result.move), some(onto))
   }
 
   move: Move = match kept {
@@ -133,7 +140,9 @@ fn replay(edit onto: Draft, org: Org, kept: SavedMove) {
     :team(team) => :team(find(org, team.head), find_if_given(org, team.boss))
   }
 
-  onto.make(move) catch refusal { fail Problem { message: refusal.message } }
+  step = Step.of(onto, move)
+  moves.apply(edit onto, move) catch refusal { fail Problem { message: refusal.message } }
+  step
 }
 
 fn find(org: Org, id: Str) -> Position {
@@ -142,9 +151,9 @@ fn find(org: Org, id: Str) -> Position {
 
 fn find_if_given(org: Org, id: Text?) -> Position? { find(org, try id) }
 
-fn find_seat(org: Org, within: Draft, expected: Seat) -> Position {
+fn find_seat(org: Org, within: Chart, expected: Seat) -> Position {
   at = find(org, expected.id)
-  if seat(org, at, within.chart.holders[at]) != expected {
+  if seat(org, at, within.holders[at]) != expected {
     was = if expected.holder is some(name) { "held by {name}" } else { "vacant" }
     fail Problem { message: "{expected.id} is no longer {was}" }
   }
