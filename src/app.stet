@@ -112,12 +112,22 @@ pub fn App.show_on_chart(edit self, position: Position) {
 pub fn App.refuse(edit self, reason: Str) { @notice = :refused(reason) }
 
 pub fn App.begin_move(edit self, subject: Subject) {
+  // The move is of the kind that was asked for, and starts at the cursor.
+  claim @question
+    == if subject is :person and (old self).draft().chart.holders[old @cursor] is none {
+      old @question
+    } else {
+      some(Question.destination(subject, old @cursor))
+    }
+
   @question = interview.begin(@draft().chart, subject, @cursor) catch e {
     return @refuse(e.message)
   }
 }
 
 pub fn App.cancel_move(edit self) {
+  claim @question is none
+
   if @question.take() is some(question) { @go_to(question.source()) }
 }
 

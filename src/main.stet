@@ -58,6 +58,16 @@ fn run(options: Options) -> ui.Ending {
   claim after run_on_screen(_) returned _ { Storage.save_changes called }
   claim after run_on_screen(_) failed _ { Storage.save_changes called }
 
+  // The folder is locked before it's read, and exports are told which chart to spare.
+  claim before storage.load(chart_file, folder, _, _) {
+    storage.reserve(folder) returned _ and chart_file == options.chart.path()
+  }
+
+  // The screen opens on the drafts that were loaded.
+  claim before run_on_screen(state) {
+    any storage.load(_, _, _, _) returned loaded { identical(loaded.1, state.app.drafts) }
+  }
+
   org = read_chart(options.chart.path())
   folder = options.folder.path()
   _lock = storage.reserve(folder) catch e {

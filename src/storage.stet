@@ -25,6 +25,18 @@ pub fn reserve(folder: Path) -> io.Lock {
 }
 
 pub fn load(chart_file: Path, folder: Path, org: Org, limits: Limits) -> (Storage, List<Draft>) {
+  // It starts afresh only if there's no file, so the next save can't replace drafts that it missed.
+  claim before io.read(file) { file == drafts_file(folder) }
+  claim if succeeds {
+    io.read failed io.Error { reason: :missing, .. } or any io.read(_) returned bytes {
+      saved.decode(bytes, org, limits) returns drafts and identical(drafts, result.1)
+    }
+  }
+
+  claim if succeeds {
+    result.0.chart_file == chart_file and result.0.folder == folder
+  }
+
   file = drafts_file(folder)
   contents: List<u8>? = some(io.read(file)) catch e {
     if e.reason is not :missing { fail Problem { message: "can't read the drafts: {e}" } }
