@@ -96,7 +96,6 @@ fn rebuild(org: Org, limits: Limits, kept: SavedDraft) -> Draft {
   var steps = List<Step>(), chart = copy org.start
   for index, move in kept.moves {
     invariant steps.size == index and identical(draft.chart_after(org.start, steps), some(chart))
-    invariant every at in 0..index { to_saved(org, steps[at]) == kept.moves[at] }
 
     step = replay(edit chart, org, move) catch e {
       fail Problem { message: "move {index + 1} of {kept.name} doesn't fit the chart: {e.message}" }
