@@ -4,6 +4,10 @@
 - **Who should hold a conversation?** The spec doesn't say whether it's the old manager or the new one. It's the person's actual manager in the starting chart, since these talks come before the announcement. People who have no manager there are listed first, for the director herself.
 - **Whose is a budget?** It belongs to the position, filled or not, and doesn't follow a person who moves.
 - **How many is overloaded, and how long is long?** More than 8 actual reports, and more than 5 actual managers above a person. Both are options.
+- **Should one outdated draft keep the others closed?** Today it does. If a saved move no longer fits, even because a name was corrected in the chart, the program stops until the chart is put back or drafts.json is edited by hand. Nothing is lost, but it strains rule 7. It could instead open the rest, and keep that draft aside.
+- **Should a saved move of a position or a team notice new people?** Today it doesn't. It takes whoever is there now, and reports that a moved position has gained since go up a level, unasked. The conversation list shows this, but there's no warning. It could warn or stop instead.
+- **What if drafts.json is changed from outside while the program is open,** as by a restored backup or a synced folder? Today the next save replaces it without a word, and if it was deleted, only a further change writes it again. It could instead stop saving, and say so.
+- **Is a holder called "Vacant" or "TBD" a vacancy?** Today it's a person, who is counted and given conversations to hold. Only a blank is a vacancy.
 
 ## Rules that must always hold
 1. No move changes the head count: nobody is lost, and nobody holds two positions.
