@@ -1,11 +1,7 @@
 # Notes
 
 ## Open questions about the spec
-- **Who should hold a conversation?** The spec doesn't say whether it's the old manager or the new one. It's the person's actual manager in the starting chart, since these talks come before the announcement. People who have no manager there are listed first, for the director herself.
-- **Whose is a budget?** It belongs to the position, filled or not, and doesn't follow a person who moves.
-- **How many is overloaded, and how long is long?** More than 8 actual reports, and more than 5 actual managers above a person. Both are options.
 - **Should one outdated draft keep the others closed?** Today it does. If a saved move no longer fits, even because a name was corrected in the chart, the program stops until the chart is put back or drafts.json is edited by hand. Nothing is lost, but it strains rule 7. It could instead open the rest, and keep that draft aside.
-- **Should a saved move of a position or a team notice new people?** Today it doesn't. It takes whoever is there now, and reports that a moved position has gained since go up a level, unasked. The conversation list shows this, but there's no warning. It could warn or stop instead.
 - **What if drafts.json is changed from outside while the program is open,** as by a restored backup or a synced folder? Today the next save replaces it without a word, and if it was deleted, only a further change writes it again. It could instead stop saving, and say so.
 - **Is a holder called "Vacant" or "TBD" a vacancy?** Today it's a person, who is counted and given conversations to hold. Only a blank is a vacancy.
 
@@ -19,6 +15,9 @@
 7. Trying things is safe: my chart file is never changed, one draft never affects another, and my drafts are there when I come back.
 
 ## Other rules
+- A conversation is held by the person's actual manager in the starting chart. People who have no manager there are listed first, for the director herself.
+- A budget belongs to the position, filled or not, and doesn't follow a person who moves.
+- A manager is overloaded with more than 8 actual reports, and a chain is long with more than 5 actual managers above a person. Both are options.
 - A chart may have several positions at the top, and a top position may be vacant. Staff with no filled position above them report to nobody.
 - Two rows with the same holder's name are two people. They're shown with the ids of their starting positions. In a move or a question, a title that several positions share has its id too. Case doesn't set two names or titles apart.
 - A budget is a number of at least 0, in whole cents, with no currency sign, thousands separator or decimal comma. A blank one is refused, and so is one like 260.000, whose dot may separate thousands.
@@ -29,7 +28,8 @@
 - A move that would change nothing is refused.
 - The groups of conversations go from the top of the starting chart down, so a manager hears their own news before passing any on.
 - Drafts are saved as their moves, in drafts.json, and those are made again on the chart at each start. If one no longer fits (an id is gone, a person's move would fall on someone else, or there'd be a loop), the program names it, stops, and leaves the file alone. Moves can still be undone after a restart, but what was undone before it can't be redone.
-- A saved person's move checks who holds its starting position, its destination and any successor's position, by name. A position that only takes over reports may have a new holder.
+- A saved person's move checks who holds its starting position, its destination and any successor's position, by name. A position that only takes over reports may have a new holder. A new hire with the same name in the same position passes for the old holder.
+- A saved position or team move takes whoever is there now, without a warning. Reports that a moved position has gained go up a level, unless the move named a position for them.
 - If a save fails, the screen says so and it's tried again. If it still fails at exit, the drafts are printed, and the exit code is 1.
 - Only one copy of the program can have a folder open.
 - Draft names must differ in more than case and punctuation, since they name the exported files. An export replaces the last one of that name, and isn't updated by later moves. It's refused if that file is the chart itself.
