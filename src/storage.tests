@@ -1,28 +1,10 @@
 // These tests run the whole program on a simulated machine.
-import extra/tui
 import server/scenarios {
-  HostProcess, becomes_true, power_loss, read_file, run_command, set_disk_fault, start_command,
-  wait, write_file,
+  becomes_true, power_loss, read_file, run_command, set_disk_fault, start_command, wait, write_file,
 }
 import ./driver { company, down, has_row }
 import ./main
-
-fn screen(program: HostProcess) -> Text {
-  var pane = tui.Pane.new(80, 24, 0)
-  _ = pane.push(program.terminal_output().bytes)
-  pane.frame(0).text()
-}
-
-fn press(program: HostProcess, keys: Str, expected: Str) {
-  program.type_text(keys)
-  expect becomes_true(1s, () => screen(program).contains(expected))
-}
-
-fn open_chart(options: Str = "") -> HostProcess {
-  program = start_command("chart.csv drafts {options}", has_terminal: true)
-  press(program, "", "Chief")
-  program
-}
+import ./running { open_chart, press, screen }
 
 test "drafts are there after the power fails" with scenarios {
   scenarios.run(main.main, autostart: false, () => {

@@ -1,0 +1,92 @@
+// What the whole program does when the chart has changed under its saved drafts.
+import server/scenarios { HostProcess, read_file, write_file }
+import ./driver { has_row, up }
+import ./main
+import ./running { example_chart, open_chart, press, quit, screen }
+
+const care_move = `{"move":"team","head":"care","boss":"fleet"}`
+
+const three_moves = care_move
+  + `,{"move":"person","from":{"id":"wh","holder":"Tom Brennan"},"to":{"id":"night"},`
+  + `"left_behind":{"led_by":{"id":"wh1","holder":"Luis Ortega"}}},`
+  + `{"move":"position","moved":"fleet1","boss":"wh"}`
+
+fn saved_draft(name: Str, moves: Str) -> Text { `{"name":"` + name + `","moves":[` + moves + "]}" }
+
+fn saved_file(drafts: [Text]) -> Text { `{"drafts":[` + drafts.join(",") + "]}" }
+
+const two_drafts: List<Text> = [
+  saved_draft("Draft 1", three_moves),
+  saved_draft("Draft 2", care_move),
+]
+
+fn open_two_drafts_on(chart: Str) -> HostProcess {
+  write_file("chart.csv", chart)
+  write_file("drafts/drafts.json", saved_file(two_drafts))
+  open_chart()
+}
+
+fn open_after_correcting_tom() -> HostProcess {
+  open_two_drafts_on(example_chart.replace("Tom Brennan", "Thomas Brennan"))
+}
+
+test "an outdated draft is listed, and the other opens" with scenarios {
+  scenarios.run(main.main, autostart: false, () => {
+    program = open_after_correcting_tom()
+    expect screen(program).starts_with("Draft 2")
+      and screen(program).contains("1 draft is outdated")
+    press(program, "3", "Daniel Weiss (Sales Director): 1 conversation")
+    expect screen(program)
+      .contains("Noor Haddad (Customer Care Lead): will report to Renée Dubois.")
+
+    press(program, "]4d", "The last draft that isn't outdated can't be deleted.")
+    expect screen(program).starts_with("Draft 2")
+    expect has_row(screen(program), "Draft 1 3 outdated")
+    press(program, up, "Move 2 doesn't fit the chart: wh is no longer held by Tom Brennan.")
+  })
+}
+
+test "an outdated draft can be renamed, and opens again once the chart fits" with scenarios {
+  scenarios.run(main.main, autostart: false, () => {
+    program = open_after_correcting_tom()
+    press(program, "u4{up}m\x15Plan A\r", "Moves in Plan A")
+    quit(program)
+
+    write_file("chart.csv", example_chart)
+    again = open_chart()
+    expect screen(again).starts_with("Plan A") and not screen(again).contains("outdated")
+    press(again, "4", "Moves in Plan A")
+    expect has_row(screen(again), "Plan A 3 9 0 1 0")
+      and has_row(screen(again), "Draft 2 0 0 1 1 1")
+  })
+}
+
+test "a copy of an outdated draft has the moves that still fit" with scenarios {
+  scenarios.run(main.main, autostart: false, () => {
+    program = open_after_correcting_tom()
+    press(program, "4{up}c", "2 moves were left out")
+    expect has_row(screen(program), "Draft 3 1 1 1 1 1")
+    expect has_row(screen(program), "Draft 1 3 outdated")
+    quit(program)
+    expect read_file("drafts/drafts.json")
+      == saved_file(two_drafts + [saved_draft("Draft 3", care_move)])
+  })
+}
+
+test "an empty draft is added if all of them are outdated" with scenarios {
+  scenarios.run(main.main, autostart: false, () => {
+    rows = example_chart.lines().filter(row => not row.starts_with("care"))
+    program = open_two_drafts_on(rows.join("\n"))
+    expect screen(program).starts_with("Draft 3") and screen(program).contains("24 people")
+    expect screen(program).contains("2 drafts are outdated")
+
+    press(program, "4", "None yet.")
+    for name in ["Draft 2", "Draft 1"] {
+      press(program, up, "Moves in {name}")
+      expect screen(program).contains("Move 1 doesn't fit the chart: no position has the id care.")
+    }
+
+    quit(program)
+    expect read_file("drafts/drafts.json") == saved_file(two_drafts + [saved_draft("Draft 3", "")])
+  })
+}
