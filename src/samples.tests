@@ -41,12 +41,14 @@ pub fn path_up(chart: Chart, position: Position) -> List<Position> {
   [boss] + path_up(chart, boss)
 }
 
-// The same chart with ids and names. Position 3 is p3, has the title T3, and is held by N3.
-pub fn org_of(chart: Chart) -> Org {
+// The same chart with ids and names. Position 3 is p3, has the title T3, and is held by N3,
+// or by M3 if it's in `renamed`.
+pub fn org_of(chart: Chart, renamed: [Position] = []) -> Org {
   var text = "id,title,reports_to,holder,budget\n"
   for at, holder in chart.holders {
     boss = if chart.boss(at) is some(above) { "p{above}" } else { "" }
-    text.add("p{at},T{at},{boss},{if holder is none { "" } else { "N{at}" }},{chart.budgets[at]}\n")
+    name = if renamed.has(at) { "M{at}" } else { "N{at}" }
+    text.add("p{at},T{at},{boss},{if holder is none { "" } else { name }},{chart.budgets[at]}\n")
   }
 
   Org.read(text)

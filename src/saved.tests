@@ -1,4 +1,4 @@
-import ./samples { MoveSeed, Seed, chart_from, move_from, org_of }
+import ./samples { MoveSeed, Seed, Small, chart_from, move_from, org_of }
 
 const limits = Limits { max_reports: 2, max_chain: 2 }
 const header = "id,title,reports_to,holder,budget\n"
@@ -23,6 +23,39 @@ test "drafts are the same after they're saved and read back" (
     else panic("there were two drafts")
   expect one.name == "One" and one.steps.is_empty()
   expect two.name == "Two" and two.steps == moved.steps and two.talks == moved.talks
+}
+
+// Next week's chart may lack positions, and have other reporting lines, vacancies and names.
+test "however the chart changes, each draft opens as it would alone, and keeps all its moves" (
+  first: Seed,
+  rest: [Seed; 11],
+  plans: [[MoveSeed; 4]; 3],
+  dropped: Small,
+  changes: List<(Small, Seed)>,
+  renamed: Small,
+) {
+  org = org_of(chart_from(first, rest))
+  var drafts = List<Draft>()
+  for index, seeds in plans {
+    var made = Draft.new("Plan {index}", org, limits)
+    for seed in seeds {
+      made.make(move_from(seed, org.start.size())) catch _ {}
+    }
+
+    drafts.push(made)
+  }
+
+  var later = copy rest.first_items(11 - dropped)
+  for (at, seed) in changes {
+    if at < later.size { later[at] = seed }
+  }
+
+  changed = org_of(chart_from(first, later), renamed: [renamed])
+  opened = decode(encode(org, drafts), changed, limits)
+  expect encode(changed, opened) == encode(org, drafts)
+  for at, made in drafts {
+    expect opened[at].steps == decode(encode(org, [made]), changed, limits)[0].steps
+  }
 }
 
 test "drafts survive new rows, titles and budgets, and a new order" {
