@@ -1,7 +1,6 @@
 # Notes
 
 ## Open questions about the spec
-- **Should one outdated draft keep the others closed?** Today it does. If a saved move no longer fits, even because a name was corrected in the chart, the program stops until the chart is put back or drafts.json is edited by hand. Nothing is lost, but it strains rule 7. It could instead open the rest, and keep that draft aside.
 - **What if drafts.json is changed from outside while the program is open,** as by a restored backup or a synced folder? Today the next save replaces it without a word, and if it was deleted, only a further change writes it again. It could instead stop saving, and say so.
 - **Is a holder called "Vacant" or "TBD" a vacancy?** Today it's a person, who is counted and given conversations to hold. Only a blank is a vacancy.
 
@@ -13,6 +12,7 @@
 5. Nobody ends up reporting to themselves, directly or through others.
 6. A move changes only what I asked for, and one that's refused changes nothing.
 7. Trying things is safe: my chart file is never changed, one draft never affects another, and my drafts are there when I come back.
+8. An outdated draft never keeps another closed, and loses no move unless I delete it.
 
 ## Other rules
 - A conversation is held by the person's actual manager in the starting chart. People who have no manager there are listed first, for the director herself.
@@ -27,7 +27,10 @@
 - If reports are handed to a position inside the same team, that position first moves up beside its old leader's.
 - A move that would change nothing is refused.
 - The groups of conversations go from the top of the starting chart down, so a manager hears their own news before passing any on.
-- Drafts are saved as their moves, in drafts.json, and those are made again on the chart at each start. If one no longer fits (an id is gone, a person's move would fall on someone else, or there'd be a loop), the program names it, stops, and leaves the file alone. Moves can still be undone after a restart, but what was undone before it can't be redone.
+- Drafts are saved as their moves, in drafts.json, and those are made again on the chart at each start. If one no longer fits (an id is gone, a person's move would fall on someone else, or there'd be a loop), its draft is outdated. Moves can still be undone after a restart, but what was undone before it can't be redone.
+- Selecting an outdated draft on page 4 makes it the open one, so a key always acts on the draft that the top line names. Pages 1 to 3 then only say why it's outdated. Page 4 counts all of its moves, and lists those that fit.
+- The empty draft that's added when all are outdated is saved like any other.
+- A drafts.json that can't be read at the start, has no drafts, or has two of one name stops the program, and is left alone.
 - A saved person's move checks who holds its starting position, its destination and any successor's position, by name. A position that only takes over reports may have a new holder. A new hire with the same name in the same position passes for the old holder.
 - A saved position or team move takes whoever is there now, without a warning. Reports that a moved position has gained go up a level, unless the move named a position for them.
 - If a save fails, the screen says so and it's tried again. If it still fails at exit, the drafts are printed, and the exit code is 1.

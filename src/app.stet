@@ -9,7 +9,7 @@ import ./org { Org }
 import ./wording
 
 // A line that's shown until the next key.
-pub type Notice = done(Text) | refused(Text)
+pub type Notice = done(Text) | warning(Text) | refused(Text)
 
 pub type Page = chart | flags | conversations | drafts
 
@@ -18,7 +18,8 @@ pub type Dialog = rename | delete | search | help
 pub type App {
   pub readonly org: Frozen<Org>,
   pub readonly drafts: List<Draft>,
-  pub readonly current: Size = 0,
+  // The open draft, which every key acts on. It may be outdated, if it was selected on page 4.
+  pub readonly current: Size,
   pub page: Page = :chart,
   // The selected row, on a page that's a list or in the search.
   pub row: Size = 0,
@@ -37,6 +38,8 @@ pub type App {
   pub save_problem: Text? = none,
 }
   claim @current < @drafts.size
+  // There's always a draft to work on.
+  claim @drafts.any(each => not each.is_outdated())
   // One draft never affects another: only the open one can change.
   claim every method except [delete_draft] {
     @drafts.size >= (old @drafts).size and every at in 0..(old @drafts).size {
@@ -58,8 +61,22 @@ pub type App {
     identical(@drafts.get(old @current), (old @drafts).get(old @current))
   }
 
+// Opens the first draft that isn't outdated, and adds an empty one if they all are.
 pub fn App.new(take org: Org, take drafts: List<Draft>) -> App {
-  App { cursor: drafts[0].outline.order[0], org: Frozen.of(org), drafts }
+  outdated = drafts.count(each => each.is_outdated())
+  current = drafts.find_where(each => not each.is_outdated()) else drafts.size
+  if current == drafts.size {
+    drafts.push(Draft.new(draft_names.unused(drafts), org, drafts[0].limits))
+  }
+
+  warning = "{outdated.with_noun("draft is", "drafts are")} outdated. Page 4 says why."
+  App {
+    current,
+    cursor: drafts[current].outline.order[0],
+    notice: if outdated > 0 { Notice.warning(warning) } else { none },
+    org: Frozen.of(org),
+    drafts,
+  }
 }
 
 pub fn App.draft(self) -> read Draft { @drafts[@current] }
@@ -205,9 +222,12 @@ fn App.make(edit self, move: Move) {
 
 pub fn App.undo(edit self) {
   claim @current == old @current
-  claim @draft().steps
-    == (old self).draft().steps.first_items(max((old self).draft().steps.size - 1, 0))
+  claim if not (old self).draft().is_outdated() {
+    @draft().steps
+      == (old self).draft().steps.first_items(max((old self).draft().steps.size - 1, 0))
+  }
 
+  if @draft().is_outdated() { return @refuse("An outdated draft's moves can't be undone.") }
   step = @drafts[@current].undo() else return @refuse("There's no move to undo.")
   @notice = :done("Undone: {wording.step(@org, step)}")
   @go_to(step.move.source())
@@ -215,9 +235,12 @@ pub fn App.undo(edit self) {
 
 pub fn App.redo(edit self) {
   claim @current == old @current
-  claim @draft().steps.map(step => step.move)
-    == (old self).draft().steps.map(step => step.move) + (old self).draft().undone.last_items(1)
+  claim if not (old self).draft().is_outdated() {
+    @draft().steps.map(step => step.move)
+      == (old self).draft().steps.map(step => step.move) + (old self).draft().undone.last_items(1)
+  }
 
+  if @draft().is_outdated() { return @refuse("An outdated draft's moves can't be redone.") }
   step = @drafts[@current].redo() else return @refuse("There's no move to redo.")
   @notice = :done("Redone: {wording.step(@org, step)}")
   @go_to(step.move.source())
@@ -236,8 +259,11 @@ pub fn App.switch_to(edit self, index: Size) {
   @go_to(@cursor)
 }
 
+// Skips the outdated drafts.
 pub fn App.switch_by(edit self, offset: Int) {
-  @switch_to((@current + offset).floor_mod(@drafts.size))
+  var at = (@current + offset).floor_mod(@drafts.size)
+  while @drafts[at].is_outdated() { at = (at + offset).floor_mod(@drafts.size) }
+  @switch_to(at)
 }
 
 pub fn App.add_draft(edit self, is_copy: Bool) {
@@ -245,9 +271,14 @@ pub fn App.add_draft(edit self, is_copy: Bool) {
   claim if is_copy { @draft().steps == (old self).draft().steps } else { @draft().steps.is_empty() }
 
   name = draft_names.unused(@drafts)
-  var added = if is_copy { copy @draft() } else { Draft.new(name, @org, @draft().limits) }
-  added.name = name
-  @drafts.push(added)
+  if is_copy and @draft().is_outdated() {
+    left_out = @draft().left_out().size.with_noun("move was", "moves were")
+    @notice = :warning("Copied to {name}. {left_out} left out.")
+  }
+
+  @drafts.push(
+    if is_copy { @draft().copy_as(name) } else { Draft.new(name, @org, @draft().limits) }
+  )
   @switch_to(@drafts.size - 1)
 }
 
@@ -260,16 +291,22 @@ pub fn App.rename(edit self) {
   @dialog = none
 }
 
+pub fn App.can_delete(self) -> Bool {
+  @draft().is_outdated() or @drafts.count(each => not each.is_outdated()) > 1
+}
+
 pub fn App.ask_to_delete(edit self) {
-  if @drafts.size == 1 {
+  if @can_delete() {
+    @open_dialog(:delete)
+  } else if @drafts.size == 1 {
     @refuse("The only draft can't be deleted.")
   } else {
-    @open_dialog(:delete)
+    @refuse("The last draft that isn't outdated can't be deleted.")
   }
 }
 
 pub fn App.delete_draft(edit self) {
-  require @drafts.size > 1
+  require @can_delete()
 
   claim identical(@drafts, (old @drafts).without(old @current))
 

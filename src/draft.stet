@@ -6,6 +6,7 @@ import ./lines { Position }
 import ./moves { Move }
 import ./org { Org }
 import ./outline { Outline }
+import ./saved { SavedMove }
 
 // A move that was made. `holders` has who was in each of its positions just before.
 pub data Step { move: Move, holders: List<(Position, Person?)> }
@@ -20,12 +21,18 @@ pub fn Step.holder(self, position: Position) -> Person? {
   holder
 }
 
+// The first saved move that no longer fits the chart and all those after it, and why it doesn't.
+pub data Misfit { moves: List<SavedMove>, reason: Text }
+
 // The large fields are frozen because the screen copies its state at every key.
 pub type Draft {
   pub name: Text,
   pub readonly start: Frozen<Chart>,
   pub readonly limits: Limits,
   pub readonly steps: List<Step>,
+  // A draft that has one is outdated. Its steps stop short of it, and its chart and the figures
+  // below are only there for a copy to start from.
+  pub readonly misfit: Misfit?,
   pub readonly undone: List<Move>,
   pub readonly chart: Frozen<Chart>,
   pub readonly outline: Frozen<Outline>,
@@ -51,6 +58,7 @@ pub spec fn chart_after(start: Chart, steps: [Step]) -> Chart? {
 pub fn Draft.new(name: Str, org: Org, limits: Limits) -> Draft {
   claim result.start == org.start and result.chart == org.start
   claim result.name == name and result.limits == limits and result.steps.is_empty()
+  claim not result.is_outdated()
 
   Draft.after(name, org, limits, [], org.start)
 }
@@ -62,6 +70,7 @@ pub fn Draft.after(
   limits: Limits,
   take steps: List<Step>,
   take chart: Chart,
+  take misfit: Misfit? = none,
 ) -> Draft {
   proved require identical(chart_after(org.start, steps), some(chart))
   proved require is_permutation(chart.holders, org.start.holders)
@@ -73,6 +82,7 @@ pub fn Draft.after(
     start: Frozen.of(org.start),
     limits,
     steps,
+    misfit,
     undone: [],
     flags: Frozen.of(flags.find_all(chart, outline, limits)),
     outline: Frozen.of(outline),
@@ -80,6 +90,18 @@ pub fn Draft.after(
     chart: Frozen.of(chart),
   }
 }
+
+pub fn Draft.is_outdated(self) -> Bool { @misfit is not none }
+
+// The saved moves that couldn't be made again.
+pub fn Draft.left_out(self) -> [SavedMove] {
+  if @misfit is some(misfit) { misfit.moves } else { [] }
+}
+
+pub fn Draft.move_count(self) -> Size { @steps.size + @left_out().size }
+
+// The copy has just the moves that fit, so it's never outdated.
+pub fn Draft.copy_as(self, name: Str) -> Draft { Draft { ..self, name, misfit: none } }
 
 fn Draft.show(edit self, take steps: List<Step>, take chart: Chart) {
   proved require identical(chart_after(@start, steps), some(chart))
@@ -94,6 +116,8 @@ fn Draft.show(edit self, take steps: List<Step>, take chart: Chart) {
 }
 
 pub fn Draft.make(edit self, move: Move) {
+  require not @is_outdated()
+
   claim fails == (moves.refusal(old @chart, move) is not none)
   claim if fails { identical(self, old self) }
   claim if succeeds {
@@ -110,6 +134,8 @@ pub fn Draft.make(edit self, move: Move) {
 
 // Takes back the last move and returns it. The rest are made again, so no old charts are kept.
 pub fn Draft.undo(edit self) -> Step? {
+  require not @is_outdated()
+
   claim result == (old @steps).last()
   claim if result is some(last) {
     old @steps == @steps + [last] and @undone == old @undone + [last.move]
@@ -131,6 +157,8 @@ pub fn Draft.undo(edit self) -> Step? {
 }
 
 pub fn Draft.redo(edit self) -> Step? {
+  require not @is_outdated()
+
   claim result?.move == (old @undone).last()
   claim if result is some(step) {
     @steps == old @steps + [step] and old @undone == @undone + [step.move]

@@ -24,7 +24,8 @@ pub fn show(edit app: App) {
 
   steps = app.draft().steps
   ui.panel("Moves in {app.draft().name}", height: :fill, () => {
-    if steps.is_empty() { return ui.label("None yet.", style: Style { dim: true }) }
+    explain_misfit(app.draft())
+    if app.draft().move_count() == 0 { return ui.label("None yet.", style: Style { dim: true }) }
     ui.scroll_list("moves", steps.size, follows_end: true, index => {
       ui.text("{index + 1}. {wording.step(app.org, steps[index])}")
     })
@@ -37,10 +38,28 @@ pub fn show(edit app: App) {
   if ui.is_pressed(:char('d'), help: "delete") { app.ask_to_delete() }
 }
 
+// Stands in for the other three pages.
+pub fn show_outdated(draft: Draft) {
+  ui.text("{draft.name} is outdated, so it has no chart, flags or conversations.")
+  explain_misfit(draft)
+  ui.text("Press ] for another draft, or 4 and then c to copy the moves that still fit.")
+  ui.spacer()
+}
+
+fn explain_misfit(draft: Draft) {
+  misfit = draft.misfit else return
+  ui.text(
+    "Move {draft.steps.size + 1} doesn't fit the chart: {misfit.reason.trim_suffix(".")}.",
+    style: Style { color: :yellow },
+  )
+}
+
 fn cell(draft: Draft, column: Size) -> Text {
   match column {
     0 => draft.name
-    1 => "{draft.steps.size}"
+    1 => "{draft.move_count()}"
+    2 if draft.is_outdated() => " outdated"
+    _ if draft.is_outdated() => ""
     2 => "{draft.talks.size}"
     else => "{draft.flags.count(flag => flag.kind == Kind.all[column - 3])}"
   }
@@ -57,7 +76,7 @@ pub fn rename_dialog(edit app: App) {
 pub fn delete_dialog(edit app: App) {
   ui.dialog("delete", "Delete the draft?", gap: 1, () => {
     ui.text(
-      "{app.draft().name} has {app.draft().steps.size.with_noun("move", "moves")}. This can't be undone."
+      "{app.draft().name} has {app.draft().move_count().with_noun("move", "moves")}. This can't be undone."
     )
     if ui.is_pressed(:char('y'), help: "delete") { app.delete_draft() }
     if ui.is_pressed(:escape, help: "keep") { app.dialog = none }

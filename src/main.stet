@@ -63,9 +63,14 @@ fn run(options: Options) -> ui.Ending {
     storage.reserve(folder) returned _ and chart_file == options.chart.path()
   }
 
-  // The screen opens on the drafts that were loaded.
+  // The screen opens on the drafts that were loaded, and has one more only if they're all outdated.
   claim before run_on_screen(state) {
-    any storage.load(_, _, _, _) returned loaded { identical(loaded.1, state.app.drafts) }
+    any storage.load(_, _, _, _) returned loaded {
+      identical(loaded.1, state.app.drafts)
+        or (loaded.1.all(each => each.is_outdated())
+          and state.app.drafts.size == loaded.1.size + 1
+          and identical(loaded.1[..], state.app.drafts[..loaded.1.size]))
+    }
   }
 
   org = read_chart(options.chart.path())

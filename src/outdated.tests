@@ -46,6 +46,36 @@ test "an outdated draft is listed, and the other opens" with scenarios {
   })
 }
 
+test "an outdated draft has no pages or export, and takes no move, undo or redo" with scenarios {
+  scenarios.run(main.main, autostart: false, () => {
+    program = open_after_correcting_tom()
+    press(program, "4{up}u", "An outdated draft's moves can't be undone.")
+    press(program, "r", "An outdated draft's moves can't be redone.")
+    for keys in ["\r", "t^", "2", "3"] {
+      press(program, keys, "Draft 1 is outdated, so it has no chart, flags or conversations.")
+      expect has_row(screen(program), "Draft 1 outdated")
+      expect has_row(screen(program), "1 Chart 2 Flags 3 Conversations 4 Drafts (2)")
+    }
+
+    press(program, "e", "Not exported: Draft 1 is outdated.")
+    press(program, "[", "Daniel Weiss")
+    quit(program)
+    expect read_file("drafts/conversations-draft-1.txt") is none
+    expect read_file("drafts/drafts.json") == saved_file(two_drafts)
+  })
+}
+
+test "an outdated draft's name is taken until it's deleted" with scenarios {
+  scenarios.run(main.main, autostart: false, () => {
+    program = open_after_correcting_tom()
+    press(program, "4m\x15draft 1\r", "already a draft called Draft 1.")
+    press(program, "\x15Other\r{up}d", "Draft 1 has 3 moves.")
+    press(program, "ym\x15Draft 1\r", "Moves in Draft 1")
+    quit(program)
+    expect read_file("drafts/drafts.json") == saved_file([saved_draft("Draft 1", care_move)])
+  })
+}
+
 test "an outdated draft can be renamed, and opens again once the chart fits" with scenarios {
   scenarios.run(main.main, autostart: false, () => {
     program = open_after_correcting_tom()

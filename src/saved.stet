@@ -2,7 +2,7 @@
 // the drafts survive edits to the chart file that don't touch those moves.
 import json { Json }
 import ./chart { Chart, Person }
-import ./draft { Draft, Step }
+import ./draft { Draft, Misfit, Step }
 import ./draft_names
 import ./flags { Limits }
 import ./lines { Position }
@@ -12,7 +12,7 @@ import ./outline { Outline }
 
 data File { drafts: List<SavedDraft> }
 data SavedDraft { name: Text, moves: List<SavedMove> }
-type SavedMove = person(PersonMove) | position(PositionMove) | team(TeamMove)
+pub type SavedMove = person(PersonMove) | position(PositionMove) | team(TeamMove)
 data PersonMove { from: Seat, to: Seat, left_behind: SavedLeftBehind }
 type SavedLeftBehind = stay | report_to(Text) | led_by(Seat)
 data PositionMove { moved: Text, boss: Text?, heir: Text? }
@@ -28,7 +28,7 @@ pub fn encode(org: Org, drafts: [Draft]) -> Text {
   json.encode(File {
     drafts: drafts.map(each => SavedDraft {
       name: each.name,
-      moves: each.steps.map(step => to_saved(org, step)),
+      moves: each.steps.map(step => to_saved(org, step)) + each.left_out(),
     }),
   })
 }
@@ -60,7 +60,7 @@ fn seat(org: Org, at: Position, holder: Person?) -> Seat {
   }
 }
 
-// Makes each draft's moves again, on the chart as it is now.
+// Makes each draft's moves again, on the chart as it is now, for as long as they fit.
 pub fn decode(bytes: [u8], org: Org, limits: Limits) -> List<Draft> {
   // No draft or move is skipped or altered, so the next save can't lose any of them.
   claim if succeeds {
@@ -90,7 +90,7 @@ pub fn decode(bytes: [u8], org: Org, limits: Limits) -> List<Draft> {
 }
 
 fn rebuild(org: Org, limits: Limits, kept: SavedDraft) -> Draft {
-  claim if succeeds { is_saved_as(org, result, kept) }
+  claim succeeds and is_saved_as(org, result, kept)
   claim Outline.of.calls.size <= 2
 
   var steps = List<Step>(), chart = copy org.start
@@ -98,7 +98,8 @@ fn rebuild(org: Org, limits: Limits, kept: SavedDraft) -> Draft {
     invariant steps.size == index and identical(draft.chart_after(org.start, steps), some(chart))
 
     step = replay(edit chart, org, move) catch e {
-      fail Problem { message: "move {index + 1} of {kept.name} doesn't fit the chart: {e.message}" }
+      misfit = Misfit { moves: kept.moves[index..], reason: e.message }
+      return Draft.after(kept.name, org, limits, steps, chart, misfit)
     }
 
     steps.push(step)
@@ -109,7 +110,8 @@ fn rebuild(org: Org, limits: Limits, kept: SavedDraft) -> Draft {
 
 spec fn is_saved_as(org: Org, made: Draft, kept: SavedDraft) -> Bool {
   made.name == kept.name
-    and made.steps.size == kept.moves.size
+    and made.steps.size <= kept.moves.size
+    and made.left_out() == kept.moves[made.steps.size..]
     and every at in 0..made.steps.size { to_saved(org, made.steps[at]) == kept.moves[at] }
 }
 
@@ -120,6 +122,8 @@ fn replay(edit onto: Chart, org: Org, kept: SavedMove) -> Step {
       and result == Step.of(old onto, result.move)
       and identical(moves.applied(old onto, result.move), some(onto))
   }
+
+  claim if fails { identical(onto, old onto) }
 
   move: Move = match kept {
     :person(person) => :person(

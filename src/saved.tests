@@ -72,12 +72,19 @@ fn refusal(chart_rows: Str, saved: Str = file) -> Text {
   "accepted"
 }
 
+// The number of the first move that doesn't fit, and why.
+fn first_misfit(chart_rows: Str, saved: Str = file) -> (Int, Text)? {
+  drafts = decode(saved, Org.read(header + chart_rows), limits)
+  (drafts[0].steps.size + 1, (try drafts[0].misfit).reason)
+}
+
 test "a move that no longer fits the chart is named" {
-  expect refusal(rows.replace("Bo", "Bea"))
-    == "move 1 of One doesn't fit the chart: b is no longer held by Bo"
-  expect refusal(rows.replace("Cook,a,", "Cook,a,Cy")).ends_with("c is no longer vacant")
-  expect refusal(rows.replace("d,Driver", "e,Driver")).ends_with("no position has the id d")
-  expect refusal(rows.replace("Driver,a", "Driver,b")).starts_with("move 2 of One doesn't fit")
+  expect first_misfit(rows) is none
+  expect first_misfit(rows.replace("Bo", "Bea")) == (1, "b is no longer held by Bo")
+  expect first_misfit(rows.replace("Cook,a,", "Cook,a,Cy")) == (1, "c is no longer vacant")
+  expect first_misfit(rows.replace("d,Driver", "e,Driver")) == (2, "no position has the id d")
+  expect first_misfit(rows.replace("Driver,a", "Driver,b"))
+    == (2, "A team can't report to a position inside it.")
 }
 
 // Bo becomes the cook, and Di steps in as the clerk.
@@ -86,9 +93,9 @@ const with_successor = `{"drafts":[{"name":"One","moves":[{"move":"person",`
   + `"left_behind":{"led_by":{"id":"d","holder":"Di"}}}]}]}`
 
 test "someone who has been hired since doesn't become a successor" {
-  expect refusal(rows, with_successor) == "accepted"
-  expect refusal(rows.replace("Di", each("Dot", "")), with_successor)
-    == "move 1 of One doesn't fit the chart: d is no longer held by Di"
+  expect first_misfit(rows, with_successor) is none
+  expect first_misfit(rows.replace("Di", each("Dot", "")), with_successor)
+    == (1, "d is no longer held by Di")
 }
 
 test "a damaged file is refused" {

@@ -108,6 +108,8 @@ pub fn Storage.export(self, app: App) -> Path {
   // The chart may be in the folder too, under any name.
   claim before io.save(file, _, _) { io.is_same_file(file, @chart_file) returned false }
 
+  if app.draft().is_outdated() { fail Problem { message: "{app.draft().name} is outdated." } }
+
   file = @export_file(app.draft().name)
   is_chart = io.is_same_file(file, @chart_file) catch e { fail Problem { message: "{e}" } }
   if is_chart {

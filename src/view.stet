@@ -22,6 +22,8 @@ pub fn show(edit app: App) {
   heading(app)
   tabs(edit app)
   match app.page {
+    :chart | :flags | :conversations if app.draft().is_outdated() =>
+      drafts_page.show_outdated(app.draft())
     :chart => chart_page.show(edit app)
     :flags => list_pages.show_flags(edit app)
     :conversations => list_pages.show_conversations(edit app)
@@ -52,9 +54,10 @@ fn heading(app: App) {
   draft = app.draft()
   heads = draft.chart.head_count()
   budget = wording.money(draft.chart.total_budget())
+  totals = "{wording.people(heads)} · {draft.chart.size() - heads} vacant · budget {budget}"
   ui.row(gap: 2, () => {
     ui.label(draft.name, style: Style { bold: true }, width: :fill)
-    ui.label("{wording.people(heads)} · {draft.chart.size() - heads} vacant · budget {budget}")
+    ui.label(if draft.is_outdated() { "outdated" } else { totals })
   })
 }
 
@@ -80,6 +83,8 @@ fn tabs(edit app: App) {
 fn tab_title(app: App, page: Page) -> Text {
   match page {
     :chart => "Chart"
+    :flags if app.draft().is_outdated() => "Flags"
+    :conversations if app.draft().is_outdated() => "Conversations"
     :flags => "Flags ({app.draft().flags.size})"
     :conversations => "Conversations ({app.draft().talks.size})"
     :drafts => "Drafts ({app.drafts.size})"
@@ -90,6 +95,7 @@ fn status(app: App) {
   if app.save_problem is some(problem) { ui.label(problem, style: alarm) }
   match app.notice {
     some(:done(text)) => ui.text(text, style: Style { color: :green })
+    some(:warning(text)) => ui.text(text, style: Style { color: :yellow })
     some(:refused(text)) => ui.text(text, style: alarm)
     none => {
       prompt = if app.question is some(question) { move_prompts.prompt(app, question) } else { "" }
