@@ -159,42 +159,75 @@ pub fn Model.details(self, start: Model, at: Size) -> List<Text> {
   lines
 }
 
-// A draft keeps every chart that it has passed through, the starting one first.
-pub data ModelDraft { charts: List<Model>, undone: List<Model> = [] }
+// The people who change position between two charts.
+fn movers(before: Model, after: Model) -> List<Size> {
+  before.positions()
+    .filter(at => before.holders[at] != after.holders[at])
+    .filter_map(at => before.holders[at])
+}
 
-pub fn ModelDraft.now(self) -> Model { @charts[@charts.size - 1] }
+// A chart that a draft has passed through, and whose names were changed when it got there.
+pub data Stage { chart: Model, renamed: List<Size> = [] }
 
-pub data ModelDrafts { all: List<ModelDraft>, open: Size = 0 }
+// A draft keeps every stage, the starting one first.
+pub data ModelDraft { stages: List<Stage>, undone: List<Stage> = [] }
+
+pub fn ModelDraft.now(self) -> Model { @stages[@stages.size - 1].chart }
+
+// `renamed` has the people whose names in the chart file aren't the ones that they began with.
+pub data ModelDrafts { all: List<ModelDraft>, open: Size = 0, renamed: List<Size> = [] }
+
+// The draft as far as its first move of someone whose name has changed since.
+pub fn ModelDrafts.part_that_fits(self, draft: ModelDraft) -> ModelDraft {
+  for number in 1..draft.stages.size {
+    stage = draft.stages[number]
+    moved = movers(draft.stages[number - 1].chart, stage.chart)
+    if moved.any(person => stage.renamed.has(person) != @renamed.has(person)) {
+      return ModelDraft { stages: draft.stages[..number] }
+    }
+  }
+
+  draft
+}
+
+// The places of the drafts that aren't outdated.
+pub fn ModelDrafts.usable(self) -> List<Size> {
+  List.filled_by(@all.size, at => Size(at)).filter(at => @part_that_fits(@all[at]) == @all[at])
+}
 
 pub type Action = move(Wish) | undo | redo | next | previous | add | duplicate | delete | restart
 
 pub fn ModelDrafts.act(edit self, action: Action) {
   var draft = copy @all[@open]
+  usable = @usable()
+  empty = ModelDraft { stages: [draft.stages[0]] }
   match action {
+    :move(_) | :undo | :redo if not usable.has(@open) => {}
     :move(wish) => if draft.now().after(wish) is some(next) {
-      @all[@open] = ModelDraft { charts: draft.charts + [next] }
+      @all[@open] = ModelDraft { stages: draft.stages + [Stage { chart: next, renamed: @renamed }] }
     }
-    :undo => if draft.charts.size > 1 {
-      draft.undone.push(draft.charts.remove(draft.charts.size - 1))
+    :undo => if draft.stages.size > 1 {
+      draft.undone.push(draft.stages.remove(draft.stages.size - 1))
       @all[@open] = draft
     }
     :redo => if draft.undone.pop() is some(next) {
-      draft.charts.push(next)
+      draft.stages.push(next)
       @all[@open] = draft
     }
-    :next => @open = (@open + 1) % @all.size
-    :previous => @open = (@open + @all.size - 1) % @all.size
+    :next => @open = usable.first_where(at => at > @open) else usable[0]
+    :previous => @open = usable.last_where(at => at < @open) else usable[usable.size - 1]
     :add | :duplicate => {
-      @all.push(if action is :add { ModelDraft { charts: [draft.charts[0]] } } else { draft })
+      @all.push(if action is :add { empty } else { @part_that_fits(draft) })
       @open = @all.size - 1
     }
-    :delete => if @all.size > 1 {
+    :delete => if usable != [@open] {
       _ = @all.remove(@open)
       @open = min(@open, @all.size - 1)
     }
     :restart => {
       for edit each in @all { each.undone.clear() }
-      @open = 0
+      if usable.is_empty() { @all.push(empty) }
+      @open = @usable()[0]
     }
   }
 }

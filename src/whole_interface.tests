@@ -1,10 +1,11 @@
 // Types generated moves, and compares what the user then reads with the plain model.
 import ./app { App }
 import ./chart { Chart }
-import ./driver { Driver, escape, limits }
-import ./model { Action, Model, ModelDraft, ModelDrafts, Wish }
+import ./driver { Driver, down, escape, has_row, limits }
+import ./model { Action, Model, ModelDraft, ModelDrafts, Stage, Wish }
+import ./org { Org }
 import ./report
-import ./samples { Seed, chart_from, org_of }
+import ./samples { Seed, Small, chart_from, org_of }
 import ./saved
 
 // There's a position for every number that a Wish can hold.
@@ -106,8 +107,10 @@ test "typed moves give the model's chart, details, flags and conversations" (
 
 fn act(edit driver: Driver, now: Model, action: Action) {
   keys = match action {
+    // It has no chart to point at, so this just tries the keys.
+    :move(_) if driver.app.draft().is_outdated() => "1t^o^1p{down}\r1"
     :move(wish) => return type_move(edit driver, now, wish)
-    :restart => return restart(edit driver)
+    :restart => return restart(edit driver, driver.app.org)
     :undo => "u"
     :redo => "r"
     :next => "]"
@@ -120,10 +123,9 @@ fn act(edit driver: Driver, now: Model, action: Action) {
   _ = driver.press(keys)
 }
 
-fn restart(edit driver: Driver) {
-  org = driver.app.org
+fn restart(edit driver: Driver, org: Org) {
   names = driver.app.drafts.map(draft => draft.name)
-  drafts = saved.decode(saved.encode(org, driver.app.drafts), org, limits)
+  drafts = saved.decode(saved.encode(driver.app.org, driver.app.drafts), org, limits)
   expect drafts.map(draft => draft.name) == names
   driver.app = App.new(org, drafts)
 }
@@ -135,16 +137,61 @@ test "every draft matches the model's through undos, copies, deletions and resta
 ) {
   chart = chart_from(seeds[0], seeds[1..])
   start = model_of(chart)
-  var driver = open(chart), expected = ModelDrafts { all: [ModelDraft { charts: [start] }] }
+  var driver = open(chart)
+  var expected = ModelDrafts { all: [ModelDraft { stages: [Stage { chart: start }] }] }
   for (wish, first, second) in rounds {
     for action in [Action.move(wish), first, second] {
       act(edit driver, expected.all[expected.open].now(), action)
       expected.act(action)
       expect driver.app.current == expected.open
       expect driver.app.drafts.map(draft => (model_of(draft.chart), draft.steps.size + 1))
-        == expected.all.map(draft => (draft.now(), draft.charts.size))
+        == expected.all.map(draft => (draft.now(), draft.stages.size))
     }
   }
 
   check_pages(edit driver, start, expected.all[expected.open].now())
+}
+
+// Checks which drafts are outdated and from which move, and that the screen names the open one.
+fn check_drafts(edit driver: Driver, expected: ModelDrafts) {
+  expect driver.app.current == expected.open and driver.app.drafts.size == expected.all.size
+  screen = driver.press("4")
+  expect screen.starts_with(driver.app.draft().name + " ")
+  for at, draft in driver.app.drafts {
+    (moves, fitting) = (expected.all[at].stages.size - 1, expected.part_that_fits(expected.all[at]))
+    expect model_of(draft.chart) == fitting.now() and draft.move_count() == moves
+
+    is_outdated = not expected.usable().has(at)
+    expect has_row(screen, "{draft.name} {moves} outdated") == is_outdated
+    if at == expected.open {
+      expect screen.contains("Move {fitting.stages.size} doesn't fit") == is_outdated
+    }
+  }
+}
+
+// Each round has a move, a restart on a chart with other names, and two actions on any draft.
+test "outdated drafts match the model's, as names in the chart are changed and put back" (
+  seeds: Seeds,
+  rounds: [(Wish, [Small; 3], Small, [Action; 2]); 6],
+) {
+  chart = chart_from(seeds[0], seeds[1..])
+  var driver = open(chart)
+  var expected = ModelDrafts { all: [ModelDraft { stages: [Stage { chart: model_of(chart) }] }] }
+  for (wish, renamed, selected, actions) in rounds {
+    act(edit driver, expected.all[expected.open].now(), :move(wish))
+    expected.act(:move(wish))
+
+    expected.renamed = renamed.map(person => Size(person))
+    restart(edit driver, org_of(chart, expected.renamed))
+    expected.act(:restart)
+    check_drafts(edit driver, expected)
+
+    expected.open = selected % expected.all.size
+    _ = driver.press("4\x1b[H" + down.repeat(expected.open))
+    for action in actions {
+      act(edit driver, expected.all[expected.open].now(), action)
+      expected.act(action)
+      check_drafts(edit driver, expected)
+    }
+  }
 }
