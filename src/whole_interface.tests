@@ -169,17 +169,20 @@ fn check_drafts(edit driver: Driver, expected: ModelDrafts) {
   }
 }
 
-// Each round has a move, a restart on a chart with other names, and two actions on any draft.
+// Each round makes a move in a new draft or a copy, restarts with other names, and acts on any
+// draft.
 test "outdated drafts match the model's, as names in the chart are changed and put back" (
   seeds: Seeds,
-  rounds: [(Wish, [Small; 3], Small, [Action; 2]); 6],
+  rounds: [(Bool, Wish, [Small; 3], Small, [Action; 2]); 6],
 ) {
   chart = chart_from(seeds[0], seeds[1..])
   var driver = open(chart)
   var expected = ModelDrafts { all: [ModelDraft { stages: [Stage { chart: model_of(chart) }] }] }
-  for (wish, renamed, selected, actions) in rounds {
-    act(edit driver, expected.all[expected.open].now(), :move(wish))
-    expected.act(:move(wish))
+  for (is_copy, wish, renamed, selected, actions) in rounds {
+    for action in [if is_copy { Action.duplicate } else { Action.add }, :move(wish)] {
+      act(edit driver, expected.all[expected.open].now(), action)
+      expected.act(action)
+    }
 
     expected.renamed = renamed.map(person => Size(person))
     restart(edit driver, org_of(chart, expected.renamed))
