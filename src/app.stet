@@ -46,7 +46,15 @@ pub type App {
       at == old @current or identical(@drafts[at], (old @drafts)[at])
     }
   }
-  // Nor does the open one change while the user looks around, begins a move or cancels it.
+  // An outdated draft keeps all its moves until it's deleted, even while it's the open one.
+  claim every method except [delete_draft] {
+    every at, was in old @drafts {
+      if was.is_outdated() {
+        at < @drafts.size and @drafts[at].steps == was.steps and @drafts[at].misfit == was.misfit
+      }
+    }
+  }
+  // The open draft doesn't change while the user looks around, begins a move or cancels it.
   claim every method except [
     pick,
     pick_top,
@@ -63,6 +71,8 @@ pub type App {
 
 // Opens the first draft that isn't outdated, and adds an empty one if they all are.
 pub fn App.new(take org: Org, take drafts: List<Draft>) -> App {
+  claim result.drafts.find_where(each => not each.is_outdated()) == result.current
+
   outdated = drafts.count(each => each.is_outdated())
   current = drafts.find_where(each => not each.is_outdated()) else drafts.size
   if current == drafts.size {
@@ -261,6 +271,8 @@ pub fn App.switch_to(edit self, index: Size) {
 
 // Skips the outdated drafts.
 pub fn App.switch_by(edit self, offset: Int) {
+  claim not @draft().is_outdated()
+
   var at = (@current + offset).floor_mod(@drafts.size)
   while @drafts[at].is_outdated() { at = (at + offset).floor_mod(@drafts.size) }
   @switch_to(at)
@@ -269,6 +281,7 @@ pub fn App.switch_by(edit self, offset: Int) {
 pub fn App.add_draft(edit self, is_copy: Bool) {
   claim @drafts.size == (old @drafts).size + 1 and @current == (old @drafts).size
   claim if is_copy { @draft().steps == (old self).draft().steps } else { @draft().steps.is_empty() }
+  claim not @draft().is_outdated()
 
   name = draft_names.unused(@drafts)
   if is_copy and @draft().is_outdated() {

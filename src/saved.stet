@@ -69,6 +69,11 @@ pub fn decode(bytes: [u8], org: Org, limits: Limits) -> List<Draft> {
       and every at in 0..result.size { is_saved_as(org, result[at], saved.drafts[at]) }
   }
 
+  // Whatever the chart is, only the file itself can keep the drafts closed.
+  claim if json.decode_saved<File>(bytes) returns saved and not saved.drafts.is_empty() {
+    succeeds or draft_names.objection returned some(_)
+  }
+
   // The figures cover the whole chart, so they're worked out for each draft, and not each move.
   claim if succeeds { Outline.of.calls.size <= 2 * result.size }
 
@@ -91,6 +96,7 @@ pub fn decode(bytes: [u8], org: Org, limits: Limits) -> List<Draft> {
 
 fn rebuild(org: Org, limits: Limits, kept: SavedDraft) -> Draft {
   claim succeeds and is_saved_as(org, result, kept)
+  claim result.is_outdated() == replay failed _
   claim Outline.of.calls.size <= 2
 
   var steps = List<Step>(), chart = copy org.start

@@ -104,6 +104,7 @@ pub fn Storage.export(self, app: App) -> Path {
   }
 
   claim if succeeds { io.save returned _ }
+  claim if app.draft().is_outdated() { io.save never called }
 
   // The chart may be in the folder too, under any name.
   claim before io.save(file, _, _) { io.is_same_file(file, @chart_file) returned false }
