@@ -1,7 +1,6 @@
 # Notes
 
 ## Open questions about the spec
-- **What if drafts.json is changed from outside while the program is open,** as by a restored backup or a synced folder? Today the next save replaces it without a word, and if it was deleted, only a further change writes it again. It could instead stop saving, and say so.
 - **Is a holder called "Vacant" or "TBD" a vacancy?** Today it's a person, who is counted and given conversations to hold. Only a blank is a vacancy.
 
 ## Rules that must always hold
@@ -13,6 +12,7 @@
 6. A move changes only what I asked for, and one that's refused changes nothing.
 7. Trying things is safe: my chart file is never changed, one draft never affects another, and my drafts are there when I come back.
 8. An outdated draft never keeps another closed, and loses no move unless I delete it.
+9. A save never destroys drafts that were put there from outside.
 
 ## Other rules
 - A conversation is held by the person's actual manager in the starting chart. People who have no manager there are listed first, for the director herself.
@@ -34,5 +34,8 @@
 - A saved person's move checks who holds its starting position, its destination and any successor's position, by name. A position that only takes over reports may have a new holder. A new hire with the same name in the same position passes for the old holder.
 - A saved position or team move takes whoever is there now, without a warning. Reports that a moved position has gained go up a level, unless the move named a position for them.
 - If a save fails, the screen says so and it's tried again. If it still fails at exit, the drafts are printed, and the exit code is 1.
-- Only one copy of the program can have a folder open.
+- The name of the latest kept file stays on the screen until the program is closed. Standard error names only a file that was kept on quitting.
+- A save also fails if drafts.json can't be read, has become a link to the chart, or changes again during that save.
+- If the whole folder has gone, a save makes it again. In a new folder, nothing is written until something changes.
+- Only one copy of the program can have a folder open. That no longer holds once the folder has been deleted under it, and then each copy takes the other's saves for outside changes.
 - Draft names must differ in more than case and punctuation, since they name the exported files. An export replaces the last one of that name, and isn't updated by later moves. It's refused if that file is the chart itself.

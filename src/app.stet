@@ -36,6 +36,8 @@ pub type App {
   pub notice: Notice? = none,
   // Shown for as long as the drafts can't be saved.
   pub save_problem: Text? = none,
+  // Names the latest file that was kept. It stays, since a quick key would clear a notice unread.
+  pub outside_change: Text? = none,
 }
   claim @current < @drafts.size
   // There's always a draft to work on.

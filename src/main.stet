@@ -97,9 +97,16 @@ fn run(options: Options) -> ui.Ending {
 
 fn save_at_exit(edit state: State) {
   state.storage.save_changes(state.app) catch e {
+    report_kept_file(edit state.storage)
     Console.print(saved.encode(state.app.org, state.app.drafts))
     fail Problem { message: "can't save the drafts, so they're printed above: {e}" }
   }
+
+  report_kept_file(edit state.storage)
+}
+
+fn report_kept_file(edit from: Storage) {
+  if from.take_news() is some(news) { Log.line("reorg: {system.unquoted_line(news)}") }
 }
 
 fn main() -> u8 {

@@ -1,6 +1,10 @@
 // What the whole program does when drafts.json is changed or deleted while it's open.
+import file_details
+import io
+import sim
 import server/scenarios {
-  HostProcess, becomes_true, read_file, read_file_bytes, remove_file, wait, write_file,
+  main_host, HostProcess, becomes_true, read_file, read_file_bytes, remove_file, start_command,
+  wait, write_file,
 }
 import ./driver { down }
 import ./main
@@ -93,5 +97,147 @@ test "whatever is done to the file, no version of it is lost" (rounds: [(Meddlin
       backups.push(read_file_bytes(file) else panic("the drafts are in the folder"))
       expect backups[backups.size - 1].contains("Draft {count}")
     }
+  })
+}
+
+test "a file that was only read isn't kept or rewritten, however it's laid out" with scenarios {
+  scenarios.run(main.main, autostart: false, () => {
+    spaced = restored.replace(":", ": ") + "\n"
+    write_file("chart.csv", example_chart)
+    write_file(file, spaced)
+    quit(open_chart())
+    expect read_file(file) == spaced
+
+    program = open_chart()
+    press(program, "4n", "Drafts (2)")
+    quit(program)
+    expect kept(1) is none and program.stderr() == ""
+  })
+}
+
+test "a file that appears in a new folder is kept too" with scenarios {
+  scenarios.run(main.main, autostart: false, () => {
+    write_file("chart.csv", example_chart)
+    program = open_chart()
+    write_file(file, restored)
+    quit(program)
+    expect kept(1) == restored and read_file(file) == no_moves
+  })
+}
+
+test "a file that can't be kept isn't replaced until it can be" with scenarios {
+  scenarios.run(main.main, autostart: false, () => {
+    program = open_and_save_a_move()
+    write_file(file, restored)
+    main_host().edit_disk(disk => disk.denied = ["drafts/drafts-outside-1.json"])
+    press(program, "u", "Not saved")
+    wait(1s)
+    expect read_file(file) == restored
+
+    if each(true, false) {
+      main_host().edit_disk(disk => disk.denied = [])
+      press(program, "", "drafts-outside-1.json.")
+      expect not screen(program).contains("Not saved")
+      expect kept(1) == restored and read_file(file) == no_moves
+    } else {
+      program.type_text("q")
+      expect program.wait_for_exit(1s) == 1 and program.terminal_output().contains(no_moves)
+      expect read_file(file) == restored
+    }
+  })
+}
+
+test "a save that keeps failing keeps the file once, and names it" with scenarios {
+  scenarios.run(main.main, autostart: false, () => {
+    program = open_and_save_a_move()
+    write_file(file, "junk")
+    main_host().edit_disk(disk => disk.max_file_size = 10)
+    if each(true, false) {
+      press(program, "u", "Not saved")
+      wait(1s)
+      expect screen(program).contains("drafts-outside-1.json")
+    } else {
+      program.type_text("q")
+      expect program.wait_for_exit(1s) == 1 and program.stderr().contains("drafts-outside-1.json")
+    }
+
+    expect kept(1) == "junk" and kept(2) is none and read_file(file) == "junk"
+  })
+}
+
+test "a save that failed at any step isn't taken for an outside change" with scenarios {
+  scenarios.run(main.main, autostart: false, () => {
+    program = open_and_save_a_move()
+    step = each(0..12)
+    main_host().edit_disk(disk => disk.failing_changes = [step])
+    program.type_text("u")
+    wait(1s)
+    main_host().edit_disk(disk => disk.failing_changes = [])
+    quit(program)
+    expect read_file(file) == no_moves and kept(1) is none
+  })
+}
+
+test "a crash or a failing disk during a save doesn't lose a restored file" with scenarios {
+  scenarios.run(main.main, autostart: false, () => {
+    program = open_and_save_a_move()
+    write_file(file, restored)
+    simulate(() => {
+      program.type_text("u")
+      wait(1s)
+    })
+
+    expect restored == read_file(file) or restored == kept(1)
+  })
+}
+
+// Once the new drafts have been written out, there's one last look and then a rename. A change
+// between those two can't be seen.
+test "a second restore that comes while the first is being kept is kept too" with scenarios {
+  scenarios.run(main.main, autostart: false, () => {
+    program = open_and_save_a_move()
+    write_file(file, "first")
+    operation = each(1..=30)
+    (_, was_in_time) = sim.pause_at_file_operation(
+      operation,
+      1m,
+      () => {
+        program.type_text("u")
+        wait(1s)
+      },
+      _ => {
+        is_written = main_host().edit_disk(disk => disk.files.any((_, bytes) => bytes == no_moves))
+        write_file(file, "second")
+        not is_written
+      },
+    )
+
+    quit(program)
+    expect read_file(file) == no_moves
+    if was_in_time == true { expect kept(1) == "second" or kept(2) == "second" }
+    if operation == 1 { expect was_in_time == true }
+    if operation == 30 { expect was_in_time != true }  // So no operation was left out.
+  })
+}
+
+test "the folder is made again if it was deleted" with scenarios {
+  scenarios.run(main.main, autostart: false, () => {
+    program = open_and_save_a_move()
+    main_host().run_function(() => io.remove_tree("drafts") catch e { panic("{e}") })
+    expect read_file(file) is none
+    quit(program)
+    expect read_file(file) == one_move
+  })
+}
+
+test "a file that has become a link to the chart isn't replaced" with scenarios {
+  scenarios.run(main.main, autostart: false, () => {
+    write_file("drafts/chart.csv", example_chart)
+    program = start_command("drafts/chart.csv drafts", has_terminal: true)
+    press(program, "", "Team budget")
+    main_host()
+      .run_function(() => file_details.make_symlink("chart.csv", file) catch e { panic("{e}") })
+    press(program, "4n", "Not saved")
+    expect read_file("drafts/chart.csv") == example_chart
   })
 }

@@ -1,4 +1,5 @@
 // The folder that holds the drafts and the exported conversation lists.
+import file_changes { Snapshot }
 import io
 import extra/term_ui as ui
 import ./app { App }
@@ -11,8 +12,16 @@ import ./saved
 
 const save_interval = 200ms
 
-// `on_disk` is the drafts as they were last read or written.
-pub type Storage { chart_file: Path, folder: Path, on_disk: Text }
+pub type Storage {
+  chart_file: Path,
+  folder: Path,
+  // The drafts as they were last read or written.
+  on_disk: Text,
+  // The file's exact bytes at that time, or none if there was no file. After a save that failed, it
+  // may hold either what that found or what it tried to write. Anything else came from outside.
+  known: List<List<u8>?>,
+  newly_kept: Text? = none,
+}
 
 fn drafts_file(folder: Path) -> Path { "{folder}/drafts.json" }
 
@@ -51,29 +60,65 @@ pub fn load(chart_file: Path, folder: Path, org: Org, limits: Limits) -> (Storag
     [Draft.new("Draft 1", org, limits)]
   }
 
-  (Storage { chart_file, folder, on_disk: saved.encode(org, drafts) }, drafts)
+  (Storage { chart_file, folder, on_disk: saved.encode(org, drafts), known: [contents] }, drafts)
 }
 
+// Saves the drafts if they've changed, or if the file has.
 pub fn Storage.save_changes(edit self, app: App) {
-  claim never uses files except [io.save]
-  claim before io.save(file, text, is_durable) {
-    file == drafts_file(old @folder) and text == saved.encode(app.org, app.drafts) and is_durable
+  claim never uses files except [
+    files.read,
+    io.make_folders,
+    io.save_new,
+    Snapshot.replace_if_unchanged,
+  ]
+  claim before Snapshot.replace_if_unchanged(_, file, text, _) {
+    file == drafts_file(old @folder) and text == saved.encode(app.org, app.drafts)
   }
 
   // It skips the save only if these very drafts are known to be on the disk.
   claim if succeeds {
-    io.save returned _ or old @on_disk == saved.encode(app.org, app.drafts)
+    Snapshot.replace_if_unchanged returned _ or old @on_disk == saved.encode(app.org, app.drafts)
   }
 
   claim @on_disk == if succeeds { saved.encode(app.org, app.drafts) } else { "" }
 
+  // A save that fails may still have replaced the file, so the next one can't be skipped.
+  last_saved = replace(edit @on_disk, "")
   text = saved.encode(app.org, app.drafts)
-  if text == @on_disk { return }
+  file = drafts_file(@folder)
+  found = file_changes.snapshot(file)
+  is_known = @known.has(found.bytes)
+  if text != last_saved or not is_known {
+    match found.bytes {
+      none => io.make_folders(@folder)
+      some(bytes) => if not is_known { @keep(bytes) }
+    }
 
-  // A save that fails may still have replaced the file.
-  @on_disk = ""
-  io.save(drafts_file(@folder), text)
+    @known = [found.bytes, copy text.bytes]
+    found.replace_if_unchanged(file, text)
+    @known = [copy text.bytes]
+  }
+
   @on_disk = text
+}
+
+// Keeps what was put in the drafts file from outside, under the first name that's free.
+fn Storage.keep(edit self, bytes: [u8]) {
+  // If the file has become a link to the chart, it can't be replaced at all.
+  file = drafts_file(@folder)
+  if io.is_same_file(file, @chart_file) { fail io.error(file, :denied) }
+
+  var number = 1
+  while io.exists("{@folder}/{kept_name(number)}") { number += 1 }
+  io.save_new("{@folder}/{kept_name(number)}", bytes)
+  @newly_kept = kept_name(number)
+}
+
+fn kept_name(number: Int) -> Text { "drafts-outside-{number}.json" }
+
+// What to tell the user, if the last save kept a file. It may have, even if it failed.
+pub fn Storage.take_news(edit self) -> Text? {
+  "drafts.json was changed from outside, and is kept as {try @newly_kept.take()}."
 }
 
 // Runs as part of the view. Work goes on after a failure, and the save is tried again.
@@ -81,6 +126,7 @@ pub fn Storage.autosave(edit self, edit app: App) {
   if saved.encode(app.org, app.drafts) != @on_disk and ui.every("save", save_interval) {
     app.save_problem = none
     @save_changes(app) catch e { app.save_problem = "Not saved: {e}" }
+    if @take_news() is some(news) { app.outside_change = news }
   }
 }
 

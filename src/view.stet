@@ -11,6 +11,7 @@ import ./search
 import ./wording
 
 const alarm = Style { color: :red, bold: true }
+const warning = Style { color: :yellow }
 
 // This runs several times for each key, so it changes the state only inside a handler.
 pub fn show(edit app: App) {
@@ -93,9 +94,10 @@ fn tab_title(app: App, page: Page) -> Text {
 
 fn status(app: App) {
   if app.save_problem is some(problem) { ui.label(problem, style: alarm) }
+  if app.outside_change is some(news) { ui.text(news, style: warning) }
   match app.notice {
     some(:done(text)) => ui.text(text, style: Style { color: :green })
-    some(:warning(text)) => ui.text(text, style: Style { color: :yellow })
+    some(:warning(text)) => ui.text(text, style: warning)
     some(:refused(text)) => ui.text(text, style: alarm)
     none => {
       prompt = if app.question is some(question) { move_prompts.prompt(app, question) } else { "" }
