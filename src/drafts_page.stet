@@ -78,6 +78,8 @@ pub fn delete_dialog(edit app: App) {
     ui.text(
       "{app.draft().name} has {app.draft().move_count().with_noun("move", "moves")}. This can't be undone."
     )
+
+    // allow(slow-guard): it counts the drafts once for each deletion.
     if ui.is_pressed(:char('y'), help: "delete") { app.delete_draft() }
     if ui.is_pressed(:escape, help: "keep") { app.dialog = none }
     ui.key_help()

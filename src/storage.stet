@@ -46,6 +46,15 @@ pub fn load(chart_file: Path, folder: Path, org: Org, limits: Limits) -> (Storag
     result.0.chart_file == chart_file and result.0.folder == folder
   }
 
+  // A save may replace only the bytes that were read here without keeping them first.
+  claim if succeeds {
+    every contents in result.0.known {
+      if contents is some(bytes) {
+        any io.read(_) returned loaded { loaded == bytes }
+      }
+    }
+  }
+
   file = drafts_file(folder)
   contents: List<u8>? = some(io.read(file)) catch e {
     if e.reason is not :missing { fail Problem { message: "can't read the drafts: {e}" } }
@@ -75,9 +84,34 @@ pub fn Storage.save_changes(edit self, app: App) {
     file == drafts_file(old @folder) and text == saved.encode(app.org, app.drafts)
   }
 
-  // It skips the save only if these very drafts are known to be on the disk.
+  // It only replaces bytes that it has read or written before, or has just kept in a new file.
+  claim before Snapshot.replace_if_unchanged(replaced, _, _, _) {
+    (old @known).has(replaced.bytes)
+      or replaced.bytes is none
+      or any io.save_new(_, kept, _) returned _ { replaced.bytes is some(bytes) and bytes == kept }
+  }
+
+  // Nor does anything else come to count as known, and so get replaced by a later save.
+  claim every contents in @known {
+    if contents is some(bytes) {
+      (old @known).has(contents)
+        or bytes == saved.encode(app.org, app.drafts).bytes
+        or any io.save_new(_, kept, _) returned _ { bytes == kept }
+    }
+  }
+
+  // After a save, even an earlier version of its own counts as an outside change.
+  claim if succeeds and Snapshot.replace_if_unchanged called {
+    @known == [some(saved.encode(app.org, app.drafts).bytes)]
+  }
+
+  // It skips the save only if the drafts haven't changed, and it has seen that the file hasn't.
   claim if succeeds {
-    Snapshot.replace_if_unchanged returned _ or old @on_disk == saved.encode(app.org, app.drafts)
+    Snapshot.replace_if_unchanged returned _
+      or (old @on_disk == saved.encode(app.org, app.drafts)
+        and any file_changes.snapshot(file, _) returned found {
+          file == drafts_file(old @folder) and (old @known).has(found.bytes)
+        })
   }
 
   claim @on_disk == if succeeds { saved.encode(app.org, app.drafts) } else { "" }
