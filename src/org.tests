@@ -93,6 +93,27 @@ test "a chart is the same however its sheet is laid out" (layout: Layout) {
   expect org.start.lines.bosses == [none, 0] and org.start.budgets == [7, 2.50]
 }
 
+// Bit n of `capitals` says whether letter n is a capital.
+fn in_mixed_case(word: Str, capitals: u8) -> Text {
+  letters = List.filled_by(word.size, at => {
+    letter = word[at..at + 1]
+    if ((capitals >> at) & 1) == 1 { letter.upper_ascii() } else { Text(letter) }
+  })
+
+  letters.join("")
+}
+
+test "a word for a vacancy is like a blank in any case, but only as the whole cell" (capitals: u8) {
+  word = in_mixed_case(each("vacant", "(vacant)", "tbd", "tbh", "-"), capitals)
+  space = each("", " ", "\u{a0}")
+  org = Org.read(header + "a,Chief,,{space}{word}{space},1\nb,Clerk,a,Bo,1")
+  blank = Org.read(header + "a,Chief,,,1\nb,Clerk,a,Bo,1")
+  expect org.listings == blank.listings and org.start.holders == blank.start.holders
+
+  name = each("Ana {word}", "{word}i", "{word} {word}", "{word}.", "[{word}]")
+  expect Org.read(header + "a,Chief,,{name},1").name(Person { started_in: 0 }) == name
+}
+
 test "two people may share a name" {
   org = Org.read(header + "a,Chief,,Kim,1\nb,Clerk,a,Kim,1\n")
   expect org.start.head_count() == 2 and org.name(Person { started_in: 1 }) == "Kim [b]"
