@@ -1,7 +1,7 @@
 # Notes
 
 ## Open questions about the spec
-- **Is a holder called "Vacant" or "TBD" a vacancy?** Today it's a person, who is counted and given conversations to hold. Only a blank is a vacancy.
+None.
 
 ## Rules that must always hold
 1. No move changes the head count: nobody is lost, and nobody holds two positions.
@@ -19,6 +19,7 @@
 - A budget belongs to the position, filled or not, and doesn't follow a person who moves.
 - A manager is overloaded with more than 8 actual reports, and a chain is long with more than 5 actual managers above a person. Both are options.
 - A chart may have several positions at the top, and a top position may be vacant. Staff with no filled position above them report to nobody.
+- Spaces around a word for a vacancy, such as TBD, are ignored. An old draft whose move took such a holder for a person is outdated.
 - Two rows with the same holder's name are two people. They're shown with the ids of their starting positions. In a move or a question, a title that several positions share has its id too. Case doesn't set two names or titles apart.
 - A budget is a number of at least 0, in whole cents, with no currency sign, thousands separator or decimal comma. A blank one is refused, and so is one like 260.000, whose dot may separate thousands.
 - The chart is UTF-8 text, separated by commas, semicolons, tabs or bars. Its first row that isn't empty has the headings. Extra columns and empty rows are ignored. A repeated id, an unknown `reports_to` or a loop is refused, with its line.

@@ -24,6 +24,9 @@ data Row { line: Size, listing: Listing, boss_id: Text, budget: Money }
 const columns = ["id", "title", "reports_to", "holder", "budget"]
 const separators: List<csv.Separator> = [',', ';', '\t', '|']
 
+// A holder's cell that's one of these, in any case, names nobody.
+const vacancy_words = ["", "vacant", "(vacant)", "tbd", "tbh", "-"]
+
 pub fn Org.read(text: Str) -> Org {
   rows = read_rows(text) catch csv.ParseError(e) { fail Problem { message: "{e}" } }
   if rows.is_empty() { fail Problem { message: "it has no positions" } }
@@ -121,7 +124,8 @@ fn read_row(line: Size, headings: [Text], cells: [Text]) -> Row {
     else fail problem(line, "the budget should be like 85000 or 85000.50, but is \"{amount}\"")
   if budget < 0 { fail problem(line, "the budget is negative") }
 
-  listing = Listing { id, title, holder: if holder.is_empty() { none } else { holder } }
+  is_vacant = vacancy_words.has(holder.lower_ascii())
+  listing = Listing { id, title, holder: if is_vacant { none } else { holder } }
   Row { line, listing, boss_id: cell(headings, cells, "reports_to"), budget }
 }
 
