@@ -21,12 +21,13 @@ fn large_chart() -> Text {
   text
 }
 
-// The open draft is empty, and each of ten others has 400 moves.
+// An outdated draft comes first. The open draft is empty, and each of ten others has 400 moves.
 fn long_drafts() -> Text {
   moves = List.filled_by(400, at => `{"move":"team","head":"p` + "{50_000 + at}" + `","boss":"p2"}`)
   others =
     List.filled_by(10, at => `{"name":"Plan ` + "{at}" + `","moves":[` + moves.join(",") + "]}")
-  `{"drafts":[{"name":"Draft 1","moves":[]},` + others.join(",") + "]}"
+  outdated = `{"name":"Old","moves":[` + moves.join(",") + `,{"move":"team","head":"gone"}]}`
+  `{"drafts":[` + outdated + `,{"name":"Draft 1","moves":[]},` + others.join(",") + "]}"
 }
 
 fn main() {
@@ -53,11 +54,20 @@ fn main() {
     ("1", "Conversations (8)"),
     ("u", "Conversations (0)"),
     ("r3e", "Wrote drafts/conversations-draft-1.txt"),
+    ("4\x1b[A", "Move 401 doesn't fit the chart"),
+    ("c", "1 move was left out"),
   ] {
     terminal.add(keys.bytes)
     wait_for(terminal, edit screen, expected)
   }
 
+  // Once the copy has been saved, a large backup is restored.
+  for _ in 0..100 {
+    if io.read_text("drafts/drafts.json").contains("Draft 13") { break }
+    _ = tasks.limit_waits(100ms, () => terminal.next()) catch _ { none }
+  }
+
+  io.save("drafts/drafts.json", long_drafts())
   terminal.add("q".bytes)
 
   // Read to the end, since it can't end while the terminal's buffer is full.
@@ -67,4 +77,5 @@ fn main() {
   list = io.read_text("drafts/conversations-draft-1.txt")
   if not list.contains("Name 7 (Title 7): will report to Name 99999.") { panic("it wrote {list}") }
   if not io.read_text("drafts/drafts.json").contains("Name 99999") { panic("it didn't save") }
+  if io.read_text("drafts/drafts-outside-1.json") != long_drafts() { panic("it lost the backup") }
 }
