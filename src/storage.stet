@@ -46,6 +46,8 @@ pub fn load(chart_file: Path, folder: Path, org: Org, limits: Limits) -> (Storag
     result.0.chart_file == chart_file and result.0.folder == folder
   }
 
+  claim if fails { io.read failed _ or saved.decode failed _ }
+
   // A save may replace only the bytes that were read here without keeping them first.
   claim if succeeds {
     every contents in result.0.known {
