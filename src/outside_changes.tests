@@ -55,6 +55,7 @@ type Meddling = nothing | delete | write(List<u8>) | restore_backup(u8) | delete
 // Each round ends in a save: either a draft is added, or the program is closed and opened again.
 test "whatever is done to the file, no version of it is lost" (rounds: [(Meddling, Bool); 6])
     with scenarios {
+  set_time_limit(120s)
   scenarios.run(main.main, autostart: false, () => {
     var program = open_and_save_a_move(), count = 1
     var backups: List<List<u8>> = [copy one_move.bytes]
