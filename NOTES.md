@@ -13,6 +13,8 @@ None.
 7. Trying things is safe: my chart file is never changed, one draft never affects another, and my drafts are there when I come back.
 8. An outdated draft never keeps another closed, and loses no move unless I delete it.
 9. A save never destroys drafts that were put there from outside.
+10. On page 5, everyone whose actual manager differs between the base and the open draft is shown once as leaving the old manager and once as joining the new, where there is one. Nobody else is.
+11. Each manager's reports before, plus those who join, less those who leave, are their reports after.
 
 ## Other rules
 - A conversation is held by the person's actual manager in the starting chart. People who have no manager there are listed first, for the director herself.
@@ -28,8 +30,12 @@ None.
 - If reports are handed to a position inside the same team, that position first moves up beside its old leader's.
 - A move that would change nothing is refused.
 - The groups of conversations go from the top of the starting chart down, so a manager hears their own news before passing any on.
+- On page 5, a manager is a person with any position beneath theirs in either chart, and is followed wherever they move. They're listed just if their reports, the vacancies that they cover, their Team or their Team budget differ. So a new position alone doesn't list them.
+- A manager is briefed by their actual manager in the starting chart. Managers, and the lines of each kind, go in page 1's order for the starting chart, where a person counts at the position that they started in. Neither depends on the base.
+- A vacancy is lost when it's filled, as well as when it moves away, and Enter on that line shows the position as it is now. A vacancy always has its id. A manager's title has one only if it's shared.
+- The base goes back to the starting chart once it's opened, and otherwise changes only by `b`. Selecting a draft on page 4 opens it, even in passing. Opening an outdated draft keeps the base.
 - Drafts are saved as their moves, in drafts.json, and those are made again on the chart at each start. If one no longer fits (an id is gone, a person's move would fall on someone else, or there'd be a loop), its draft is outdated. Moves can still be undone after a restart, but what was undone before it can't be redone.
-- Selecting an outdated draft on page 4 makes it the open one, so a key always acts on the draft that the top line names. Pages 1 to 3 then only say why it's outdated. Page 4 counts all of its moves, and lists those that fit.
+- Selecting an outdated draft on page 4 makes it the open one, so a key always acts on the draft that the top line names. Pages 1, 2, 3 and 5 then only say why it's outdated. Page 4 counts all of its moves, and lists those that fit.
 - The empty draft that's added when all are outdated is saved like any other.
 - A drafts.json that can't be read at the start, has no drafts, or has two of one name stops the program, and is left alone.
 - A saved person's move checks who holds its starting position, its destination and any successor's position, by name. A position that only takes over reports may have a new holder. A new hire with the same name in the same position passes for the old holder.
@@ -39,4 +45,4 @@ None.
 - A save also fails if drafts.json can't be read, has become a link to the chart, or changes again during that save.
 - If the whole folder has gone, a save makes it again. In a new folder, nothing is written until something changes.
 - Only one copy of the program can have a folder open. That no longer holds once the folder has been deleted under it, and then each copy takes the other's saves for outside changes.
-- Draft names must differ in more than case and punctuation, since they name the exported files. An export replaces the last one of that name, and isn't updated by later moves. It's refused if that file is the chart itself.
+- Draft names must differ in more than case and punctuation, since they name the exported files. An export, from page 3 or page 5, replaces the last one of that name, whatever its base was, and isn't updated by later moves. It's refused if that file is the chart itself.
