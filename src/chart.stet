@@ -51,6 +51,25 @@ pub fn Chart.manager(self, position: Position) -> Person? {
   none
 }
 
+// The same for every position. A run of vacancies is climbed only once, however long it is.
+pub fn Chart.managers(self) -> List<Person?> {
+  var found: List<Person?> = List.filled(@size(), none), is_known = List.filled(@size(), false)
+  var passed = List<Position>()
+  for position in 0..@size() {
+    var at = position
+    while not is_known[at] and @boss(at) is some(boss) and @holders[boss] is none {
+      passed.push(at)
+      at = boss
+    }
+
+    manager = if is_known[at] { found[at] } else { @manager(at) }
+    passed.push(at)
+    while passed.pop() is some(below) { (found[below], is_known[below]) = (manager, true) }
+  }
+
+  found
+}
+
 // Vacancies never leave someone without a manager while there's anyone at all above them.
 pub proof fn nobody_is_stranded(chart: Chart, position: Position, above: Position) {
   require position < chart.holders.size and above < chart.holders.size

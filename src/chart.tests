@@ -1,4 +1,4 @@
-import ./samples { chart_of, person }
+import ./samples { Seed, chart_from, chart_of, person }
 
 test "a vacancy has a budget, but isn't a head" {
   chart = chart_of([none, 0, 0], vacant: [1])
@@ -14,4 +14,9 @@ test "staff under vacancies report to the nearest filled position above" {
 
 test "there's no manager at the top, or under vacancies that reach it" {
   expect chart_of([none, 0, 1], vacant: [0, 1]).manager(each(0..3)) is none
+}
+
+test "finding every manager at once matches finding each" (first: Seed, rest: List<Seed>) {
+  chart = chart_from(first, rest)
+  expect chart.managers() == List.filled_by(chart.size(), at => chart.manager(at))
 }

@@ -53,7 +53,7 @@ fn cell(app: App, at: Position, column: Size, screen_width: Size) {
       badges = draft.flags_at(at).map(kind => wording.flag_badge(draft, at, kind))
       ui.label(if badges.is_empty() { "" } else { "! {badges.join(", ")}" }, style: warning)
     }
-    3 => ui.label("{standing.people_beneath + if holder is none { 0 } else { 1 }}", align: :right)
+    3 => ui.label("{standing.team_size(holder)}", align: :right)
     else => ui.label(wording.money(standing.team_budget), align: :right)
   }
 }

@@ -55,6 +55,9 @@ pub fn Outline.of(chart: Chart) -> Outline {
   Outline { order, standings }
 }
 
+// The people in a position's team, including its holder.
+pub fn Standing.team_size(self, holder: Person?) -> Size { @people_beneath + heads(holder) }
+
 fn heads(holder: Person?) -> Size {
   if holder is none { 0 } else { 1 }
 }
