@@ -4,6 +4,7 @@ import ./draft { Draft, Step }
 import ./draft_names
 import ./interview { Choice, Next, Question, Subject }
 import ./lines { Position }
+import ./managers { Briefing, Version }
 import ./moves { Move }
 import ./org { Org }
 import ./wording
@@ -11,7 +12,7 @@ import ./wording
 // A line that's shown until the next key.
 pub type Notice = done(Text) | warning(Text) | refused(Text)
 
-pub type Page = chart | flags | conversations | drafts
+pub type Page = chart | flags | conversations | drafts | managers
 
 pub type Dialog = rename | delete | search | help
 
@@ -20,6 +21,9 @@ pub type App {
   pub readonly drafts: List<Draft>,
   // The open draft, which every key acts on. It may be outdated, if it was selected on page 4.
   pub readonly current: Size,
+  start: Version,
+  // What page 5 lists. It's kept, since its tab has a count on every page.
+  pub readonly briefings: Frozen<List<Briefing>>,
   pub page: Page = :chart,
   // The selected row, on a page that's a list or in the search.
   pub row: Size = 0,
@@ -82,13 +86,20 @@ pub fn App.new(take org: Org, take drafts: List<Draft>) -> App {
   }
 
   warning = "{outdated.with_noun("draft is", "drafts are")} outdated. Page 4 says why."
+  start = Version.of(org.start)
   App {
     current,
+    briefings: compare(start, drafts[current]),
+    start,
     cursor: drafts[current].outline.order[0],
     notice: if outdated > 0 { Notice.warning(warning) } else { none },
     org: Frozen.of(org),
     drafts,
   }
+}
+
+fn compare(start: Version, open: Draft) -> Frozen<List<Briefing>> {
+  Frozen.of(if open.is_outdated() { [] } else { managers.between(start, start, open.version()) })
 }
 
 pub fn App.draft(self) -> read Draft { @drafts[@current] }
@@ -228,6 +239,7 @@ fn App.make(edit self, move: Move) {
 
   @notice = :done(wording.step(@org, moved.steps[moved.steps.size - 1]))
   @drafts[@current] = moved
+  @briefings = compare(@start, @drafts[@current])
   @question = none
   @go_to(if move is :person(_, to, _) { to } else { move.source() })
 }
@@ -241,6 +253,7 @@ pub fn App.undo(edit self) {
 
   if @draft().is_outdated() { return @refuse("An outdated draft's moves can't be undone.") }
   step = @drafts[@current].undo() else return @refuse("There's no move to undo.")
+  @briefings = compare(@start, @drafts[@current])
   @notice = :done("Undone: {wording.step(@org, step)}")
   @go_to(step.move.source())
 }
@@ -254,6 +267,7 @@ pub fn App.redo(edit self) {
 
   if @draft().is_outdated() { return @refuse("An outdated draft's moves can't be redone.") }
   step = @drafts[@current].redo() else return @refuse("There's no move to redo.")
+  @briefings = compare(@start, @drafts[@current])
   @notice = :done("Redone: {wording.step(@org, step)}")
   @go_to(step.move.source())
 }
@@ -268,6 +282,7 @@ pub fn App.switch_to(edit self, index: Size) {
   require index < @drafts.size
 
   @current = index
+  @briefings = compare(@start, @drafts[@current])
   @go_to(@cursor)
 }
 
@@ -327,6 +342,7 @@ pub fn App.delete_draft(edit self) {
 
   _ = @drafts.remove(@current)
   @current = min(@current, @drafts.size - 1)
+  @briefings = compare(@start, @drafts[@current])
   @dialog = none
   @go_to(@cursor)
 }

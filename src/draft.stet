@@ -3,6 +3,7 @@ import ./chart { Chart, Person }
 import ./conversations { Conversation }
 import ./flags { Flag, Kind, Limits }
 import ./lines { Position }
+import ./managers { Version }
 import ./moves { Move }
 import ./org { Org }
 import ./outline { Outline }
@@ -92,6 +93,8 @@ pub fn Draft.after(
 }
 
 pub fn Draft.is_outdated(self) -> Bool { @misfit is not none }
+
+pub fn Draft.version(self) -> Version { Version { chart: @chart, outline: @outline } }
 
 // The saved moves that couldn't be made again.
 pub fn Draft.left_out(self) -> [SavedMove] {

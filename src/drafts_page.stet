@@ -38,7 +38,7 @@ pub fn show(edit app: App) {
   if ui.is_pressed(:char('d'), help: "delete") { app.ask_to_delete() }
 }
 
-// Stands in for the other three pages.
+// Stands in for the other four pages.
 pub fn show_outdated(draft: Draft) {
   ui.text("{draft.name} is outdated, so it has no chart, flags or conversations.")
   explain_misfit(draft)

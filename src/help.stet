@@ -4,7 +4,7 @@ import extra/tui { Style }
 import ./app { App }
 
 const keys = [
-  ("1 2 3 4", "Open the chart, the flags, the conversations or the drafts"),
+  ("1 to 5", "Open the chart, flags, conversations, drafts or managers"),
   ("↑ ↓ ← →", "Move the cursor, and fold or unfold a team"),
   ("/", "Find a name, a title or an id, even during a move"),
   ("p", "Move a person to another position"),

@@ -36,9 +36,9 @@ pub fn show_conversations(edit app: App) {
   }
 }
 
-fn indented(text: Str) { ui.column(padding: (2, 0), () => ui.text(text)) }
+pub fn indented(text: Str) { ui.column(padding: (2, 0), () => ui.text(text)) }
 
-fn empty_page(message: Str) {
+pub fn empty_page(message: Str) {
   ui.text(message, style: Style { dim: true })
   ui.spacer()
 }

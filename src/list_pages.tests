@@ -11,7 +11,7 @@ fn after_a_move() -> Driver {
 test "the flags are listed, and Enter shows one on the chart" {
   var driver = after_a_move()
   screen = driver.press("2")
-  expect has_row(screen, "1 Chart 2 Flags (2) 3 Conversations (4) 4 Drafts (1)")
+  expect has_row(screen, "1 Chart 2 Flags (2) 3 Conversations (4) 4 Drafts (1) 5 Managers (2)")
   expect has_row(screen, "Overloaded: 3 reports, and the limit is 2.")
   expect has_row(screen, "Vacancy: 2 people beneath, covered by Ann.")
   expect driver.press(down + "\r").contains("(vacant) · Ops Head [ops] · budget 500")

@@ -36,6 +36,15 @@ pub fn Line.describe(self, org: Org) -> Text {
   }
 }
 
+// Where this line's person or vacancy is in the draft.
+pub fn Line.position(self) -> Position {
+  match self {
+    :heading(briefing) | :figures(briefing) => briefing.after.position
+    :joins(each) | :leaves(each) => each.position
+    :gains(position) | :loses(position) => position
+  }
+}
+
 fn introduce(org: Org, briefing: Briefing) -> Text {
   (was, now) = (briefing.before.position, briefing.after.position)
   titles = org.distinct_title(was) + if now == was { "" } else { " → {org.distinct_title(now)}" }

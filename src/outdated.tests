@@ -54,7 +54,7 @@ test "an outdated draft has no pages or export, and takes no move, undo or redo"
     for keys in ["\r", "t^", "2", "3"] {
       press(program, keys, "Draft 1 is outdated, so it has no chart, flags or conversations.")
       expect has_row(screen(program), "Draft 1 outdated")
-      expect has_row(screen(program), "1 Chart 2 Flags 3 Conversations 4 Drafts (2)")
+      expect has_row(screen(program), "1 Chart 2 Flags 3 Conversations 4 Drafts (2) 5 Managers")
     }
 
     press(program, "e", "Not exported: Draft 1 is outdated.")

@@ -6,6 +6,7 @@ import ./chart_page
 import ./drafts_page
 import ./help
 import ./list_pages
+import ./managers_page
 import ./move_prompts
 import ./search
 import ./wording
@@ -23,12 +24,13 @@ pub fn show(edit app: App) {
   heading(app)
   tabs(edit app)
   match app.page {
-    :chart | :flags | :conversations if app.draft().is_outdated() =>
+    :chart | :flags | :conversations | :managers if app.draft().is_outdated() =>
       drafts_page.show_outdated(app.draft())
     :chart => chart_page.show(edit app)
     :flags => list_pages.show_flags(edit app)
     :conversations => list_pages.show_conversations(edit app)
     :drafts => drafts_page.show(edit app)
+    :managers => managers_page.show(edit app)
   }
 
   if app.question is none {
@@ -66,7 +68,7 @@ fn tabs(edit app: App) {
   ui.row(
     gap: 3,
     () => for index, page in Page.all {
-      key = "1234".char_list()[index]
+      key = "12345".char_list()[index]
       is_open = page == app.page
       style = Style { bold: is_open, underline: is_open, dim: not is_open }
       ui.row(() => {
@@ -86,9 +88,11 @@ fn tab_title(app: App, page: Page) -> Text {
     :chart => "Chart"
     :flags if app.draft().is_outdated() => "Flags"
     :conversations if app.draft().is_outdated() => "Conversations"
+    :managers if app.draft().is_outdated() => "Managers"
     :flags => "Flags ({app.draft().flags.size})"
     :conversations => "Conversations ({app.draft().talks.size})"
     :drafts => "Drafts ({app.drafts.size})"
+    :managers => "Managers ({app.briefings.size})"
   }
 }
 

@@ -18,7 +18,7 @@ test "no keys or clicks cause a panic, or change the totals" (choices: List<u8>)
 
 test "every page can be drawn at any size" (columns: u8, rows: u8) {
   var driver = Driver.new(size: (Int(columns), Int(rows % 50)))
-  for keys in ["", "p" + down + "\r", "1", "2", "3", "4", "m"] { _ = driver.press(keys) }
+  for keys in ["", "p" + down + "\r", "1", "2", "3", "5", "4", "m"] { _ = driver.press(keys) }
 }
 
 test "? lists the keys, until Esc" {

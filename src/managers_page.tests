@@ -1,0 +1,89 @@
+import ./driver { Driver, down, has_row, screen_after }
+import ./running { example_chart }
+
+fn example() -> Driver { Driver.new(example_chart, (80, 24)) }
+
+fn Driver.move_team(edit self, head: Str, boss: Str) {
+  _ = @press_at(head, "1t")
+  _ = @press_at(boss, "\r")
+}
+
+// Tom Brennan moves to Night Shift Lead, and Luis Ortega steps in.
+fn Driver.move_tom(edit self) {
+  _ = @press_at("wh", "1p")
+  _ = @press_at("night", "\r3")
+  _ = @press_at("wh1", "\r")
+}
+
+// What's between the tabs and the first blank row.
+fn page(screen: Str) -> Text {
+  screen.lines()[3..].map(line => line.trim_end()).join("\n").cut_text("\n\n").0
+}
+
+test "the managers are listed and counted, and the conversations stay as they were" {
+  var driver = example()
+  driver.move_team("care", "fleet")
+  screen = driver.press("5")
+  expect screen.contains("3 Conversations (1)   4 Drafts (1)   5 Managers (3)")
+  expect page(screen) == """
+    Compared with the starting chart
+    Adaeze Okafor (Operations Director), briefed by Margit Halvorsen
+      Reports 2 → 2. Team 14 → 17. Budget 953,000 → 1,101,000 (+148,000).
+    Renée Dubois (Fleet Manager), briefed by Adaeze Okafor
+      Reports 2 → 3. Team 3 → 6. Budget 240,000 → 388,000 (+148,000).
+      + Noor Haddad, from Daniel Weiss
+    Daniel Weiss (Sales Director), briefed by Margit Halvorsen
+      Reports 2 → 1. Team 9 → 6. Budget 731,000 → 583,000 (-148,000).
+      - Noor Haddad, to Renée Dubois
+    """
+
+  driver.move_team("care", "sales")
+  expect page(driver.press("5"))
+    == "Compared with the starting chart\nNo manager gains or loses people, vacancies or budget."
+}
+
+test "there can be managers without conversations, and conversations without managers" {
+  var driver = example()
+  driver.move_team("fleet3", "fin1")
+  expect driver.press("").contains("3 Conversations (0)   4 Drafts (1)   5 Managers (4)")
+  _ = driver.press("u")
+  _ = driver.press_at("wh4", "p")
+  expect driver.press_at("wh5", "\r")
+    .contains("3 Conversations (2)   4 Drafts (1)   5 Managers (0)")
+}
+
+test "the page follows an undo, a redo, another draft and a deletion" {
+  var driver = example()
+  driver.move_tom()
+  for (keys, count) in [("5\x1b[Fu\r", 0), ("r", 3), ("4n", 0), ("[", 3), ("]dy", 3), ("n", 0)] {
+    expect driver.press(keys).contains("5 Managers ({count})")
+  }
+}
+
+test "Enter shows each line's person or vacancy, where the draft has it" {
+  var driver = example()
+  driver.move_tom()
+  staff = "wh2 wh3 wh4 wh5 wh6"
+  ids = "ops ops wh night night night wh {staff} night wh wh night {staff} wh1"
+  for row, id in ids.words().list() {
+    _ = driver.press("5" + down.repeat(row) + "\r")
+    expect driver.app.page is :chart and driver.app.org.id(driver.app.cursor) == id
+  }
+}
+
+test "page 5 can't be opened in the middle of a move" {
+  expect screen_after("t5").contains("Team budget")
+}
+
+test "every line of an entry that's longer than the screen can be reached" {
+  var chart = "id,title,reports_to,holder,budget\na,Chief,,Ann,1\nb,Spare,,,1\n"
+  for at in 0..60 { chart.add("w{at},Packer,b,Worker {at},1\n") }
+  var driver = Driver.new(chart, (80, 24))
+  driver.move_team("b", "a")
+  expect has_row(driver.press("5" + down).replace("┃", ""), "Ann (Chief), briefed by you")
+  for at in 0..60 {
+    expect driver.press(down).contains("+ Worker {at}, from nobody")
+  }
+
+  expect driver.press(down).contains("+ vacancy Spare [b]")
+}
