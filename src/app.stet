@@ -22,6 +22,8 @@ pub type App {
   // The open draft, which every key acts on. It may be outdated, if it was selected on page 4.
   pub readonly current: Size,
   start: Version,
+  // The draft that page 5 compares the open one with, or none for the starting chart.
+  pub readonly base: Size? = none,
   // What page 5 lists. It's kept, since its tab has a count on every page.
   pub readonly briefings: Frozen<List<Briefing>>,
   pub page: Page = :chart,
@@ -89,7 +91,7 @@ pub fn App.new(take org: Org, take drafts: List<Draft>) -> App {
   start = Version.of(org.start)
   App {
     current,
-    briefings: compare(start, drafts[current]),
+    briefings: compare(start, drafts, none, current),
     start,
     cursor: drafts[current].outline.order[0],
     notice: if outdated > 0 { Notice.warning(warning) } else { none },
@@ -98,8 +100,10 @@ pub fn App.new(take org: Org, take drafts: List<Draft>) -> App {
   }
 }
 
-fn compare(start: Version, open: Draft) -> Frozen<List<Briefing>> {
-  Frozen.of(if open.is_outdated() { [] } else { managers.between(start, start, open.version()) })
+fn compare(start: Version, drafts: [Draft], base: Size?, open: Size) -> Frozen<List<Briefing>> {
+  if drafts[open].is_outdated() { return Frozen.of([]) }
+  before = if base is some(at) { drafts[at].version() } else { start }
+  Frozen.of(managers.between(start, before, drafts[open].version()))
 }
 
 pub fn App.draft(self) -> read Draft { @drafts[@current] }
@@ -239,7 +243,7 @@ fn App.make(edit self, move: Move) {
 
   @notice = :done(wording.step(@org, moved.steps[moved.steps.size - 1]))
   @drafts[@current] = moved
-  @briefings = compare(@start, @drafts[@current])
+  @briefings = compare(@start, @drafts, @base, @current)
   @question = none
   @go_to(if move is :person(_, to, _) { to } else { move.source() })
 }
@@ -253,7 +257,7 @@ pub fn App.undo(edit self) {
 
   if @draft().is_outdated() { return @refuse("An outdated draft's moves can't be undone.") }
   step = @drafts[@current].undo() else return @refuse("There's no move to undo.")
-  @briefings = compare(@start, @drafts[@current])
+  @briefings = compare(@start, @drafts, @base, @current)
   @notice = :done("Undone: {wording.step(@org, step)}")
   @go_to(step.move.source())
 }
@@ -267,7 +271,7 @@ pub fn App.redo(edit self) {
 
   if @draft().is_outdated() { return @refuse("An outdated draft's moves can't be redone.") }
   step = @drafts[@current].redo() else return @refuse("There's no move to redo.")
-  @briefings = compare(@start, @drafts[@current])
+  @briefings = compare(@start, @drafts, @base, @current)
   @notice = :done("Redone: {wording.step(@org, step)}")
   @go_to(step.move.source())
 }
@@ -282,7 +286,8 @@ pub fn App.switch_to(edit self, index: Size) {
   require index < @drafts.size
 
   @current = index
-  @briefings = compare(@start, @drafts[@current])
+  if @base == index { @base = none }
+  @briefings = compare(@start, @drafts, @base, @current)
   @go_to(@cursor)
 }
 
@@ -293,6 +298,26 @@ pub fn App.switch_by(edit self, offset: Int) {
   var at = (@current + offset).floor_mod(@drafts.size)
   while @drafts[at].is_outdated() { at = (at + offset).floor_mod(@drafts.size) }
   @switch_to(at)
+}
+
+pub fn App.base_name(self) -> Str {
+  if @base is some(at) { @drafts[at].name } else { "the starting chart" }
+}
+
+// Goes through the other drafts that aren't outdated, and then back to the starting chart.
+pub fn App.next_base(edit self) {
+  first = if @base is some(at) { at + 1 } else { 0 }
+  var next: Size? = none
+  for at in first..@drafts.size {
+    if at != @current and not @drafts[at].is_outdated() {
+      next = at
+      break
+    }
+  }
+
+  if next == @base { return @refuse("There's no other draft to compare with.") }
+  (@base, @row) = (next, 0)
+  @briefings = compare(@start, @drafts, @base, @current)
 }
 
 pub fn App.add_draft(edit self, is_copy: Bool) {
@@ -341,8 +366,10 @@ pub fn App.delete_draft(edit self) {
   claim identical(@drafts, (old @drafts).without(old @current))
 
   _ = @drafts.remove(@current)
+  if @base is some(at) and at > @current { @base = at - 1 }
   @current = min(@current, @drafts.size - 1)
-  @briefings = compare(@start, @drafts[@current])
+  if @base == @current { @base = none }
+  @briefings = compare(@start, @drafts, @base, @current)
   @dialog = none
   @go_to(@cursor)
 }

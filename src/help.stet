@@ -12,7 +12,7 @@ const keys = [
   ("t", "Move a position with its whole team"),
   ("Enter ^", "During a move, choose this position, or the chart's top"),
   ("u r", "Undo or redo a move"),
-  ("[ ]", "Go to the previous or the next draft"),
+  ("[ ] b", "Go to the previous or next draft, or to page 5's next base"),
   ("e", "On page 3, export the conversations"),
   ("n c m d", "On page 4, add, copy, rename or delete a draft"),
   ("q", "Quit. Drafts are saved as you go"),

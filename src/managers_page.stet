@@ -6,7 +6,9 @@ import ./list_pages
 import ./managers_report
 
 pub fn show(edit app: App) {
-  ui.label("Compared with the starting chart", style: Style { bold: true })
+  if ui.is_pressed(:char('b'), help: "next base") { app.next_base() }
+  ui.label("Compared with {app.base_name()}", style: Style { bold: true })
+
   briefings = app.briefings
   lines = managers_report.lines(briefings)
   if lines.is_empty() { return list_pages.empty_page(managers_report.nobody_listed) }

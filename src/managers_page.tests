@@ -1,4 +1,4 @@
-import ./driver { Driver, down, has_row, screen_after }
+import ./driver { Driver, down, has_row, screen_after, up }
 import ./running { example_chart }
 
 fn example() -> Driver { Driver.new(example_chart, (80, 24)) }
@@ -86,4 +86,75 @@ test "every line of an entry that's longer than the screen can be reached" {
   }
 
   expect driver.press(down).contains("+ vacancy Spare [b]")
+}
+
+// Draft 1 is empty. Customer Care is under Fleet in Draft 2, and under Finance in the open Draft 3.
+fn three_drafts() -> Driver {
+  var driver = example()
+  for boss in ["fleet", "fin"] {
+    _ = driver.press("4n")
+    driver.move_team("care", boss)
+  }
+
+  driver
+}
+
+fn Driver.base_after(edit self, keys: Str) -> Text {
+  page(@press(keys + "5")).lines()[0].trim_prefix("Compared with ")
+}
+
+test "b goes through the other drafts, and back to the starting chart" {
+  var driver = three_drafts()
+  expect driver.base_after("5b") == "Draft 1"
+  expect page(driver.press("b")) == """
+    Compared with Draft 2
+    Adaeze Okafor (Operations Director), briefed by Margit Halvorsen
+      Reports 2 → 2. Team 17 → 14. Budget 1,101,000 → 953,000 (-148,000).
+    Renée Dubois (Fleet Manager), briefed by Adaeze Okafor
+      Reports 3 → 2. Team 6 → 3. Budget 388,000 → 240,000 (-148,000).
+      - Noor Haddad, to Wen Zhao
+    Wen Zhao (Finance Director), briefed by Margit Halvorsen
+      Reports 2 → 3. Team 3 → 6. Budget 362,000 → 510,000 (+148,000).
+      + Noor Haddad, from Renée Dubois
+    """
+
+  expect has_row(driver.press("3"), "Daniel Weiss (Sales Director): 1 conversation")
+  expect driver.base_after("5b") == "the starting chart"
+}
+
+test "b says so if there's no other draft, and works only on page 5" {
+  expect screen_after("5b").contains("There's no other draft to compare with.")
+  expect has_row(screen_after("4nb1b2b3b5"), "Compared with the starting chart")
+}
+
+test "the base stays through a move, an undo, a new name and a new draft" {
+  var driver = three_drafts()
+  _ = driver.press("5bb")
+  driver.move_tom()
+  for keys in ["", "u", "r", "4m\x15Plan\r", "4n", "4c", "4dy", "]"] {
+    expect driver.base_after(keys) == "Draft 2"
+  }
+}
+
+test "the base goes back to the starting chart once it's opened, in any way" {
+  var driver = three_drafts()
+  expect driver.base_after("5bb") == "Draft 2"
+  expect driver.base_after(each("[", "[]", "4" + up, "4dy", "]4dy")) == "the starting chart"
+}
+
+test "the base stays when a draft before it is deleted" {
+  var driver = three_drafts()
+  expect driver.base_after("[5bb") == "Draft 3"
+  expect driver.base_after("[4dy") == "Draft 3" and driver.app.draft().name == "Draft 2"
+}
+
+test "the order and the briefers are the starting chart's, and the first title is the base's" {
+  var driver = Driver.new(example_chart, (80, 40))
+  driver.move_tom()
+  shown = page(driver.press("4n5b"))
+  expect shown.lines().filter(line => line.contains("briefed by")) == [
+    "Adaeze Okafor (Operations Director), briefed by Margit Halvorsen",
+    "Tom Brennan (Night Shift Lead → Warehouse Manager), briefed by Adaeze Okafor",
+    "Luis Ortega (Warehouse Manager → Receiving Clerk), briefed by Tom Brennan",
+  ]
 }
