@@ -13,7 +13,7 @@ const keys = [
   ("Enter ^", "During a move, choose this position, or the chart's top"),
   ("u r", "Undo or redo a move"),
   ("[ ] b", "Go to the previous or next draft, or to page 5's next base"),
-  ("e", "On page 3, export the conversations"),
+  ("e", "On page 3 or 5, export the conversations or the managers"),
   ("n c m d", "On page 4, add, copy, rename or delete a draft"),
   ("q", "Quit. Drafts are saved as you go"),
 ]

@@ -65,6 +65,28 @@ test "an outdated draft has no pages or export, and takes no move, undo or redo"
   })
 }
 
+test "an outdated draft is never a base, and has no managers to show or export" with scenarios {
+  scenarios.run(main.main, autostart: false, () => {
+    program = open_after_correcting_tom()
+    press(program, "5b", "There's no other draft to compare with.")
+    press(program, "4n5b", "Compared with Draft 2")
+    press(program, "4\x1b[H", "Moves in Draft 1")
+    for key in ["1", "2", "3", "5b"] {
+      press(program, "4", "Moves in Draft 1")
+      press(program, key, "Draft 1 is outdated")
+      expect screen(program).lines()[3..23].join(" ").words().list().join(" ")
+        == "Draft 1 is outdated, so it has no chart, flags or conversations. "
+          + "Move 2 doesn't fit the chart: wh is no longer held by Tom Brennan. "
+          + "Press ] for another draft, or 4 and then c to copy the moves that still fit."
+      expect has_row(screen(program), "1 Chart 2 Flags 3 Conversations 4 Drafts (3) 5 Managers")
+    }
+
+    press(program, "e", "Not exported: Draft 1 is outdated.")
+    expect read_file("drafts/managers-draft-1.txt") is none
+    press(program, "[", "Compared with Draft 2")
+  })
+}
+
 test "an outdated draft's name is taken until it's deleted" with scenarios {
   scenarios.run(main.main, autostart: false, () => {
     program = open_after_correcting_tom()

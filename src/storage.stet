@@ -1,4 +1,4 @@
-// The folder that holds the drafts and the exported conversation lists.
+// The folder that holds the drafts and the exported lists.
 import file_changes { Snapshot }
 import io
 import extra/term_ui as ui
@@ -6,6 +6,7 @@ import ./app { App }
 import ./draft { Draft }
 import ./draft_names
 import ./flags { Limits }
+import ./managers_report
 import ./org { Org, Problem }
 import ./report
 import ./saved
@@ -166,23 +167,37 @@ pub fn Storage.autosave(edit self, edit app: App) {
   }
 }
 
+// The lists that can be exported. A file's name begins with its list's.
+pub type Export = conversations | managers
+
 // Runs as part of the view.
 pub fn Storage.offer_export(self, edit app: App) {
-  if app.page is :conversations and ui.is_pressed(:char('e'), help: "export") {
-    file = @export(app) catch e { return app.refuse("Not exported: {e.message}") }
+  list: Export = match app.page {
+    :conversations => :conversations
+    :managers => :managers
+    :chart | :flags | :drafts => return
+  }
+
+  if ui.is_pressed(:char('e'), help: "export") {
+    file = @export(app, list) catch e { return app.refuse("Not exported: {e.message}") }
     app.notice = :done("Wrote {file.display()}")
   }
 }
 
-fn Storage.export_file(self, name: Str) -> Path {
-  "{@folder}/conversations-{draft_names.file_stem(name)}.txt"
+fn Storage.export_file(self, list: Export, name: Str) -> Path {
+  "{@folder}/{list.name}-{draft_names.file_stem(name)}.txt"
 }
 
-// Writes the open draft's conversation list, and returns the file's path.
-pub fn Storage.export(self, app: App) -> Path {
+// Writes one of the open draft's lists, and returns the file's path.
+pub fn Storage.export(self, app: App, list: Export) -> Path {
   claim never uses files except [files.read, io.save]
   claim before io.save(file, text, _) {
-    file == @export_file(app.draft().name) and text == report.document(app.org, app.draft())
+    file == @export_file(list, app.draft().name)
+      and text == match list {
+        :conversations => report.document(app.org, app.draft())
+        :managers =>
+          managers_report.document(app.org, app.draft().name, app.base_name(), app.briefings)
+      }
   }
 
   claim if succeeds { io.save returned _ }
@@ -193,12 +208,17 @@ pub fn Storage.export(self, app: App) -> Path {
 
   if app.draft().is_outdated() { fail Problem { message: "{app.draft().name} is outdated." } }
 
-  file = @export_file(app.draft().name)
+  file = @export_file(list, app.draft().name)
   is_chart = io.is_same_file(file, @chart_file) catch e { fail Problem { message: "{e}" } }
   if is_chart {
     fail Problem { message: "{file.display()} is your chart. Rename the draft." }
   }
 
-  io.save(file, report.document(app.org, app.draft())) catch e { fail Problem { message: "{e}" } }
+  text = match list {
+    :conversations => report.document(app.org, app.draft())
+    :managers => managers_report.document(app.org, app.draft().name, app.base_name(), app.briefings)
+  }
+
+  io.save(file, text) catch e { fail Problem { message: "{e}" } }
   file
 }

@@ -4,7 +4,7 @@ import server/scenarios {
 }
 import ./driver { company, down, has_row }
 import ./main
-import ./running { open_chart, press, screen }
+import ./running { example_chart, open_chart, press, quit, screen }
 
 test "drafts are there after the power fails" with scenarios {
   scenarios.run(main.main, autostart: false, () => {
@@ -66,13 +66,64 @@ test "a save that fails is shown, and is made once there's room" with scenarios 
   })
 }
 
-test "an export never replaces the chart" with scenarios {
+// Moves Customer Care Lead's team under the position with this id.
+fn move_care(boss: Str) -> Text { "1/[care]\rt/[{boss}]\r\r" }
+
+test "e on page 5 writes every entry, and names the base" with scenarios {
   scenarios.run(main.main, autostart: false, () => {
-    write_file("work/conversations-draft-1.txt", company)
-    program = start_command("work/conversations-draft-1.txt work", has_terminal: true)
-    press(program, "3e", "Not exported: work/conversations-draft-1.txt is your chart.")
-    press(program, "4n3e", "Wrote work/conversations-draft-2.txt")
-    expect read_file("work/conversations-draft-1.txt") == company
+    write_file("chart.csv", example_chart)
+    program = open_chart()
+    press(program, move_care("fleet") + "5e", "Wrote drafts/managers-draft-1.txt")
+    expect read_file("drafts/conversations-draft-1.txt") is none
+    expect read_file("drafts/managers-draft-1.txt") == """
+      Managers for Draft 1, compared with the starting chart
+
+      Adaeze Okafor (Operations Director), briefed by Margit Halvorsen
+        Reports 2 → 2. Team 14 → 17. Budget 953,000 → 1,101,000 (+148,000).
+
+      Renée Dubois (Fleet Manager), briefed by Adaeze Okafor
+        Reports 2 → 3. Team 3 → 6. Budget 240,000 → 388,000 (+148,000).
+        + Noor Haddad, from Daniel Weiss
+
+      Daniel Weiss (Sales Director), briefed by Margit Halvorsen
+        Reports 2 → 1. Team 9 → 6. Budget 731,000 → 583,000 (-148,000).
+        - Noor Haddad, to Renée Dubois
+
+      """
+
+    press(program, "4c" + move_care("fin") + "5be", "Wrote drafts/managers-draft-2.txt")
+    second = read_file("drafts/managers-draft-2.txt") else panic("it was written")
+    expect second.starts_with("Managers for Draft 2, compared with Draft 1\n\nAdaeze Okafor")
+    expect second.ends_with("(+148,000).\n  + Noor Haddad, from Renée Dubois\n")
+
+    press(program, "4n" + move_care("fin") + "5be", "Wrote drafts/managers-draft-3.txt")
+    expect read_file("drafts/managers-draft-3.txt") == """
+      Managers for Draft 3, compared with Draft 2
+
+      No manager gains or loses people, vacancies or budget.
+
+      """
+  })
+}
+
+test "the base isn't saved" with scenarios {
+  scenarios.run(main.main, autostart: false, () => {
+    write_file("chart.csv", company)
+    program = open_chart()
+    press(program, "4n[5b", "Compared with Draft 2")
+    quit(program)
+    press(open_chart(), "5", "Compared with the starting chart")
+  })
+}
+
+test "an export never replaces the chart" with scenarios {
+  (page, list) = each(("3", "conversations"), ("5", "managers"))
+  scenarios.run(main.main, autostart: false, () => {
+    write_file("work/{list}-draft-1.txt", company)
+    program = start_command("work/{list}-draft-1.txt work", has_terminal: true)
+    press(program, "{page}e", "Not exported: work/{list}-draft-1.txt is your chart.")
+    press(program, "4n{page}e", "Wrote work/{list}-draft-2.txt")
+    expect read_file("work/{list}-draft-1.txt") == company
   })
 }
 
