@@ -1,29 +1,55 @@
 // The page that lists the managers who gain or lose. Enter shows a line's subject on the chart.
 import extra/term_ui as ui
-import extra/tui { Style }
+import extra/tui { Run, Style }
 import ./app { App }
 import ./list_pages
-import ./managers_report
+import ./managers_report { Line }
 
 pub fn show(edit app: App) {
   if ui.is_pressed(:char('b'), help: "next base") { app.next_base() }
-  ui.label("Compared with {app.base_name()}", style: Style { bold: true })
+  ui.column(height: :at_most(3), () => {
+    ui.text("Compared with {app.base_name()}", style: Style { bold: true })
+  })
 
   briefings = app.briefings
   lines = managers_report.lines(briefings)
   if lines.is_empty() { return list_pages.empty_page(managers_report.nobody_listed) }
 
   // Each line is an item, so that an entry can be longer than the screen.
-  app.row = ui.list("managers", lines.size, app.row, row => {
-    text = lines[row].describe(app.org)
-    if lines[row] is :heading(_) {
-      ui.text(text, style: Style { bold: true, color: :cyan })
-    } else {
-      list_pages.indented(text)
-    }
+  ui.with_size((width, height) => {
+    app.row = ui.list("managers", lines.size, app.row, row => {
+      (line, text) = (lines[row], lines[row].describe(app.org))
+      if row == app.row and rows_needed(text, width) > height {
+        scrolling(height, () => show_line(line, text))
+      } else {
+        show_line(line, text)
+      }
+    })
   })
 
   if ui.is_pressed(:enter, help: "show on the chart") {
     app.show_on_chart(lines[app.row].position())
   }
+}
+
+fn show_line(line: Line, text: Str) {
+  if line is :heading(_) {
+    ui.text(text, style: Style { bold: true, color: :cyan })
+  } else {
+    list_pages.indented(text)
+  }
+}
+
+// The most that a line's padding and the scroll bars take from its width.
+const margins = 6
+
+fn rows_needed(text: Str, width: Size) -> Size {
+  tui.wrap([Run { text, style: Style {} }], max(width - margins, 1)).size
+}
+
+// A list shows only the top of an item that's taller than itself, as a very long title can make it.
+fn scrolling(height: Size, children: fn()) {
+  ui.scroll("line", takes_focus: false, height: :at_most(height), children)
+  if ui.is_pressed(:right, help: "read on") { ui.scroll_by("line", 1) }
+  if ui.is_pressed(:left) { ui.scroll_by("line", -1) }
 }

@@ -1,4 +1,4 @@
-import ./driver { Driver, down, has_row, screen_after, up }
+import ./driver { Driver, down, has_row, right, screen_after, up }
 import ./running { example_chart }
 
 fn example() -> Driver { Driver.new(example_chart, (80, 24)) }
@@ -86,6 +86,7 @@ test "every line of an entry that's longer than the screen can be reached" {
   }
 
   expect driver.press(down).contains("+ vacancy Spare [b]")
+  expect driver.press("\x1b[5~".repeat(4)).contains("briefed by you")
 }
 
 // Draft 1 is empty. Customer Care is under Fleet in Draft 2, and under Finance in the open Draft 3.
@@ -157,4 +158,25 @@ test "the order and the briefers are the starting chart's, and the first title i
     "Tom Brennan (Night Shift Lead → Warehouse Manager), briefed by Adaeze Okafor",
     "Luis Ortega (Warehouse Manager → Receiving Clerk), briefed by Tom Brennan",
   ]
+}
+
+test "a line is wrapped, and scrolls if it alone is longer than the screen" {
+  words = List.filled_by(each(30, 170, 400), at => "word{at}.")
+  name = words.join(" ")
+  var driver =
+    Driver.new("id,title,reports_to,holder,budget\na,A,,{name},1\nb,{name},,,1", (80, 24))
+  driver.move_team("b", "a")
+
+  // The heading has the long name, and the last line has the long title.
+  for keys in ["5", "\x1b[F"] {
+    var seen = driver.press(keys)
+    for _ in 0..50 { seen.add(driver.press(right)) }
+    expect words.all(word => seen.contains(word))
+    expect seen.contains(if keys == "5" { "you" } else { "[b]" })
+  }
+}
+
+test "a base's long name is wrapped" {
+  name = "A plan with a name that's much too long for one row of the screen, version two"
+  expect screen_after("4m\x15{name}\rn5b").contains("two")
 }

@@ -65,23 +65,27 @@ fn heading(app: App) {
 }
 
 fn tabs(edit app: App) {
-  ui.row(
-    gap: 3,
-    () => for index, page in Page.all {
-      key = "12345".char_list()[index]
-      is_open = page == app.page
-      style = Style { bold: is_open, underline: is_open, dim: not is_open }
-      ui.row(() => {
-        ui.label("{key} {tab_title(app, page)}", style: style)
-        if app.question is none and (ui.is_pressed(:char(key)) or ui.is_clicked()) {
-          app.open(page)
-        }
-      })
-    },
-  )
+  labels = Page.all.map(page => "{tab_key(page)} {tab_title(app, page)}")
+  ui.with_size(height: :fixed(1), (width, _) => {
+    // They close up when large counts would push the last one off the screen.
+    gap = if labels.join("   ").size <= width { 3 } else { 1 }
+    ui.row(gap: gap, () => for index, page in Page.all { tab(edit app, page, labels[index]) })
+  })
 
   ui.separator()
 }
+
+fn tab(edit app: App, page: Page, label: Str) {
+  is_open = page == app.page
+  ui.row(() => {
+    ui.label(label, style: Style { bold: is_open, underline: is_open, dim: not is_open })
+    if app.question is none and (ui.is_pressed(:char(tab_key(page))) or ui.is_clicked()) {
+      app.open(page)
+    }
+  })
+}
+
+fn tab_key(page: Page) -> Char { "12345".char_list()[Int(page)] }
 
 fn tab_title(app: App, page: Page) -> Text {
   match page {

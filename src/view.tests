@@ -25,3 +25,15 @@ test "? lists the keys, until Esc" {
   expect screen_after("?").contains("Undo or redo a move")
   expect not screen_after("?" + escape).contains("Undo or redo a move")
 }
+
+test "every tab fits in 80 columns, with large counts" {
+  var chart = "id,title,reports_to,holder,budget\nw0,Link,,Name 0,1\ntop,Spare,,,1\n"
+  for at in 1..1200 { chart.add("w{at},Link,w{at - 1},Name {at},1\n") }
+  var driver = Driver.new(chart)
+  _ = driver.press_at("top", "t")
+  screen = driver.press_at("w1199", "\r")
+  expect has_row(
+    screen,
+    "1 Chart 2 Flags (1197) 3 Conversations (0) 4 Drafts (1) 5 Managers (1200)",
+  )
+}
