@@ -159,6 +159,72 @@ pub fn Model.details(self, start: Model, at: Size) -> List<Text> {
   lines
 }
 
+// Page 1's order: by the path down to each position.
+fn Model.reading_order(self) -> List<Size> {
+  @positions().sorted_by(at => @above(at).reversed() + [at])
+}
+
+fn Model.seat(self, person: Size) -> Size { @holders.find(person) else panic("nobody is lost") }
+
+// A person's position, and all those beneath it.
+fn Model.team(self, person: Size) -> List<Size> {
+  @positions().filter(at => at == @seat(person) or @above(at).has(@seat(person)))
+}
+
+fn Model.manager_of(self, person: Size) -> Size? { @manager(@seat(person)) }
+
+fn Model.covers(self, person: Size, at: Size) -> Bool {
+  @holders[at] is none and @manager(at) == person
+}
+
+// A person's reports, team and budget.
+fn Model.figures(self, person: Size) -> (Size, Size, Int) {
+  team = @team(person)
+  (@load(@seat(person)), team.count(at => @staff().has(at)), team.sum(at => 100 * (at + 1)))
+}
+
+// One person's entry on page 5, or no lines if they aren't listed.
+fn Model.entry(self, start: Model, base: Model, person: Size) -> List<Text> {
+  order = start.reading_order()
+  people = order.filter(at => start.staff().has(at))
+  var changes = List<Text>()
+  for (sign, word, has, lacks) in [("+", "from", self, base), ("-", "to", base, self)] {
+    for other in people {
+      if has.manager_of(other) == person and lacks.manager_of(other) != person {
+        changes.push("  {sign} N{other}, {word} {name(lacks.manager_of(other), "nobody")}")
+      }
+    }
+  }
+
+  for (sign, has, lacks) in [("+", self, base), ("-", base, self)] {
+    for at in order.filter(each => has.covers(person, each) and not lacks.covers(person, each)) {
+      changes.push("  {sign} vacancy T{at} [p{at}]")
+    }
+  }
+
+  (was, now) = (base.figures(person), @figures(person))
+  if base.team(person).size == 1 and @team(person).size == 1 { return [] }
+  if changes.is_empty() and was == now { return [] }
+
+  titles = [base.seat(person), @seat(person)].map(at => "T{at}")
+  shown = if titles[0] == titles[1] { titles[0] } else { titles.join(" → ") }
+  change = "{if now.2 < was.2 { "-" } else { "+" }}{(now.2 - was.2).abs().with_commas()}"
+  budget = "Budget {was.2.with_commas()} → {now.2.with_commas()}"
+    + if now.2 == was.2 { "" } else { " ({change})" }
+  [
+    "N{person} ({shown}), briefed by {name(start.manager_of(person), "you")}",
+    "  Reports {was.0} → {now.0}. Team {was.1} → {now.1}. {budget}.",
+  ] + changes
+}
+
+// The lines of each entry on page 5.
+pub fn Model.entries(self, start: Model, base: Model) -> List<List<Text>> {
+  start.reading_order()
+    .filter(at => start.staff().has(at))
+    .map(person => @entry(start, base, person))
+    .filter(lines => not lines.is_empty())
+}
+
 // The people who change position between two charts.
 fn movers(before: Model, after: Model) -> List<Size> {
   before.positions()
@@ -170,7 +236,7 @@ fn movers(before: Model, after: Model) -> List<Size> {
 pub data Stage { chart: Model, renamed: List<Size> = [] }
 
 // A draft keeps every stage, the starting one first.
-pub data ModelDraft { stages: List<Stage>, undone: List<Stage> = [] }
+pub data ModelDraft { stages: List<Stage>, undone: List<Stage> = [], is_base: Bool = false }
 
 pub fn ModelDraft.now(self) -> Model { @stages[@stages.size - 1].chart }
 
@@ -195,14 +261,24 @@ pub fn ModelDrafts.usable(self) -> List<Size> {
   List.filled_by(@all.size, at => Size(at)).filter(at => @part_that_fits(@all[at]) == @all[at])
 }
 
-pub type Action = move(Wish) | undo | redo | next | previous | add | duplicate | delete | restart
+pub type Action =
+  | move(Wish)
+  | undo
+  | redo
+  | next
+  | previous
+  | add
+  | duplicate
+  | delete
+  | restart
+  | next_base
 
 pub fn ModelDrafts.act(edit self, action: Action) {
   var draft = copy @all[@open]
   usable = @usable()
   empty = ModelDraft { stages: [draft.stages[0]] }
   match action {
-    :move(_) | :undo | :redo if not usable.has(@open) => {}
+    :move(_) | :undo | :redo | :next_base if not usable.has(@open) => {}
     :move(wish) => if draft.now().after(wish) is some(next) {
       @all[@open] = ModelDraft { stages: draft.stages + [Stage { chart: next, renamed: @renamed }] }
     }
@@ -225,9 +301,18 @@ pub fn ModelDrafts.act(edit self, action: Action) {
       @open = min(@open, @all.size - 1)
     }
     :restart => {
-      for edit each in @all { each.undone.clear() }
+      for edit each in @all { (each.undone, each.is_base) = ([], false) }
       if usable.is_empty() { @all.push(empty) }
       @open = @usable()[0]
     }
+    :next_base => {
+      cycle = [none] + usable.filter(at => at != @open).map(at => some(at))
+      place = cycle.find(@base()) else panic("the base is another usable draft")
+      for at in 0..@all.size { @all[at].is_base = cycle[(place + 1) % cycle.size] == at }
+    }
   }
+
+  @all[@open].is_base = false
 }
+
+pub fn ModelDrafts.base(self) -> Size? { @all.find_where(draft => draft.is_base) }

@@ -2,6 +2,7 @@
 import ./app { App }
 import ./chart { Chart }
 import ./driver { Driver, down, escape, has_row, limits }
+import ./managers_report
 import ./model { Action, Model, ModelDraft, ModelDrafts, Stage, Wish }
 import ./org { Org }
 import ./report
@@ -90,7 +91,42 @@ fn check_pages(edit driver: Driver, start: Model, now: Model) {
   expect under_headings(document.lines().map(line => Text(line)), "  - ") == talks
 }
 
-test "typed moves give the model's chart, details, flags and conversations" (
+// Checks page 5, its tab and its export.
+fn check_managers(edit driver: Driver, start: Model, base: Model, now: Model) {
+  entries = now.entries(start, base)
+  screen = driver.press("5")
+  expect screen.contains("5 Managers ({entries.size})")
+
+  listed: List<List<Text>> = if entries.is_empty() {
+    [[managers_report.nobody_listed]]
+  } else {
+    entries
+  }
+
+  expect paragraph(screen.lines(), 4) == listed.flat_map(lines => lines)
+  expect managers_report.document(driver.app.org, "A", "B", driver.app.briefings)
+    == "Managers for A, compared with B\n\n{listed.map(lines => lines.join("\n")).join("\n\n")}\n"
+}
+
+// Checks which the base is, and what page 5 then lists.
+fn check_base(edit driver: Driver, expected: ModelDrafts) {
+  if not expected.usable().has(expected.open) {
+    screen = driver.press("5")
+    expect screen.contains("is outdated, so") and not screen.contains("Managers (")
+    return
+  }
+
+  start = expected.all[0].stages[0].chart
+  (name, base): (Text, Model) = match expected.base() {
+    some(at) => (driver.app.drafts[at].name, expected.all[at].now())
+    none => ("the starting chart", start)
+  }
+
+  expect has_row(driver.press("5"), "Compared with {name}")
+  check_managers(edit driver, start, base, expected.all[expected.open].now())
+}
+
+test "typed moves give the model's chart, details, flags, conversations and managers" (
   seeds: Seeds,
   wishes: [Wish; 6],
 ) {
@@ -103,6 +139,7 @@ test "typed moves give the model's chart, details, flags and conversations" (
   }
 
   check_pages(edit driver, model_of(chart), now)
+  check_managers(edit driver, model_of(chart), model_of(chart), now)
 }
 
 fn act(edit driver: Driver, now: Model, action: Action) {
@@ -118,6 +155,7 @@ fn act(edit driver: Driver, now: Model, action: Action) {
     :add => "4n"
     :duplicate => "4c"
     :delete => "4dy"
+    :next_base => "5b"
   }
 
   _ = driver.press(keys)
@@ -150,6 +188,24 @@ test "every draft matches the model's through undos, copies, deletions and resta
   }
 
   check_pages(edit driver, start, expected.all[expected.open].now())
+}
+
+// Each round makes a move in a new draft or a copy, takes another base, and then does anything.
+test "page 5 matches the model's, whatever the base is and whatever happens to it" (
+  seeds: Seeds,
+  rounds: [(Bool, Wish, Small, [Action; 2]); 5],
+) {
+  chart = chart_from(seeds[0], seeds[1..])
+  var driver = open(chart)
+  var expected = ModelDrafts { all: [ModelDraft { stages: [Stage { chart: model_of(chart) }] }] }
+  for (is_copy, wish, presses, actions) in rounds {
+    added: List<Action> = [if is_copy { :duplicate } else { :add }, :move(wish)]
+    for action in added + List.filled(presses % 4, Action.next_base) + actions {
+      act(edit driver, expected.all[expected.open].now(), action)
+      expected.act(action)
+      check_base(edit driver, expected)
+    }
+  }
 }
 
 // Checks which drafts are outdated and from which move, and that the screen names the open one.
@@ -196,5 +252,7 @@ test "outdated drafts match the model's, as names in the chart are changed and p
       expected.act(action)
       check_drafts(edit driver, expected)
     }
+
+    check_base(edit driver, expected)
   }
 }
