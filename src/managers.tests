@@ -54,3 +54,13 @@ test "managers and their lines go in the chart's order, and not the file's" {
   expect listed(briefings) == [3, 1, 2, 4]
   expect briefings[3].joining.map(each => each.person) == [person(5), person(0)]
 }
+
+// Climbing from each vacancy in turn would take five billion steps.
+test "a run of 100,000 vacancies is compared in time" {
+  top = 100_000
+  var chart =
+    chart_of(List.filled_by(top + 1, at => if at == top { none } else { Position(at + 1) }))
+  for at in 0..top { chart.holders[at] = none }
+  [only] = compare(chart, [:team(top - 1, none)]) else panic("one manager is listed")
+  expect only.lost.size == top
+}

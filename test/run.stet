@@ -54,6 +54,9 @@ fn main() {
     ("1", "Conversations (8)"),
     ("u", "Conversations (0)"),
     ("r3e", "Wrote drafts/conversations-draft-1.txt"),
+    ("5", "Name 1 (Title 1 → Title 99999), briefed by Name 0"),
+    ("b", "Compared with Plan 0"),
+    ("e", "Wrote drafts/managers-draft-1.txt"),
     ("4\x1b[A", "Move 401 doesn't fit the chart"),
     ("c", "1 move was left out"),
   ] {
@@ -76,6 +79,10 @@ fn main() {
 
   list = io.read_text("drafts/conversations-draft-1.txt")
   if not list.contains("Name 7 (Title 7): will report to Name 99999.") { panic("it wrote {list}") }
+  if io.read_text("drafts/managers-draft-1.txt").count(", from Name 2\n") != 400 {
+    panic("it didn't list all who leave Name 2")
+  }
+
   if not io.read_text("drafts/drafts.json").contains("Name 99999") { panic("it didn't save") }
   if io.read_text("drafts/drafts-outside-1.json") != long_drafts() { panic("it lost the backup") }
 }
