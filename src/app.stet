@@ -1,10 +1,11 @@
 // The state of the interface, and what the user can do to it. It knows nothing about the screen.
 import unicode
+import ./chart { Chart }
 import ./draft { Draft, Step }
 import ./draft_names
 import ./interview { Choice, Next, Question, Subject }
 import ./lines { Position }
-import ./managers { Briefing, Version }
+import ./managers { Briefing, Start }
 import ./moves { Move }
 import ./org { Org }
 import ./wording
@@ -21,7 +22,7 @@ pub type App {
   pub readonly drafts: List<Draft>,
   // The open draft, which every key acts on. It may be outdated, if it was selected on page 4.
   pub readonly current: Size,
-  start: Version,
+  start: Start,
   // The draft that page 5 compares the open one with, or none for the starting chart.
   pub readonly base: Size? = none,
   // What page 5 lists. It's kept, since its tab has a count on every page.
@@ -48,6 +49,17 @@ pub type App {
   claim @current < @drafts.size
   // There's always a draft to work on.
   claim @drafts.any(each => not each.is_outdated())
+  claim @start.version.chart == @org.start and are_drafts_of(@drafts, @org.start)
+  // The base is another draft, and isn't outdated.
+  claim if @base is some(at) {
+    at < @drafts.size and at != @current and not @drafts[at].is_outdated()
+  }
+  // Page 5's list is never out of date.
+  claim @briefings == compare(@start, @drafts, @base, @current)
+  // The base stays until it's opened.
+  claim every method except [next_base, delete_draft] {
+    @base == if old @base == @current { none } else { old @base }
+  }
   // One draft never affects another: only the open one can change.
   claim every method except [delete_draft] {
     @drafts.size >= (old @drafts).size and every at in 0..(old @drafts).size {
@@ -77,8 +89,15 @@ pub type App {
     identical(@drafts.get(old @current), (old @drafts).get(old @current))
   }
 
+pub spec fn are_drafts_of(drafts: [Draft], start: Chart) -> Bool {
+  every each in drafts { each.start.holders == start.holders }
+}
+
 // Opens the first draft that isn't outdated, and adds an empty one if they all are.
 pub fn App.new(take org: Org, take drafts: List<Draft>) -> App {
+  proved require are_drafts_of(drafts, org.start)
+
+  claim result.base is none
   claim result.drafts.find_where(each => not each.is_outdated()) == result.current
 
   outdated = drafts.count(each => each.is_outdated())
@@ -88,7 +107,7 @@ pub fn App.new(take org: Org, take drafts: List<Draft>) -> App {
   }
 
   warning = "{outdated.with_noun("draft is", "drafts are")} outdated. Page 4 says why."
-  start = Version.of(org.start)
+  start = Start.of(org)
   App {
     current,
     briefings: compare(start, drafts, none, current),
@@ -100,9 +119,11 @@ pub fn App.new(take org: Org, take drafts: List<Draft>) -> App {
   }
 }
 
-fn compare(start: Version, drafts: [Draft], base: Size?, open: Size) -> Frozen<List<Briefing>> {
+fn compare(start: Start, drafts: [Draft], base: Size?, open: Size) -> Frozen<List<Briefing>> {
+  proved require are_drafts_of(drafts, start.version.chart)
+
   if drafts[open].is_outdated() { return Frozen.of([]) }
-  before = if base is some(at) { drafts[at].version() } else { start }
+  before = if base is some(at) { drafts[at].version() } else { start.version }
   Frozen.of(managers.between(start, before, drafts[open].version()))
 }
 
@@ -364,6 +385,13 @@ pub fn App.delete_draft(edit self) {
   require @can_delete()
 
   claim identical(@drafts, (old @drafts).without(old @current))
+
+  // The base is still the same draft, unless that's now the open one.
+  claim if old @base is some(was) {
+    identical(@drafts[@base else @current], (old @drafts)[was])
+  } else {
+    @base is none
+  }
 
   _ = @drafts.remove(@current)
   if @base is some(at) and at > @current { @base = at - 1 }

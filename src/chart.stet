@@ -29,8 +29,15 @@ pub fn Chart.total_budget(self) -> Money { @budgets.sum() }
 pub spec fn Chart.nearest_above(self, position: Position) -> Person? {
   decreases @lines.rank(position)
 
+  claim result is none or @holders.has(result)
+
   some(some(boss)) = @lines.bosses.get(position) else return none
   if @holders[boss] is some(person) { person } else { @nearest_above(boss) }
+}
+
+// A person's actual manager, wherever they are in this chart.
+pub spec fn Chart.manager_of(self, person: Person) -> Person? {
+  @nearest_above(try @holders.find(person))
 }
 
 // The person to whom this position's holder actually reports.
@@ -53,18 +60,29 @@ pub fn Chart.manager(self, position: Position) -> Person? {
 
 // The same for every position. A run of vacancies is climbed only once, however long it is.
 pub fn Chart.managers(self) -> List<Person?> {
+  claim result.size == @size() and every at, manager in result { manager == @nearest_above(at) }
+
   var found: List<Person?> = List.filled(@size(), none), is_known = List.filled(@size(), false)
   var passed = List<Position>()
   for position in 0..@size() {
+    invariant passed.is_empty() and every done in 0..position { is_known[done] }
+    invariant every at in 0..@size() {
+      if is_known[at] { found[at] == @nearest_above(at) }
+    }
+
     var at = position
     while not is_known[at] and @boss(at) is some(boss) and @holders[boss] is none {
+      invariant (passed + [at]).has(position)
+      invariant every below in passed { @nearest_above(below) == @nearest_above(at) }
+
       passed.push(at)
       at = boss
     }
 
     manager = if is_known[at] { found[at] } else { @manager(at) }
     passed.push(at)
-    while passed.pop() is some(below) { (found[below], is_known[below]) = (manager, true) }
+    for below in passed { (found[below], is_known[below]) = (manager, true) }
+    passed.clear()
   }
 
   found

@@ -1,10 +1,10 @@
 import ./moves { Move }
-import ./samples { chart_of, person }
+import ./samples { chart_of, org_of, person }
 
 fn compare(start: Chart, made: [Move]) -> List<Briefing> {
   var draft = copy start
   for move in made { moves.apply(edit draft, move) }
-  between(Version.of(start), Version.of(start), Version.of(draft))
+  between(Start.of(org_of(start)), Version.of(start), Version.of(draft))
 }
 
 // 0 is above 1 and 4. 1 is above 2 and 3. 4 is above 5, which is vacant, and 5 is above 6.

@@ -16,13 +16,48 @@ pub type Line =
 pub const nobody_listed = "No manager gains or loses people, vacancies or budget."
 
 pub fn lines(briefings: [Briefing]) -> List<Line> {
-  briefings.flat_map(briefing => {
-    [Line.heading(briefing), Line.figures(briefing)]
-      + briefing.joining.map(transfer => Line.joins(transfer))
-      + briefing.leaving.map(transfer => Line.leaves(transfer))
-      + briefing.gained.map(handover => Line.gains(handover.position))
-      + briefing.lost.map(handover => Line.loses(handover.position))
-  })
+  // Nobody who joins or leaves is dropped, added or repeated.
+  claim joining_in(result) == briefings.flat_map(briefing => briefing.joining)
+  claim leaving_in(result) == briefings.flat_map(briefing => briefing.leaving)
+
+  var all = List<Line>()
+  for at, briefing in briefings {
+    invariant joining_in(all) == briefings[..at].flat_map(done => done.joining)
+    invariant leaving_in(all) == briefings[..at].flat_map(done => done.leaving)
+
+    all.append(entry(briefing))
+  }
+
+  all
+}
+
+fn entry(briefing: Briefing) -> List<Line> {
+  claim joining_in(result) == briefing.joining and leaving_in(result) == briefing.leaving
+
+  var all: List<Line> = [:heading(briefing), :figures(briefing)]
+  for at, transfer in briefing.joining {
+    invariant joining_in(all) == briefing.joining[..at] and leaving_in(all).is_empty()
+
+    all.push(:joins(transfer))
+  }
+
+  for at, transfer in briefing.leaving {
+    invariant joining_in(all) == briefing.joining and leaving_in(all) == briefing.leaving[..at]
+
+    all.push(:leaves(transfer))
+  }
+
+  for handover in briefing.gained { all.push(:gains(handover.position)) }
+  for handover in briefing.lost { all.push(:loses(handover.position)) }
+  all
+}
+
+spec fn joining_in(listed: [Line]) -> List<Transfer> {
+  listed.filter_map(line => if line is :joins(each) { some(each) } else { none })
+}
+
+spec fn leaving_in(listed: [Line]) -> List<Transfer> {
+  listed.filter_map(line => if line is :leaves(each) { some(each) } else { none })
 }
 
 pub fn Line.describe(self, org: Org) -> Text {
@@ -62,10 +97,16 @@ fn compare(before: Figures, after: Figures) -> Text {
 
 // Every entry, as a text file.
 pub fn document(org: Org, draft_name: Str, base_name: Str, briefings: [Briefing]) -> Text {
+  // No line is left out.
+  claim every line in lines(briefings) { result.contains(line.describe(org)) }
+
   var text = "Managers for {draft_name}, compared with {base_name}\n"
   if briefings.is_empty() { text.add("\n{nobody_listed}\n") }
-  for line in lines(briefings) {
-    text.add("{if line is :heading(_) { "\n" } else { "  " }}{line.describe(org)}\n")
+  for at, line in lines(briefings) {
+    invariant every done in lines(briefings)[..at] { text.contains(done.describe(org)) }
+
+    text.add(if line is :heading(_) { "\n" } else { "  " })
+    text.add("{line.describe(org)}\n")
   }
 
   text

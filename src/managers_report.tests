@@ -1,4 +1,4 @@
-import ./managers { Version }
+import ./managers { Start, Version }
 import ./moves { Move }
 import ./running { example_chart }
 
@@ -11,8 +11,8 @@ fn entries_after(made: [Move], chart: Str = example_chart) -> Text {
   org = Org.read(chart)
   var draft = copy org.start
   for move in made { moves.apply(edit draft, move) }
-  start = Version.of(org.start)
-  text = document(org, "Plan", "today", managers.between(start, start, Version.of(draft)))
+  start = Start.of(org)
+  text = document(org, "Plan", "today", managers.between(start, start.version, Version.of(draft)))
   text.strip_prefix("Managers for Plan, compared with today\n\n")?.strip_suffix("\n")
     else panic("it begins or ends wrongly")
 }

@@ -116,6 +116,7 @@ fn rebuild(org: Org, limits: Limits, kept: SavedDraft) -> Draft {
 
 spec fn is_saved_as(org: Org, made: Draft, kept: SavedDraft) -> Bool {
   made.name == kept.name
+    and made.start == org.start
     and made.steps.size <= kept.moves.size
     and made.left_out() == kept.moves[made.steps.size..]
     and every at in 0..made.steps.size { to_saved(org, made.steps[at]) == kept.moves[at] }
