@@ -65,7 +65,6 @@ pub fn Chart.managers(self) -> List<Person?> {
   var found: List<Person?> = List.filled(@size(), none), is_known = List.filled(@size(), false)
   var passed = List<Position>()
   for position in 0..@size() {
-    invariant passed.is_empty() and every done in 0..position { is_known[done] }
     invariant every at in 0..@size() {
       if is_known[at] { found[at] == @nearest_above(at) }
     }

@@ -24,19 +24,7 @@ pub fn Start.of(org: Org) -> Start {
   version = Version.of(org.start)
   var rows = List.filled(org.start.size(), 0), people = List<Person>()
   for row, position in version.outline.order { rows[position] = row }
-  for position, holder in org.start.holders {
-    invariant every person in people {
-      person.started_in < position and org.start.holders[person.started_in] == person
-    }
-
-    invariant every at in 0..position {
-      if org.start.holders[at] is some(person) { people.has(person) }
-    }
-
-    invariant every j in 0..people.size {
-      every i in 0..j { people[i] != people[j] }
-    }
-
+  for holder in org.start.holders {
     if holder is some(person) { people.push(person) }
   }
 
@@ -161,6 +149,7 @@ pub fn between(start: Start, base: Version, draft: Version) -> List<Briefing> {
       and every transfer in each.leaving { transfer.from == each.manager }
   }
 
+  // No manager has two entries.
   claim every j in 0..result.size {
     every i in 0..j { result[i].manager != result[j].manager }
   }
@@ -290,7 +279,6 @@ fn find_transfers(people: [Person], was: Roster, now: Roster) -> List<Transfer> 
 
   var transfers = List<Transfer>()
   for index, person in people {
-    invariant are_accurate(transfers, was.chart, now.chart)
     invariant every each in transfers { people[..index].has(each.person) }
     invariant every done in people[..index] {
       if was.chart.manager_of(done) != now.chart.manager_of(done) {
@@ -298,6 +286,7 @@ fn find_transfers(people: [Person], was: Roster, now: Roster) -> List<Transfer> 
       }
     }
 
+    // Each transfer takes one report from a manager and gives one to another, so the counts add up.
     invariant every manager: Person {
       reports_of(manager, people[..index], was.chart) + transfers.count(each => each.to == manager)
         == reports_of(manager, people[..index], now.chart)

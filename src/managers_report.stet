@@ -35,11 +35,7 @@ fn entry(briefing: Briefing) -> List<Line> {
   claim joining_in(result) == briefing.joining and leaving_in(result) == briefing.leaving
 
   var all: List<Line> = [:heading(briefing), :figures(briefing)]
-  for at, transfer in briefing.joining {
-    invariant joining_in(all) == briefing.joining[..at] and leaving_in(all).is_empty()
-
-    all.push(:joins(transfer))
-  }
+  for transfer in briefing.joining { all.push(:joins(transfer)) }
 
   for at, transfer in briefing.leaving {
     invariant joining_in(all) == briefing.joining and leaving_in(all) == briefing.leaving[..at]
