@@ -37,3 +37,7 @@ test "every tab fits in 80 columns, with large counts" {
     "1 Chart 2 Flags (1197) 3 Conversations (0) 4 Drafts (1) 5 Managers (1200)",
   )
 }
+
+test "a click on a tab opens its page" {
+  expect screen_after("\x1b[<0;65;2M\x1b[<0;65;2m").contains("Compared with the starting chart")
+}
