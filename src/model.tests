@@ -183,15 +183,20 @@ fn Model.figures(self, person: Size) -> (Size, Size, Int) {
   (@load(@seat(person)), team.count(at => @staff().has(at)), team.sum(at => 100 * (at + 1)))
 }
 
+fn current_name(person: Size?, otherwise: Str, renamed: [Size]) -> Text {
+  if person is some(number) and renamed.has(number) { "M{number}" } else { name(person, otherwise) }
+}
+
 // One person's entry on page 5, or no lines if they aren't listed.
-fn Model.entry(self, start: Model, base: Model, person: Size) -> List<Text> {
+fn Model.entry(self, start: Model, base: Model, renamed: [Size], person: Size) -> List<Text> {
   order = start.reading_order()
   people = order.filter(at => start.staff().has(at))
   var changes = List<Text>()
   for (sign, word, has, lacks) in [("+", "from", self, base), ("-", "to", base, self)] {
     for other in people {
       if has.manager_of(other) == person and lacks.manager_of(other) != person {
-        changes.push("  {sign} N{other}, {word} {name(lacks.manager_of(other), "nobody")}")
+        manager = current_name(lacks.manager_of(other), "nobody", renamed)
+        changes.push("  {sign} {current_name(other, "", renamed)}, {word} {manager}")
       }
     }
   }
@@ -206,22 +211,23 @@ fn Model.entry(self, start: Model, base: Model, person: Size) -> List<Text> {
   if base.team(person).size == 1 and @team(person).size == 1 { return [] }
   if changes.is_empty() and was == now { return [] }
 
+  host = current_name(start.manager_of(person), "you", renamed)
   titles = [base.seat(person), @seat(person)].map(at => "T{at}")
   shown = if titles[0] == titles[1] { titles[0] } else { titles.join(" → ") }
   change = "{if now.2 < was.2 { "-" } else { "+" }}{(now.2 - was.2).abs().with_commas()}"
   budget = "Budget {was.2.with_commas()} → {now.2.with_commas()}"
     + if now.2 == was.2 { "" } else { " ({change})" }
   [
-    "N{person} ({shown}), briefed by {name(start.manager_of(person), "you")}",
+    "{current_name(person, "", renamed)} ({shown}), briefed by {host}",
     "  Reports {was.0} → {now.0}. Team {was.1} → {now.1}. {budget}.",
   ] + changes
 }
 
 // The lines of each entry on page 5.
-pub fn Model.entries(self, start: Model, base: Model) -> List<List<Text>> {
+pub fn Model.entries(self, start: Model, base: Model, renamed: [Size]) -> List<List<Text>> {
   start.reading_order()
     .filter(at => start.staff().has(at))
-    .map(person => @entry(start, base, person))
+    .map(person => @entry(start, base, renamed, person))
     .filter(lines => not lines.is_empty())
 }
 

@@ -92,8 +92,14 @@ fn check_pages(edit driver: Driver, start: Model, now: Model) {
 }
 
 // Checks page 5, its tab and its export.
-fn check_managers(edit driver: Driver, start: Model, base: Model, now: Model) {
-  entries = now.entries(start, base)
+fn check_managers(
+  edit driver: Driver,
+  start: Model,
+  base: Model,
+  now: Model,
+  renamed: [Size] = [],
+) {
+  entries = now.entries(start, base, renamed)
   screen = driver.press("5")
   expect screen.contains("5 Managers ({entries.size})")
 
@@ -123,7 +129,7 @@ fn check_base(edit driver: Driver, expected: ModelDrafts) {
   }
 
   expect has_row(driver.press("5"), "Compared with {name}")
-  check_managers(edit driver, start, base, expected.all[expected.open].now())
+  check_managers(edit driver, start, base, expected.all[expected.open].now(), expected.renamed)
 }
 
 test "typed moves give the model's chart, details, flags, conversations and managers" (
