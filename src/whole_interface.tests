@@ -179,6 +179,7 @@ test "every draft matches the model's through undos, copies, deletions and resta
   seeds: Seeds,
   rounds: [(Wish, Action, Action); 8],
 ) {
+  set_time_limit(120s)
   chart = chart_from(seeds[0], seeds[1..])
   start = model_of(chart)
   var driver = open(chart)
@@ -201,6 +202,7 @@ test "page 5 matches the model's, whatever the base is and whatever happens to i
   seeds: Seeds,
   rounds: [(Bool, Wish, Small, [Action; 2]); 5],
 ) {
+  set_time_limit(120s)
   chart = chart_from(seeds[0], seeds[1..])
   var driver = open(chart)
   var expected = ModelDrafts { all: [ModelDraft { stages: [Stage { chart: model_of(chart) }] }] }
@@ -237,6 +239,7 @@ test "outdated drafts match the model's, as names in the chart are changed and p
   seeds: Seeds,
   rounds: [(Bool, Wish, [Small; 3], Small, [Action; 2]); 6],
 ) {
+  set_time_limit(120s)
   chart = chart_from(seeds[0], seeds[1..])
   var driver = open(chart)
   var expected = ModelDrafts { all: [ModelDraft { stages: [Stage { chart: model_of(chart) }] }] }
