@@ -1,7 +1,7 @@
 # Notes
 
 ## Open questions about the spec
-None.
+- What should a drop do when a later move depends on the dropped one? The ticket doesn't say. Keeping that move would move people whom you didn't choose, or make a loop (rules 5 and 6), and taking it out too would break rule 12. So for now the drop is refused, and names the later move, which you can drop first.
 
 ## Rules that must always hold
 1. No move changes the head count: nobody is lost, and nobody holds two positions.
@@ -15,6 +15,8 @@ None.
 9. A save never destroys drafts that were put there from outside.
 10. On page 5, everyone whose actual manager differs between the base and the open draft is shown once as leaving the old manager and once as joining the new, where there is one. Nobody else is.
 11. Each manager's reports before, plus those who join, less those who leave, are their reports after.
+12. After a drop, the draft has all of its other moves, in their old order, and no more.
+13. What I see after a drop is what I see when I quit and start again.
 
 ## Other rules
 - A conversation is held by the person's actual manager in the starting chart. People who have no manager there are listed first, for the director herself.
@@ -28,7 +30,10 @@ None.
 - A manager's load counts people, including those under vacancies. A chain counts people, and not vacancies, and everyone past the limit is flagged. A vacancy is flagged if anyone is beneath it, at any depth.
 - A successor's own position is left vacant. If the move displaced someone, they take that position instead.
 - If reports are handed to a position inside the same team, that position first moves up beside its old leader's.
-- A move that would change nothing is refused.
+- A new move that would change nothing is refused. One that a drop leaves with nothing to change stays, and can be undone and redone.
+- A drop is refused if a later person's move would find anyone else, or a vacancy filled or opened, at its start, its destination or its successor's position. A namesake counts as someone else. So of a swap and the swap back, the second has to be dropped first. A drop is also refused if a later team move would make a loop.
+- A refused drop names the first move in its way, leaves the list open, and keeps what could be redone.
+- After a drop, a later position or team move takes whoever is there now, as a saved one does. The chart's cursor goes to where the dropped move started, as after an undo.
 - The groups of conversations go from the top of the starting chart down, so a manager hears their own news before passing any on.
 - On page 5, a manager is a person with any position beneath theirs in either chart, and is followed wherever they move. They're listed just if their reports, the vacancies that they cover, their Team or their Team budget differ. So a new position alone doesn't list them.
 - A manager is briefed by their actual manager in the starting chart. Managers, and the lines of each kind, go in page 1's order for the starting chart, where a person counts at the position that they started in. Neither depends on the base.
