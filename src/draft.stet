@@ -22,6 +22,19 @@ pub fn Step.holder(self, position: Position) -> Person? {
   holder
 }
 
+// Who was in each position whose holder the move changes. Other moves take whoever is there.
+pub fn Step.movers(self) -> List<Person?> {
+  match @move {
+    :person(from, to, :led_by(successor)) => [@holder(from), @holder(to), @holder(successor)]
+    :person(from, to, _) => [@holder(from), @holder(to)]
+    :position(_, _, _) | :team(_, _) => []
+  }
+}
+
+// A later move that depends on the one that's to be dropped, and what it would do without that.
+pub data Dependent { index: Size, harm: Harm }
+pub type Harm = moves_others | makes_loop
+
 // The first saved move that no longer fits the chart and all those after it, and why it doesn't.
 pub data Misfit { moves: List<SavedMove>, reason: Text }
 
@@ -174,6 +187,28 @@ pub fn Draft.redo(edit self) -> Step? {
   @make(move) catch _ { panic("the move was accepted before") }
   @undone = later
   @steps.last()
+}
+
+// Takes out one move and returns it. The others are made again, and have to move the same people
+// as before, or else they wouldn't be the moves that the user chose.
+pub fn Draft.drop_move(edit self, dropped: Size) -> Step {
+  require not @is_outdated() and dropped < @steps.size
+
+  var steps = List<Step>(), chart: Chart = @start
+  for index, was in @steps {
+    if index == dropped { continue }
+    step = Step.of(chart, was.move)
+    if step.movers() != was.movers() { fail Dependent { index, harm: :moves_others } }
+
+    // With the same people in place, a loop is the only reason left to refuse it.
+    moves.apply(edit chart, step.move) catch _ { fail Dependent { index, harm: :makes_loop } }
+    steps.push(step)
+  }
+
+  gone = @steps[dropped]
+  @show(steps, chart)
+  @undone.clear()
+  gone
 }
 
 pub fn Draft.flags_at(self, position: Position) -> List<Kind> {
