@@ -15,7 +15,7 @@ pub type Notice = done(Text) | warning(Text) | refused(Text)
 
 pub type Page = chart | flags | conversations | drafts | managers
 
-pub type Dialog = rename | delete | search | help
+pub type Dialog = rename | delete | drop | search | help
 
 pub type App {
   pub readonly org: Frozen<Org>,
@@ -28,7 +28,7 @@ pub type App {
   // What page 5 lists. It's kept, since its tab has a count on every page.
   pub readonly briefings: Frozen<List<Briefing>>,
   pub page: Page = :chart,
-  // The selected row, on a page that's a list or in the search.
+  // The selected row, on a page that's a list, in the search or in the list of moves to drop.
   pub row: Size = 0,
   // The cursor follows a position, wherever that moves. It's never inside a folded team.
   pub cursor: Position,
@@ -83,6 +83,7 @@ pub type App {
     make,
     undo,
     redo,
+    drop_move,
     rename,
     delete_draft,
   ] {
@@ -294,6 +295,28 @@ pub fn App.redo(edit self) {
   step = @drafts[@current].redo() else return @refuse("There's no move to redo.")
   @briefings = compare(@start, @drafts, @base, @current)
   @notice = :done("Redone: {wording.step(@org, step)}")
+  @go_to(step.move.source())
+}
+
+pub fn App.ask_to_drop(edit self) {
+  if @draft().is_outdated() {
+    return @refuse("An outdated draft's moves can't be dropped.")
+  }
+
+  if @draft().steps.is_empty() { return @refuse("There's no move to drop.") }
+  @open_dialog(:drop)
+  @row = @draft().steps.size - 1
+}
+
+// After a refusal the list stays open, so that the move that's in the way can be read or dropped.
+pub fn App.drop_move(edit self) {
+  step = @drafts[@current].drop_move(@row) catch later {
+    return @refuse(wording.refused_drop(@row, later))
+  }
+
+  @briefings = compare(@start, @drafts, @base, @current)
+  @notice = :done("Dropped: {wording.step(@org, step)}")
+  @dialog = none
   @go_to(step.move.source())
 }
 

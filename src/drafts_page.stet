@@ -26,9 +26,12 @@ pub fn show(edit app: App) {
   ui.panel("Moves in {app.draft().name}", height: :fill, () => {
     explain_misfit(app.draft())
     if app.draft().move_count() == 0 { return ui.label("None yet.", style: Style { dim: true }) }
-    ui.scroll_list("moves", steps.size, follows_end: true, index => {
-      ui.text("{index + 1}. {wording.step(app.org, steps[index])}")
-    })
+    ui.scroll_list(
+      "moves",
+      steps.size,
+      follows_end: true,
+      index => ui.text(numbered_move(app, index)),
+    )
   })
 
   if ui.is_pressed(:enter) { app.open(:chart) }
@@ -36,6 +39,11 @@ pub fn show(edit app: App) {
   if ui.is_pressed(:char('c'), help: "copy") { app.add_draft(is_copy: true) }
   if ui.is_pressed(:char('m'), help: "rename") { app.open_dialog(:rename, app.draft().name) }
   if ui.is_pressed(:char('d'), help: "delete") { app.ask_to_delete() }
+  if ui.is_pressed(:char('x'), help: "drop a move") { app.ask_to_drop() }
+}
+
+fn numbered_move(app: App, index: Size) -> Text {
+  "{index + 1}. {wording.step(app.org, app.draft().steps[index])}"
 }
 
 // Stands in for the other four pages.
@@ -82,6 +90,20 @@ pub fn delete_dialog(edit app: App) {
     // allow(slow-guard): it counts the drafts once for each deletion.
     if ui.is_pressed(:char('y'), help: "delete") { app.delete_draft() }
     if ui.is_pressed(:escape, help: "keep") { app.dialog = none }
+    ui.key_help()
+  })
+}
+
+pub fn drop_dialog(edit app: App) {
+  ui.dialog("drop", "Drop which move?", width: :fixed(76), height: :fixed(14), () => {
+    app.row = ui.list("moves to drop", app.draft().steps.size, app.row, index => {
+      ui.text(numbered_move(app, index))
+    })
+
+    ui.separator()
+    ui.text("A drop can't be undone.")
+    if ui.is_pressed(:enter, help: "drop") { app.drop_move() }
+    if ui.is_pressed(:escape, help: "cancel") { app.dialog = none }
     ui.key_help()
   })
 }

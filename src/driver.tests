@@ -5,12 +5,15 @@ import ./app { App }
 import ./draft { Draft }
 import ./flags { Limits }
 import ./org { Org }
+import ./running { example_chart }
 import ./view
 
 pub const up = "\x1b[A"
 pub const down = "\x1b[B"
 pub const right = "\x1b[C"
 pub const left = "\x1b[D"
+pub const home = "\x1b[H"
+pub const end = "\x1b[F"
 pub const escape = "\x1b"
 
 pub const company = """
@@ -31,8 +34,11 @@ pub fn Driver.new(chart: Str = company, size: (Int, Int) = (80, 20)) -> Driver {
   Driver.of(Org.read(chart), size)
 }
 
-pub fn Driver.of(org: Org, size: (Int, Int)) -> Driver {
-  Driver { app: App.new(org, [Draft.new("Draft 1", org, limits)]), session: ui.Session.new(size) }
+pub fn Driver.of(org: Org, size: (Int, Int), flag_limits: Limits = limits) -> Driver {
+  Driver {
+    app: App.new(org, [Draft.new("Draft 1", org, flag_limits)]),
+    session: ui.Session.new(size),
+  }
 }
 
 pub fn Driver.frame(edit self) -> Frame {
@@ -59,4 +65,21 @@ pub fn has_row(screen: Str, row: Str) -> Bool {
 pub fn Driver.press_at(edit self, id: Str, keys: Str) -> Text {
   @app.go_to(@app.org.find(id) else panic("there's no such id"))
   @press(keys)
+}
+
+// example.csv, with the program's usual limits.
+pub fn example() -> Driver {
+  Driver.of(Org.read(example_chart), (80, 24), Limits { max_reports: 8, max_chain: 5 })
+}
+
+pub fn Driver.move_team(edit self, head: Str, boss: Str) {
+  _ = @press_at(head, "1t")
+  _ = @press_at(boss, "\r")
+}
+
+// Tom Brennan moves to Night Shift Lead, and Luis Ortega steps in.
+pub fn Driver.move_tom(edit self) {
+  _ = @press_at("wh", "1p")
+  _ = @press_at("night", "\r3")
+  _ = @press_at("wh1", "\r")
 }

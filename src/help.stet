@@ -11,7 +11,7 @@ const keys = [
   ("o", "Move a position and its holder, without its reports"),
   ("t", "Move a position with its whole team"),
   ("Enter ^", "During a move, choose this position, or the chart's top"),
-  ("u r", "Undo or redo a move"),
+  ("u r x", "Undo or redo a move, or on page 4 drop any one move"),
   ("[ ] b", "Go to the previous or next draft, or to page 5's next base"),
   ("e", "On page 3 or 5, export the conversations or the managers"),
   ("n c m d", "On page 4, add, copy, rename or delete a draft"),

@@ -1,19 +1,5 @@
-import ./driver { Driver, down, has_row, right, screen_after, up }
+import ./driver { Driver, down, example, has_row, right, screen_after, up }
 import ./running { example_chart }
-
-fn example() -> Driver { Driver.new(example_chart, (80, 24)) }
-
-fn Driver.move_team(edit self, head: Str, boss: Str) {
-  _ = @press_at(head, "1t")
-  _ = @press_at(boss, "\r")
-}
-
-// Tom Brennan moves to Night Shift Lead, and Luis Ortega steps in.
-fn Driver.move_tom(edit self) {
-  _ = @press_at("wh", "1p")
-  _ = @press_at("night", "\r3")
-  _ = @press_at("wh1", "\r")
-}
 
 // What's between the tabs and the first blank row.
 fn page(screen: Str) -> Text {

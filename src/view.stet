@@ -47,6 +47,7 @@ pub fn show(edit app: App) {
   match app.dialog {
     some(:rename) => drafts_page.rename_dialog(edit app)
     some(:delete) => drafts_page.delete_dialog(edit app)
+    some(:drop) => drafts_page.drop_dialog(edit app)
     some(:search) => search.dialog(edit app)
     some(:help) => help.dialog(edit app)
     none => {}

@@ -1,6 +1,6 @@
 // How people, positions and figures are put into words, on the screen and in files.
 import ./chart { Money, Person }
-import ./draft { Draft, Step }
+import ./draft { Dependent, Draft, Step }
 import ./flags { Kind }
 import ./lines { Position }
 import ./org { Org }
@@ -61,6 +61,16 @@ fn displaced(org: Org, made: Step, from: Position, to: Position) -> Text {
 
 fn destination(org: Org, boss: Position?) -> Text {
   "{if boss is none { "to" } else { "under" }} {place(org, boss)}"
+}
+
+// It names the moves by number, so that it fits on one row below their list.
+pub fn refused_drop(dropped: Size, later: Dependent) -> Text {
+  harm = match later.harm {
+    :moves_others => "wouldn't move the same people"
+    :makes_loop => "would make a reporting loop"
+  }
+
+  "Move {dropped + 1} can't be dropped. Without it, move {later.index + 1} {harm}."
 }
 
 pub fn flag_badge(draft: Draft, at: Position, kind: Kind) -> Text {
