@@ -1,9 +1,14 @@
 // Dropping one move from a draft, by x on page 4.
+import server/scenarios { becomes_true, read_file, write_file }
 import ./driver { Driver, company, down, end, escape, example, has_row, home, left, up }
+import ./main
+import ./running { example_chart, open_chart, press, quit }
 
 const care_move = "Customer Care Lead and its team move under Fleet Manager."
 const swap_move = "Hana Kim moves from Dispatcher to Accountant, swapping with Ruth Adler."
-const tom_move = "Tom Brennan moves from Warehouse Manager to Night Shift Lead; Luis Ortega"
+
+const tom_move =
+  "Tom Brennan moves from Warehouse Manager to Night Shift Lead; Luis Ortega steps in."
 
 const drop_first = "4x" + home + "\r"
 
@@ -162,4 +167,34 @@ test "a drop that would leave a loop is refused" {
     driver.press(drop_first),
     "Move 1 can't be dropped. Without it, move 2 would make a reporting loop.",
   )
+}
+
+test "a drop is exported and saved, and looks the same after a restart" with scenarios {
+  scenarios.run(main.main, autostart: false, () => {
+    write_file("chart.csv", example_chart)
+    program = open_chart()
+    press(program, "/care lead\rt/fleet manager\r\r", care_move)
+    press(program, "/hana\rp/ruth\r\r", swap_move)
+    press(program, "/tom bren\rp/night shift\r\r3/luis\r\r", "Conversations (10)")
+    expect becomes_true(1s, () => read_file("drafts/drafts.json")?.contains("Luis") == true)
+
+    press(program, "4x{up}\r", "Dropped: {swap_move}")
+    expect becomes_true(1s, () => read_file("drafts/drafts.json")?.contains("Hana") == false)
+    press(program, "1", "Team budget")
+    press(program, "/hana\r", "Hana Kim · Dispatcher [fleet1]")
+
+    press(program, "3e", "Wrote drafts/conversations-draft-1.txt")
+    list = read_file("drafts/conversations-draft-1.txt") else panic("it was exported")
+    expect not list.contains("Hana") and not list.contains("Ruth")
+    expect list.ends_with("\nMoves\n  1. {care_move}\n  2. {tom_move}\n")
+
+    press(program, "4", "2. {tom_move[..40]}")
+    shown = running.screen(program)
+    expect shown.contains("1. {care_move}")
+    expect shown.contains("Flags (1)   3 Conversations (8)   4 Drafts (1)   5 Managers (5)")
+    quit(program)
+
+    again = open_chart()
+    press(again, "4", shown)
+  })
 }

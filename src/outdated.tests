@@ -1,6 +1,6 @@
 // What the whole program does when the chart has changed under its saved drafts.
 import server/scenarios { HostProcess, read_file, write_file }
-import ./driver { has_row, up }
+import ./driver { has_row, home, up }
 import ./main
 import ./running { example_chart, open_chart, press, quit, screen }
 
@@ -62,6 +62,18 @@ test "an outdated draft has no pages or export, and takes no move, undo or redo"
     quit(program)
     expect read_file("drafts/conversations-draft-1.txt") is none
     expect read_file("drafts/drafts.json") == saved_file(two_drafts)
+  })
+}
+
+test "an outdated draft takes no drop, even if none of its moves fits" with scenarios {
+  scenarios.run(main.main, autostart: false, () => {
+    (was, now) = each(("Tom Brennan", "Thomas Brennan"), ("care", "help"))
+    program = open_two_drafts_on(example_chart.replace(was, now))
+    press(program, "4{home}x", "An outdated draft's moves can't be dropped.")
+    expect has_row(screen(program), "Draft 1 3 outdated")
+    expect not screen(program).contains("Drop which move?")
+    quit(program)
+    expect read_file("drafts/drafts.json") is some(file) and file.contains(two_drafts[0])
   })
 }
 
