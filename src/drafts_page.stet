@@ -4,6 +4,7 @@ import extra/tui { Style }
 import ./app { App }
 import ./draft { Draft }
 import ./flags { Kind }
+import ./list_pages
 import ./wording
 
 const columns = [
@@ -95,9 +96,12 @@ pub fn delete_dialog(edit app: App) {
 }
 
 pub fn drop_dialog(edit app: App) {
-  ui.dialog("drop", "Drop which move?", width: :fixed(76), height: :fixed(14), () => {
-    app.row = ui.list("moves to drop", app.draft().steps.size, app.row, index => {
-      ui.text(numbered_move(app, index))
+  ui.dialog("drop", "Drop which move?", width: :percent(100), height: :fixed(14), () => {
+    ui.with_size((width, height) => {
+      app.row = ui.list("moves to drop", app.draft().steps.size, app.row, index => {
+        text = numbered_move(app, index)
+        list_pages.long_item(text, index == app.row, width, height, () => ui.text(text))
+      })
     })
 
     ui.separator()

@@ -1,6 +1,6 @@
 // Dropping one move from a draft, by x on page 4.
 import server/scenarios { becomes_true, read_file, write_file }
-import ./driver { Driver, company, down, end, escape, example, has_row, home, left, up }
+import ./driver { Driver, company, down, end, escape, example, has_row, home, left, right, up }
 import ./main
 import ./running { example_chart, open_chart, press, quit }
 
@@ -61,6 +61,46 @@ test "no other key changes the draft while the list is open" {
   var driver = three_moves()
   list = driver.press("u4x")
   expect driver.press("urxncd1]") == list
+}
+
+// The rows of the screen that the list covers, so that page 4's own moves don't count.
+fn inside_list(screen: Str) -> Text { screen.lines()[6..15].join("\n") }
+
+test "every move of a long list can be reached and read, on the way up and on the way down" {
+  var driver = example()
+  for _ in 0..30 { move_person(edit driver, "fleet1", "fin1") }
+  _ = driver.press("4x")
+  for (key, numbers) in [
+    (up, List.filled_by(30, at => 30 - at)),
+    (down, List.filled_by(30, at => at + 1)),
+  ] {
+    for number in numbers {
+      (mover, other) = if number % 2 == 1 {
+        ("Hana Kim", "Ruth Adler")
+      } else {
+        ("Ruth Adler", "Hana Kim")
+      }
+
+      words =
+        inside_list(driver.press("")).replace("│", "").replace("┃", "").words().list().join(" ")
+      expect driver.app.row == number - 1
+      expect words.contains(
+        "{number}. {mover} moves from Dispatcher to Accountant, swapping with {other}."
+      )
+      _ = driver.press(key)
+    }
+  }
+}
+
+test "a move's words are wrapped, and scroll if they alone are longer than the list" {
+  words = List.filled_by(each(30, 65, 75, 80, 400), at => "word{at}.")
+  var driver = Driver.new(company.replace("Ops Head", words.join(" ")), (80, 24))
+  for boss in ["sales", "ceo", "s1"] { driver.move_team("ops", boss) }
+  for (keys, ending) in [("4x", "Seller."), (up, "Chief."), (up, "Head."), (down, "Chief.")] {
+    var seen = inside_list(driver.press(keys))
+    for _ in 0..50 { seen.add(inside_list(driver.press(right))) }
+    expect words.all(word => seen.contains(word)) and seen.contains(ending)
+  }
 }
 
 test "after a drop, u undoes the last of the moves that remain" {

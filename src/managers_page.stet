@@ -1,6 +1,6 @@
 // The page that lists the managers who gain or lose. Enter shows a line's subject on the chart.
 import extra/term_ui as ui
-import extra/tui { Run, Style }
+import extra/tui { Style }
 import ./app { App }
 import ./list_pages
 import ./managers_report { Line }
@@ -19,11 +19,7 @@ pub fn show(edit app: App) {
   ui.with_size((width, height) => {
     app.row = ui.list("managers", lines.size, app.row, row => {
       (line, text) = (lines[row], lines[row].describe(app.org))
-      if row == app.row and rows_needed(text, width) > height {
-        scrolling(height, () => show_line(line, text))
-      } else {
-        show_line(line, text)
-      }
+      list_pages.long_item(text, row == app.row, width, height, () => show_line(line, text))
     })
   })
 
@@ -38,18 +34,4 @@ fn show_line(line: Line, text: Str) {
   } else {
     list_pages.indented(text)
   }
-}
-
-// The most that a line's padding and the scroll bars take from its width.
-const margins = 6
-
-fn rows_needed(text: Str, width: Size) -> Size {
-  tui.wrap([Run { text, style: Style {} }], max(width - margins, 1)).size
-}
-
-// A list shows only the top of an item that's taller than itself, as a very long title can make it.
-fn scrolling(height: Size, children: fn()) {
-  ui.scroll("line", takes_focus: false, height: :at_most(height), children)
-  if ui.is_pressed(:right, help: "read on") { ui.scroll_by("line", 1) }
-  if ui.is_pressed(:left) { ui.scroll_by("line", -1) }
 }
