@@ -44,14 +44,29 @@ pub fn Model.asks(self, wish: Wish) -> Bool {
   }
 }
 
+// The wish without any answer to a question that isn't asked.
+fn Model.as_typed(self, wish: Wish) -> Wish {
+  match wish {
+    :person(from, to, _) if not @asks(wish) => :person(from, to, :stay)
+    :position(moved, boss, _) if not @asks(wish) => :position(moved, boss, none)
+    else => wish
+  }
+}
+
 // Returns none if the move is refused.
 pub fn Model.after(self, wish: Wish) -> Model? {
+  next = try @carry_out(@as_typed(wish))
+  if next == self { none } else { next }
+}
+
+// Returns none if the move makes no sense. It may change nothing.
+fn Model.carry_out(self, wish: Wish) -> Model? {
   var next = copy self
   match wish {
     :person(from, to, reports) => {
       if @holders[from] is none or to == from { return none }
       (next.holders[to], next.holders[from]) = (@holders[from], @holders[to])
-      match if @asks(wish) { reports } else { Reports.stay } {
+      match reports {
         :stay => {}
         :follow => next.hand_over(from, to)
         :go_to(heir) if heir == from => return none
@@ -61,8 +76,8 @@ pub fn Model.after(self, wish: Wish) -> Model? {
       }
     }
     :position(moved, boss, heir) => {
-      if boss == moved or (@asks(wish) and heir == moved) { return none }
-      if @asks(wish) { next.hand_over(moved, heir) }
+      if boss == moved or heir == moved { return none }
+      next.hand_over(moved, heir)
       next.bosses[moved] = boss
     }
     :team(head, boss) => {
@@ -71,7 +86,7 @@ pub fn Model.after(self, wish: Wish) -> Model? {
     }
   }
 
-  if next == self { none } else { next }
+  next
 }
 
 fn name(person: Size?, otherwise: Str) -> Text {
@@ -238,13 +253,36 @@ fn movers(before: Model, after: Model) -> List<Size> {
     .filter_map(at => before.holders[at])
 }
 
-// A chart that a draft has passed through, and whose names were changed when it got there.
-pub data Stage { chart: Model, renamed: List<Size> = [] }
+// Who goes where between two charts.
+fn journeys(before: Model, after: Model) -> List<(Size, Size, Size)> {
+  movers(before, after).map(person => (person, before.seat(person), after.seat(person)))
+}
+
+// A chart that a draft has passed through, whose names were changed when it got there, and the move
+// that led to it.
+pub data Stage { chart: Model, renamed: List<Size> = [], wish: Wish? = none }
 
 // A draft keeps every stage, the starting one first.
 pub data ModelDraft { stages: List<Stage>, undone: List<Stage> = [], is_base: Bool = false }
 
 pub fn ModelDraft.now(self) -> Model { @stages[@stages.size - 1].chart }
+
+// The draft without the move of this number, or none if another would then make no sense, or send
+// anyone anywhere that it didn't before.
+pub fn ModelDraft.without_move(self, number: Size) -> ModelDraft? {
+  var rest = ModelDraft { stages: @stages[..number] }
+  for later in number + 1..@stages.size {
+    stage = @stages[later]
+    chart = try rest.now().carry_out(stage.wish else panic("only the start has no move"))
+    if journeys(rest.now(), chart) != journeys(@stages[later - 1].chart, stage.chart) {
+      return none
+    }
+
+    rest.stages.push(Stage { ..stage, chart })
+  }
+
+  rest
+}
 
 // `renamed` has the people whose names in the chart file aren't the ones that they began with.
 pub data ModelDrafts { all: List<ModelDraft>, open: Size = 0, renamed: List<Size> = [] }
@@ -271,6 +309,8 @@ pub type Action =
   | move(Wish)
   | undo
   | redo
+  // The move that's this far above the last one, or else the first.
+  | drop(Small)
   | next
   | previous
   | add
@@ -284,9 +324,10 @@ pub fn ModelDrafts.act(edit self, action: Action) {
   usable = @usable()
   empty = ModelDraft { stages: [draft.stages[0]] }
   match action {
-    :move(_) | :undo | :redo | :next_base if not usable.has(@open) => {}
+    :move(_) | :undo | :redo | :drop(_) | :next_base if not usable.has(@open) => {}
     :move(wish) => if draft.now().after(wish) is some(next) {
-      @all[@open] = ModelDraft { stages: draft.stages + [Stage { chart: next, renamed: @renamed }] }
+      stage = Stage { chart: next, renamed: @renamed, wish: draft.now().as_typed(wish) }
+      @all[@open] = ModelDraft { stages: draft.stages + [stage] }
     }
     :undo => if draft.stages.size > 1 {
       draft.undone.push(draft.stages.remove(draft.stages.size - 1))
@@ -295,6 +336,9 @@ pub fn ModelDrafts.act(edit self, action: Action) {
     :redo => if draft.undone.pop() is some(next) {
       draft.stages.push(next)
       @all[@open] = draft
+    }
+    :drop(above) => if draft.stages.size > 1 {
+      @all[@open] = draft.without_move(max(draft.stages.size - 1 - above, 1)) else draft
     }
     :next => @open = usable.first_where(at => at > @open) else usable[0]
     :previous => @open = usable.last_where(at => at < @open) else usable[usable.size - 1]

@@ -1,9 +1,10 @@
 // Types generated moves, and compares what the user then reads with the plain model.
 import ./app { App }
 import ./chart { Chart }
-import ./driver { Driver, down, escape, has_row, limits }
+import ./driver { Driver, down, escape, has_row, limits, up }
 import ./managers_report
 import ./model { Action, Model, ModelDraft, ModelDrafts, Stage, Wish }
+import ./moves { Move }
 import ./org { Org }
 import ./report
 import ./samples { Seed, Small, chart_from, org_of }
@@ -156,6 +157,7 @@ fn act(edit driver: Driver, now: Model, action: Action) {
     :restart => return restart(edit driver, driver.app.org)
     :undo => "u"
     :redo => "r"
+    :drop(above) => return type_drop(edit driver, above)
     :next => "]"
     :previous => "["
     :add => "4n"
@@ -165,6 +167,13 @@ fn act(edit driver: Driver, now: Model, action: Action) {
   }
 
   _ = driver.press(keys)
+}
+
+// Closes the list if the drop was refused.
+fn type_drop(edit driver: Driver, above: Size) {
+  has_list = not driver.app.draft().is_outdated() and driver.app.draft().move_count() > 0
+  expect driver.press("4x").contains("Drop which move?") == has_list
+  if has_list { _ = driver.press(up.repeat(above) + "\r" + escape) }
 }
 
 fn restart(edit driver: Driver, org: Org) {
@@ -195,6 +204,51 @@ test "every draft matches the model's through undos, copies, deletions and resta
   }
 
   check_pages(edit driver, start, expected.all[expected.open].now())
+}
+
+// All that can be read of the open draft without moving the cursor, and its exported list.
+fn pages(edit driver: Driver) -> List<Text> {
+  // A key that does nothing clears the status line.
+  _ = driver.press_at("p0", "z")
+  ["1", "2", "3", "4", "5"].map(key => driver.press(key))
+    + [report.document(driver.app.org, driver.app.draft())]
+}
+
+// A draft's moves, without who was in the positions that they name.
+fn moves_of(app: App) -> List<Move> { app.draft().steps.map(step => step.move) }
+
+test "a drop keeps the other moves, matches the model, and looks the same after a restart" (
+  seeds: Seeds,
+  wishes: [Wish; 12],
+  drops: [Small; 4],
+) {
+  set_time_limit(120s)
+  chart = chart_from(seeds[0], seeds[1..])
+  var driver = open(chart)
+  var expected = ModelDrafts { all: [ModelDraft { stages: [Stage { chart: model_of(chart) }] }] }
+  for wish in wishes {
+    type_move(edit driver, expected.all[0].now(), wish)
+    expected.act(:move(wish))
+  }
+
+  for choice in drops {
+    var kept = moves_of(driver.app)
+    if kept.is_empty() { break }
+    above = choice % kept.size
+    act(edit driver, expected.all[0].now(), :drop(above))
+    expected.act(:drop(above))
+    if expected.all[0].stages.size == kept.size { _ = kept.remove(kept.size - 1 - above) }
+    expect moves_of(driver.app) == kept
+    expect model_of(driver.app.draft().chart) == expected.all[0].now()
+
+    var restarted = copy driver
+    restart(edit restarted, driver.app.org)
+    expect restarted.app.draft().steps == driver.app.draft().steps
+    expect pages(edit restarted) == pages(edit driver)
+  }
+
+  check_pages(edit driver, model_of(chart), expected.all[0].now())
+  check_base(edit driver, expected)
 }
 
 // Each round makes a move in a new draft or a copy, takes another base, and then does anything.
