@@ -59,6 +59,9 @@ fn main() {
     ("e", "Wrote drafts/managers-draft-1.txt"),
     ("4\x1b[A", "Move 401 doesn't fit the chart"),
     ("c", "1 move was left out"),
+    ("x", "A drop can't be undone."),
+    ("\x1b[H\r", "Dropped: Title 50000 and its team move under Title 2."),
+    ("", "Conversations (399)"),
   ] {
     terminal.add(keys.bytes)
     wait_for(terminal, edit screen, expected)
