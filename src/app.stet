@@ -310,6 +310,16 @@ pub fn App.ask_to_drop(edit self) {
 
 // After a refusal the list stays open, so that the move that's in the way can be read or dropped.
 pub fn App.drop_move(edit self) {
+  // It's the selected move that goes, from the open draft. A refusal leaves every draft as it was.
+  claim @current == old @current
+  claim if draft.chart_after_repeating(@draft().start, (old self).draft().steps.without(old @row))
+      is none {
+    identical(@drafts, old @drafts) and @notice is some(:refused(_))
+  } else {
+    draft.are_same_moves(@draft().steps, (old self).draft().steps.without(old @row))
+      and @draft().undone.is_empty()
+  }
+
   step = @drafts[@current].drop_move(@row) catch later {
     return @refuse(wording.refused_drop(@row, later))
   }

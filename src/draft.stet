@@ -24,6 +24,11 @@ pub fn Step.holder(self, position: Position) -> Person? {
 
 // Who was in each position whose holder the move changes. Other moves take whoever is there.
 pub fn Step.movers(self) -> List<Person?> {
+  // It leaves out nobody whom the move sends anywhere.
+  claim every at: Position {
+    if moves.holder_source(@move, at) != at { result.has(@holder(at)) }
+  }
+
   match @move {
     :person(from, to, :led_by(successor)) => [@holder(from), @holder(to), @holder(successor)]
     :person(from, to, _) => [@holder(from), @holder(to)]
@@ -194,9 +199,29 @@ pub fn Draft.redo(edit self) -> Step? {
 pub fn Draft.drop_move(edit self, dropped: Size) -> Step {
   require not @is_outdated() and dropped < @steps.size
 
+  // The draft has all of its other moves, in their old order, and no more.
+  claim if succeeds {
+    result == (old @steps)[dropped]
+      and are_same_moves(@steps, (old @steps).without(dropped))
+      and @undone.is_empty()
+  }
+
+  // Each records who is really in its positions, which is what a restart checks.
+  claim if succeeds { has_true_holders(@start, @steps) }
+
+  claim fails == (chart_after_repeating(@start, (old @steps).without(dropped)) is none)
+  claim if fails { identical(self, old self) }
+
+  spec others = @steps.without(dropped)
   var steps = List<Step>(), chart: Chart = @start
   for index, was in @steps {
+    invariant steps.size == if index > dropped { index - 1 } else { index }
+    invariant are_same_moves(steps, others[..steps.size]) and has_true_holders(@start, steps)
+    invariant identical(chart_after(@start, steps), some(chart))
+    invariant identical(chart_after_repeating(@start, others[..steps.size]), some(chart))
+
     if index == dropped { continue }
+    proof stays_refused(@start, others, steps.size + 1)
     step = Step.of(chart, was.move)
     if step.movers() != was.movers() { fail Dependent { index, harm: :moves_others } }
 
@@ -209,6 +234,40 @@ pub fn Draft.drop_move(edit self, dropped: Size) -> Step {
   @show(steps, chart)
   @undone.clear()
   gone
+}
+
+// The same moves, of the same people.
+pub spec fn are_same_moves(these: [Step], those: [Step]) -> Bool {
+  these.size == those.size and every at in 0..these.size {
+    these[at].move == those[at].move and these[at].movers() == those[at].movers()
+  }
+}
+
+spec fn has_true_holders(start: Chart, steps: [Step]) -> Bool {
+  last = steps.last() else return true
+  earlier = steps[..steps.size - 1]
+  has_true_holders(start, earlier)
+    and chart_after(start, earlier) is some(before)
+    and last == Step.of(before, last.move)
+}
+
+// As `chart_after`, but also none if a move would fall on other people than it first did.
+pub spec fn chart_after_repeating(start: Chart, steps: [Step]) -> Chart? {
+  last = steps.last() else return start
+  before = try chart_after_repeating(start, steps[..steps.size - 1])
+  if Step.of(before, last.move).movers() != last.movers() { return none }
+  moves.applied(before, last.move)
+}
+
+proof fn stays_refused(start: Chart, steps: [Step], count: Size) {
+  require count <= steps.size
+  decreases steps.size
+
+  claim if chart_after_repeating(start, steps[..count]) is none {
+    chart_after_repeating(start, steps) is none
+  }
+
+  if count < steps.size { stays_refused(start, steps[..steps.size - 1], count) }
 }
 
 pub fn Draft.flags_at(self, position: Position) -> List<Kind> {
