@@ -280,6 +280,8 @@ fn find_transfers(people: [Person], was: Roster, now: Roster) -> List<Transfer> 
   var transfers = List<Transfer>()
   for index, person in people {
     invariant every each in transfers { people[..index].has(each.person) }
+
+    // Nobody whose manager differs has been passed over.
     invariant every done in people[..index] {
       if was.chart.manager_of(done) != now.chart.manager_of(done) {
         transfers.any(each => each.person == done)
