@@ -22,3 +22,28 @@ README.md or NOTES.md gives each of these as the rule, so none counts as a bug. 
 ### Also noticed
 - At 80 columns, on a chart of eight levels with long names and two flags on one row, page 1 cuts the deepest titles to two or three letters. The details below have the whole title.
 - In a window of 16 rows, the drop list hides the status line, so a refused drop seems to do nothing.
+
+## 2027-01-07, at ea564ae (where the review above didn't look)
+**No bug found.** All of this was tried on the built program, in a terminal.
+
+- **Screens, after the chart is edited.** 120 random charts had five saved drafts each, and then up to three hires, departures, swapped names, deleted positions or new reporting lines, with the rows shuffled and random limits. All 600 drafts matched a model written for this review: which are outdated and at which move (93 were), page 4's counts, every flag on page 2, and page 5's lines with three bases in turn. No saved move was lost.
+- **Stopping.** A kill with each of five dialogs open, SIGTERM, SIGINT, SIGQUIT or SIGHUP just after a move, Ctrl-C, `q` typed ahead, and Ctrl-Z followed by `fg`, `kill` or closing the terminal. Every move was saved.
+- **Saving.** A limit on file size, a folder in drafts.json's place, and 60 quick copies and deletions. A failed save was shown, and then made again or printed at exit. None of its own saves was taken for an outside change. A drafts.json with an unknown, misspelt or repeated member, or written twice over, was refused.
+- **Arguments.** A linked or piped chart, a linked folder, the chart's own folder, swapped arguments, no terminal, and limits of 0, -1 and too large. Each worked, or was refused with a reason.
+- **Keys and text.** A paste outside an input, a click behind the delete dialog, wide and right-to-left letters, searching without accents, and a draft name too long for a file.
+- **Size.** On 100,000 positions with everyone to be told, pages 3 and 5 scroll and export in 0.5 s. A search of 16 letters takes 1.6 s in all, and starting with 31 drafts takes under 1 s.
+
+### For the owner to decide
+README.md or NOTES.md gives or implies each of these, so none counts as a bug. All but the first were seen on example.csv.
+
+1. **If the ids are row numbers, a saved team move falls on another team, without a warning.** With `2` as Sales Lead and `3` as Legal Lead, move Sales under Legal and quit. Insert Finance Lead as `2`, numbering the rest again. The draft isn't outdated, and its move now reads "Finance Lead and its team move under Sales Lead". The export tells the wrong person. README.md doesn't say that ids have to stay the same.
+2. **Handing reports to a position inside the team also moves that position, and neither the question nor the move's words say so.** Move Margit Halvorsen to Payroll Officer, and choose "They follow". Payroll Officer and its budget leave Finance for the top of the chart, with the whole company beneath, and Chief Executive stands alone. Only NOTES.md gives this rule.
+3. **A swap asks only about the reports of the person that you started from.** Start from Ruth Adler and swap her with Tom Brennan, and his nine reports go to her with no question. You get the four choices only if you start from Tom.
+4. **An acting manager counts twice.** Put Tom Brennan in the vacant Night Shift Lead too. The chart has 28 people, Tom reports to Tom, and both his overload and the vacancy's flag go.
+5. **An edit to the chart isn't noticed until the next start.** Replace Noor Haddad in the file while the program is open, and a later export still lists her, with no warning.
+
+### Also noticed
+- A kept `drafts-outside-N.json` was readable by everyone, though drafts.json had been made private (mode 600).
+- A row of totals that has an id and a title is read as a vacancy, which doubles the budget. In a hand-typed file, ditto marks (`"`) as the titles of two rows in a row join them into one position, as CSV's rules say.
+- Searching for `ann lee` selects Joanna Leeds, who is higher in the chart, before Ann Lee.
+- In a window of 40 by 12, page 1 shows none of the chart's rows.
