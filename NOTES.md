@@ -1,7 +1,7 @@
 # Notes
 
 ## Open questions about the spec
-- What should a drop do when a later move depends on the dropped one? The ticket doesn't say. Keeping that move would move people whom you didn't choose, or make a loop (rules 5 and 6), and taking it out too would break rule 12. So for now the drop is refused, and names the later move, which you can drop first.
+None.
 
 ## Rules that must always hold
 1. No move changes the head count: nobody is lost, and nobody holds two positions.
@@ -17,6 +17,7 @@
 11. Each manager's reports before, plus those who join, less those who leave, are their reports after.
 12. After a drop, the draft has all of its other moves, in their old order, and no more.
 13. What I see after a drop is what I see when I quit and start again.
+14. A drop that a later move depends on is refused.
 
 ## Other rules
 - A conversation is held by the person's actual manager in the starting chart. People who have no manager there are listed first, for the director herself.
