@@ -61,6 +61,11 @@ pub fn has_row(screen: Str, row: Str) -> Bool {
   screen.lines().any(line => line.words().list().join(" ") == row)
 }
 
+// The screen's words on one line, without any borders, so that it doesn't matter where they wrap.
+pub fn unwrapped(screen: Str) -> Text {
+  screen.replace("│", " ").replace("┃", " ").words().list().join(" ")
+}
+
 // Puts the cursor on the position with this id, and then types the keys.
 pub fn Driver.press_at(edit self, id: Str, keys: Str) -> Text {
   @app.go_to(@app.org.find(id) else panic("there's no such id"))
