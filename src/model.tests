@@ -258,9 +258,26 @@ fn journeys(before: Model, after: Model) -> List<(Size, Size, Size)> {
   movers(before, after).map(person => (person, before.seat(person), after.seat(person)))
 }
 
-// A chart that a draft has passed through, whose names were changed when it got there, and the move
-// that led to it.
-pub data Stage { chart: Model, renamed: List<Size> = [], wish: Wish? = none }
+// The positions that the user points at for this move.
+fn named_by(wish: Wish) -> List<Size> {
+  named: List<Size?> = match wish {
+    :person(from, to, :led_by(third) | :go_to(third)) => [from, to, third]
+    :person(from, to, _) => [from, to]
+    :position(moved, boss, heir) => [moved, boss, heir]
+    :team(head, boss) => [head, boss]
+  }
+
+  named.filter_map(at => at)
+}
+
+// A chart that a draft has passed through, whose names and titles were changed when it got there,
+// and the move that led to it.
+pub data Stage {
+  chart: Model,
+  renamed: List<Size> = [],
+  retitled: List<Size> = [],
+  wish: Wish? = none,
+}
 
 // A draft keeps every stage, the starting one first.
 pub data ModelDraft { stages: List<Stage>, undone: List<Stage> = [], is_base: Bool = false }
@@ -284,15 +301,26 @@ pub fn ModelDraft.without_move(self, number: Size) -> ModelDraft? {
   rest
 }
 
-// `renamed` has the people whose names in the chart file aren't the ones that they began with.
-pub data ModelDrafts { all: List<ModelDraft>, open: Size = 0, renamed: List<Size> = [] }
+// `renamed` has the people whose names in the chart file aren't the ones that they began with, and
+// `retitled` has the positions whose titles aren't.
+pub data ModelDrafts {
+  all: List<ModelDraft>,
+  open: Size = 0,
+  renamed: List<Size> = [],
+  retitled: List<Size> = [],
+}
 
-// The draft as far as its first move of someone whose name has changed since.
+// The draft as far as its first move of someone whose name has changed since, or its first that
+// names a position which has kept neither its title nor a holder in the chart file.
 pub fn ModelDrafts.part_that_fits(self, draft: ModelDraft) -> ModelDraft {
   for number in 1..draft.stages.size {
     stage = draft.stages[number]
     moved = movers(draft.stages[number - 1].chart, stage.chart)
-    if moved.any(person => stage.renamed.has(person) != @renamed.has(person)) {
+    named = named_by(stage.wish else panic("only the start has no move"))
+    strangers = named
+      .filter(at => stage.retitled.has(at) != @retitled.has(at))
+      .filter(at => not draft.stages[0].chart.staff().has(at) or stage.renamed.has(at) != @renamed.has(at))
+    if moved.any(person => stage.renamed.has(person) != @renamed.has(person)) or not strangers.is_empty() {
       return ModelDraft { stages: draft.stages[..number] }
     }
   }
@@ -326,7 +354,7 @@ pub fn ModelDrafts.act(edit self, action: Action) {
   match action {
     :move(_) | :undo | :redo | :drop(_) | :next_base if not usable.has(@open) => {}
     :move(wish) => if draft.now().after(wish) is some(next) {
-      stage = Stage { chart: next, renamed: @renamed, wish: draft.now().as_typed(wish) }
+      stage = Stage { chart: next, renamed: @renamed, retitled: @retitled, wish: draft.now().as_typed(wish) }
       @all[@open] = ModelDraft { stages: draft.stages + [stage] }
     }
     :undo => if draft.stages.size > 1 {

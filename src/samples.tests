@@ -42,13 +42,14 @@ pub fn path_up(chart: Chart, position: Position) -> List<Position> {
 }
 
 // The same chart with ids and names. Position 3 is p3, has the title T3, and is held by N3,
-// or by M3 if it's in `renamed`.
-pub fn org_of(chart: Chart, renamed: [Position] = []) -> Org {
+// or by M3 if it's in `renamed`. Its title is U3 if it's in `retitled`.
+pub fn org_of(chart: Chart, renamed: [Position] = [], retitled: [Position] = []) -> Org {
   var text = "id,title,reports_to,holder,budget\n"
   for at, holder in chart.holders {
     boss = if chart.boss(at) is some(above) { "p{above}" } else { "" }
     name = if renamed.has(at) { "M{at}" } else { "N{at}" }
-    text.add("p{at},T{at},{boss},{if holder is none { "" } else { name }},{chart.budgets[at]}\n")
+    title = if retitled.has(at) { "U{at}" } else { "T{at}" }
+    text.add("p{at},{title},{boss},{if holder is none { "" } else { name }},{chart.budgets[at]}\n")
   }
 
   Org.read(text)

@@ -319,3 +319,31 @@ test "outdated drafts match the model's, as names in the chart are changed and p
     check_base(edit driver, expected)
   }
 }
+
+// Each round makes moves, restarts after more edits to the chart file, and works on the drafts. The
+// edits add up, so a position may lose its title in one round and its holder in a later one.
+test "a move fits only while its positions keep the title or the holder that they had for it" (
+  seeds: Seeds,
+  rounds: [([Wish; 2], [Small; 3], [Small; 3], Action); 6],
+) {
+  set_time_limit(120s)
+  chart = chart_from(seeds[0], seeds[1..])
+  var driver = open(chart)
+  var expected = ModelDrafts { all: [ModelDraft { stages: [Stage { chart: model_of(chart) }] }] }
+  for (wishes, renamed, retitled, last) in rounds {
+    for action in wishes.map(wish => Action.move(wish)) + [:undo, :redo, last] {
+      act(edit driver, expected.all[expected.open].now(), action)
+      expected.act(action)
+    }
+
+    for at in renamed { toggle(edit expected.renamed, at) }
+    for at in retitled { toggle(edit expected.retitled, at) }
+    restart(edit driver, org_of(chart, expected.renamed, expected.retitled))
+    expected.act(:restart)
+    check_drafts(edit driver, expected)
+  }
+}
+
+fn toggle(edit edited: List<Size>, at: Size) {
+  if edited.has(at) { edited.retain(each => each != at) } else { edited.push(at) }
+}
