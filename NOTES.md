@@ -18,6 +18,7 @@ None.
 12. After a drop, the draft has all of its other moves, in their old order, and no more.
 13. What I see after a drop is what I see when I quit and start again.
 14. A drop that a later move depends on is refused.
+15. A saved move never falls on a position whose title and holder have both changed.
 
 ## Other rules
 - A conversation is held by the person's actual manager in the starting chart. People who have no manager there are listed first, for the director herself.
@@ -40,12 +41,13 @@ None.
 - A manager is briefed by their actual manager in the starting chart. Managers, and the lines of each kind, go in page 1's order for the starting chart, where a person counts at the position that they started in. Neither depends on the base.
 - A vacancy is lost when it's filled, as well as when it moves away, and Enter on that line shows the position as it is now. A vacancy always has its id. A manager's title has one only if it's shared.
 - The base goes back to the starting chart once it's opened, and otherwise changes only by `b`. Selecting a draft on page 4 opens it, even in passing. Opening an outdated draft keeps the base.
-- Drafts are saved as their moves, in drafts.json, and those are made again on the chart at each start. If one no longer fits (an id is gone, a person's move would fall on someone else, or there'd be a loop), its draft is outdated. Moves can still be undone after a restart, but what was undone before it can't be redone.
+- Drafts are saved as their moves, in drafts.json, and those are made again on the chart at each start. If one no longer fits (an id is gone, a position has kept neither its title nor its holder, a person's move would fall on someone else, or there'd be a loop), its draft is outdated. Moves can still be undone after a restart, but what was undone before it can't be redone.
 - Selecting an outdated draft on page 4 makes it the open one, so a key always acts on the draft that the top line names. Pages 1, 2, 3 and 5 then only say why it's outdated. Page 4 counts all of its moves, and lists those that fit.
 - The empty draft that's added when all are outdated is saved like any other.
 - A drafts.json that can't be read at the start, has no drafts, or has two of one name stops the program, and is left alone.
-- A saved person's move checks who holds its starting position, its destination and any successor's position, by name. A position that only takes over reports may have a new holder. A new hire with the same name in the same position passes for the old holder.
-- A saved position or team move takes whoever is there now, without a warning. Reports that a moved position has gained go up a level, unless the move named a position for them.
+- A move names the position that it starts from, its destination, and any that you picked to take over the reports or to supply a successor. Their titles and holders are those of when you first made it, through any saves, redos, drops and copies.
+- A saved person's move also checks who holds its starting position, its destination and any successor's position, by name, and there case does matter. A position that only takes over reports may have a new holder, if it keeps its title. A new hire with the same name in the same position passes for the old holder.
+- A saved position or team move that fits takes whoever is there now, without a warning. Reports that a moved position has gained go up a level, unless the move named a position for them.
 - If a save fails, the screen says so and it's tried again. If it still fails at exit, the drafts are printed, and the exit code is 1.
 - The name of the latest kept file stays on the screen until the program is closed. Standard error names only a file that was kept on quitting.
 - A save also fails if drafts.json can't be read, has become a link to the chart, or changes again during that save.

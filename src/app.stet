@@ -236,7 +236,7 @@ spec fn App.has_gone_on(self, before: App, next: Next) -> Bool {
     :ask(question) => @question == question and identical(@drafts, before.drafts)
     :make(move) => if moves.applied(was.chart, move) is some(moved)
         and (moved.lines.bosses != was.chart.lines.bosses or moved.holders != was.chart.holders) {
-      @draft().steps == was.steps + [Step.of(was.chart, move)] and @question is none
+      @draft().steps == was.steps + [Step.new(@org, was.chart, move)] and @question is none
     } else {
       identical(@drafts, before.drafts) and @notice is some(:refused(_))
     }
@@ -257,7 +257,7 @@ fn App.go_on(edit self, next: Next) {
 
 fn App.make(edit self, move: Move) {
   var moved = copy @draft()
-  moved.make(move) catch e { return @refuse(e.message) }
+  moved.make(@org, move) catch e { return @refuse(e.message) }
   if moved.chart.lines.bosses == @draft().chart.lines.bosses
       and moved.chart.holders == @draft().chart.holders {
     return @refuse("It's already there.")
@@ -287,8 +287,7 @@ pub fn App.undo(edit self) {
 pub fn App.redo(edit self) {
   claim @current == old @current
   claim if not (old self).draft().is_outdated() {
-    @draft().steps.map(step => step.move)
-      == (old self).draft().steps.map(step => step.move) + (old self).draft().undone.last_items(1)
+    @draft().steps == (old self).draft().steps + (old self).draft().undone.last_items(1)
   }
 
   if @draft().is_outdated() { return @refuse("An outdated draft's moves can't be redone.") }
@@ -381,7 +380,7 @@ pub fn App.add_draft(edit self, is_copy: Bool) {
 
   name = draft_names.unused(@drafts)
   if is_copy and @draft().is_outdated() {
-    left_out = @draft().left_out().size.with_noun("move was", "moves were")
+    left_out = (@draft().move_count() - @draft().steps.size).with_noun("move was", "moves were")
     @notice = :warning("Copied to {name}. {left_out} left out.")
   }
 

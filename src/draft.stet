@@ -5,15 +5,28 @@ import ./flags { Flag, Kind, Limits }
 import ./lines { Position }
 import ./managers { Version }
 import ./moves { Move }
-import ./org { Org }
+import ./org { Listing, Org }
 import ./outline { Outline }
 import ./saved { SavedMove }
 
-// A move that was made. `holders` has who was in each of its positions just before.
-pub data Step { move: Move, holders: List<(Position, Person?)> }
+// A move that was made.
+pub data Step {
+  move: Move,
+  // Who was in each of its positions just before.
+  holders: List<(Position, Person?)>,
+  // What the chart file said of those positions when the user made the move. They're never brought
+  // up to date, or a position could lose its title one week and its holder the next, unnoticed.
+  listings: Frozen<List<Listing>>,
+}
 
-pub fn Step.of(before: Chart, move: Move) -> Step {
-  Step { move, holders: move.positions().map(position => (position, before.holders[position])) }
+pub fn Step.of(before: Chart, move: Move, listings: Frozen<List<Listing>>) -> Step {
+  holders = move.positions().map(position => (position, before.holders[position]))
+  Step { move, holders, listings }
+}
+
+// A move that the user makes now.
+pub fn Step.new(org: Org, before: Chart, move: Move) -> Step {
+  Step.of(before, move, Frozen.of(move.positions().map(position => org.listings[position])))
 }
 
 pub fn Step.holder(self, position: Position) -> Person? {
@@ -40,7 +53,7 @@ pub fn Step.movers(self) -> List<Person?> {
 pub data Dependent { index: Size, harm: Harm }
 pub type Harm = moves_others | makes_loop
 
-// The first saved move that no longer fits the chart and all those after it, and why it doesn't.
+// All of an outdated draft's moves, as they were saved, and why one no longer fits the chart.
 pub data Misfit { moves: List<SavedMove>, reason: Text }
 
 // The large fields are frozen because the screen copies its state at every key.
@@ -49,10 +62,10 @@ pub type Draft {
   pub readonly start: Frozen<Chart>,
   pub readonly limits: Limits,
   pub readonly steps: List<Step>,
-  // A draft that has one is outdated. Its steps stop short of it, and its chart and the figures
-  // below are only there for a copy to start from.
+  // A draft that has one is outdated. Its steps stop short of that move, and its chart and the
+  // figures below are only there for a copy to start from.
   pub readonly misfit: Misfit?,
-  pub readonly undone: List<Move>,
+  pub readonly undone: List<Step>,
   pub readonly chart: Frozen<Chart>,
   pub readonly outline: Frozen<Outline>,
   pub readonly flags: Frozen<List<Flag>>,
@@ -114,12 +127,10 @@ pub fn Draft.is_outdated(self) -> Bool { @misfit is not none }
 
 pub fn Draft.version(self) -> Version { Version { chart: @chart, outline: @outline } }
 
-// The saved moves that couldn't be made again.
-pub fn Draft.left_out(self) -> [SavedMove] {
-  if @misfit is some(misfit) { misfit.moves } else { [] }
+// It includes the saved moves that couldn't be made again.
+pub fn Draft.move_count(self) -> Size {
+  if @misfit is some(misfit) { misfit.moves.size } else { @steps.size }
 }
-
-pub fn Draft.move_count(self) -> Size { @steps.size + @left_out().size }
 
 // The copy has just the moves that fit, so it's never outdated.
 pub fn Draft.copy_as(self, name: Str) -> Draft { Draft { ..self, name, misfit: none } }
@@ -136,20 +147,20 @@ fn Draft.show(edit self, take steps: List<Step>, take chart: Chart) {
   @steps = steps
 }
 
-pub fn Draft.make(edit self, move: Move) {
+pub fn Draft.make(edit self, org: Org, move: Move) {
   require not @is_outdated()
 
   claim fails == (moves.refusal(old @chart, move) is not none)
   claim if fails { identical(self, old self) }
   claim if succeeds {
     identical(moves.applied(old @chart, move), some(@chart.value))
-      and @steps == old @steps + [Step.of(old @chart, move)]
+      and @steps == old @steps + [Step.new(org, old @chart, move)]
       and @undone.is_empty()
   }
 
   var chart: Chart = @chart
   moves.apply(edit chart, move)
-  @show(@steps + [Step.of(@chart, move)], chart)
+  @show(@steps + [Step.new(org, @chart, move)], chart)
   @undone.clear()
 }
 
@@ -159,7 +170,7 @@ pub fn Draft.undo(edit self) -> Step? {
 
   claim result == (old @steps).last()
   claim if result is some(last) {
-    old @steps == @steps + [last] and @undone == old @undone + [last.move]
+    old @steps == @steps + [last] and @undone == old @undone + [last]
   } else {
     identical(self, old self)
   }
@@ -173,25 +184,25 @@ pub fn Draft.undo(edit self) -> Step? {
   }
 
   @show(steps, chart)
-  @undone.push(last.move)
+  @undone.push(last)
   last
 }
 
 pub fn Draft.redo(edit self) -> Step? {
   require not @is_outdated()
 
-  claim result?.move == (old @undone).last()
+  claim result == (old @undone).last()
   claim if result is some(step) {
-    @steps == old @steps + [step] and old @undone == @undone + [step.move]
+    @steps == old @steps + [step] and old @undone == @undone + [step]
   } else {
     identical(self, old self)
   }
 
-  move = try @undone.pop()
-  later = replace(edit @undone, [])
-  @make(move) catch _ { panic("the move was accepted before") }
-  @undone = later
-  @steps.last()
+  step = try @undone.pop()
+  var chart: Chart = @chart
+  moves.apply(edit chart, step.move) catch _ { panic("the move was accepted before") }
+  @show(@steps + [step], chart)
+  step
 }
 
 // Takes out one move and returns it. The others are made again, and have to move the same people
@@ -222,7 +233,7 @@ pub fn Draft.drop_move(edit self, dropped: Size) -> Step {
 
     if index == dropped { continue }
     proof stays_refused(@start, others, steps.size + 1)
-    step = Step.of(chart, was.move)
+    step = Step.of(chart, was.move, was.listings)
     if step.movers() != was.movers() { fail Dependent { index, harm: :moves_others } }
 
     // With the same people in place, a loop is the only reason left to refuse it.
@@ -236,10 +247,12 @@ pub fn Draft.drop_move(edit self, dropped: Size) -> Step {
   gone
 }
 
-// The same moves, of the same people.
+// The same moves, of the same people, and checked against the same listings at a restart.
 pub spec fn are_same_moves(these: [Step], those: [Step]) -> Bool {
   these.size == those.size and every at in 0..these.size {
-    these[at].move == those[at].move and these[at].movers() == those[at].movers()
+    these[at].move == those[at].move
+      and these[at].movers() == those[at].movers()
+      and these[at].listings == those[at].listings
   }
 }
 
@@ -248,14 +261,14 @@ spec fn has_true_holders(start: Chart, steps: [Step]) -> Bool {
   earlier = steps[..steps.size - 1]
   has_true_holders(start, earlier)
     and chart_after(start, earlier) is some(before)
-    and last == Step.of(before, last.move)
+    and last == Step.of(before, last.move, last.listings)
 }
 
 // As `chart_after`, but also none if a move would fall on other people than it first did.
 pub spec fn chart_after_repeating(start: Chart, steps: [Step]) -> Chart? {
   last = steps.last() else return start
   before = try chart_after_repeating(start, steps[..steps.size - 1])
-  if Step.of(before, last.move).movers() != last.movers() { return none }
+  if Step.of(before, last.move, last.listings).movers() != last.movers() { return none }
   moves.applied(before, last.move)
 }
 

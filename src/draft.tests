@@ -4,9 +4,11 @@ fn draft_of(chart: Chart) -> Draft {
   Draft.new("Test", org_of(chart), Limits { max_reports: 2, max_chain: 2 })
 }
 
+fn Draft.try_move(edit self, move: Move) { @make(org_of(@start), move) }
+
 test "the flags and the conversations follow each move and undo" {
   var draft = draft_of(chart_of([none, 0, 0, 1]))
-  draft.make(:team(3, 0))
+  draft.try_move(:team(3, 0))
   expect draft.flags.size == 1 and draft.talks.size == 1
   expect draft.undo()?.move == Move.team(3, 0)
   expect draft.flags.is_empty() and draft.talks.is_empty() and draft.undo() is none
@@ -14,12 +16,12 @@ test "the flags and the conversations follow each move and undo" {
 
 test "a new move ends the chance to redo, but a refused one doesn't" {
   var draft = draft_of(chart_of([none, 0, 0, 1]))
-  draft.make(:team(3, 0))
+  draft.try_move(:team(3, 0))
   _ = draft.undo()
-  expect draft.make(:team(0, 1)) fails :under_own_team
+  expect draft.try_move(:team(0, 1)) fails :under_own_team
   expect draft.redo() is not none
   _ = draft.undo()
-  draft.make(:team(3, 2))
+  draft.try_move(:team(3, 2))
   expect draft.redo() is none
 }
 
@@ -31,7 +33,7 @@ test "undo and redo pass through the same charts" (
   var draft = draft_of(chart_from(first, rest))
   var seen = List.filled(1, (draft.chart.lines.bosses, draft.chart.holders))
   for seed in seeds.first_items(12) {
-    draft.make(move_from(seed, draft.chart.size())) catch _ { continue }
+    draft.try_move(move_from(seed, draft.chart.size())) catch _ { continue }
     seen.push((draft.chart.lines.bosses, draft.chart.holders))
   }
 
@@ -47,7 +49,7 @@ test "undo and redo pass through the same charts" (
 // 0 is above all the others, of which 4 and 5 are vacant.
 fn draft_with(made: [Move]) -> Draft {
   var draft = draft_of(chart_of([none, 0, 0, 0, 0, 0], vacant: [4, 5]))
-  for move in made { draft.make(move) }
+  for move in made { draft.try_move(move) }
   draft
 }
 
@@ -106,7 +108,7 @@ test "just those whose situation differs are told, seniors first" (
   start = chart_from(first, rest)
   var draft = draft_of(start)
   for seed in seeds.first_items(12) {
-    draft.make(move_from(seed, start.size())) catch _ { continue }
+    draft.try_move(move_from(seed, start.size())) catch _ { continue }
     affected = start.holders
       .filter_map(holder => holder)
       .filter(person => situation(start, person) != situation(draft.chart, person))

@@ -76,6 +76,21 @@ test "a position may have a new title or a new holder, but not both" with scenar
   })
 }
 
+test "a title that's lost before one save and a holder that's lost after it add up" with scenarios {
+  // It adds a draft, undoes and redoes both moves, drops the second, or keeps only a copy.
+  keys = each("4n", "uurr4n", "4x\rn", "4c{home}dym\x15Draft 1\rn")
+  scenarios.run(main.main, autostart: false, () => {
+    first = open_on(example_chart)
+    press(first, "/[care]\rt/[fleet]\r\r/hana\rp/ruth\r\r", "Conversations (3)")
+    quit(first)
+
+    second = open_on(with_fleet("Head of Fleet", "Renée Dubois"))
+    press(second, keys, "None yet.")
+    quit(second)
+    check_misfit(open_on(with_fleet("Head of Fleet", "Zed Young")), fleet_changed)
+  })
+}
+
 test "a position that's still vacant has to keep its title" with scenarios {
   scenarios.run(main.main, autostart: false, () => {
     first = open_on(example_chart)

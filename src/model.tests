@@ -319,8 +319,11 @@ pub fn ModelDrafts.part_that_fits(self, draft: ModelDraft) -> ModelDraft {
     named = named_by(stage.wish else panic("only the start has no move"))
     strangers = named
       .filter(at => stage.retitled.has(at) != @retitled.has(at))
-      .filter(at => not draft.stages[0].chart.staff().has(at) or stage.renamed.has(at) != @renamed.has(at))
-    if moved.any(person => stage.renamed.has(person) != @renamed.has(person)) or not strangers.is_empty() {
+      .filter(
+        at => not draft.stages[0].chart.staff().has(at) or stage.renamed.has(at) != @renamed.has(at)
+      )
+    if moved.any(person => stage.renamed.has(person) != @renamed.has(person))
+        or not strangers.is_empty() {
       return ModelDraft { stages: draft.stages[..number] }
     }
   }
@@ -354,7 +357,13 @@ pub fn ModelDrafts.act(edit self, action: Action) {
   match action {
     :move(_) | :undo | :redo | :drop(_) | :next_base if not usable.has(@open) => {}
     :move(wish) => if draft.now().after(wish) is some(next) {
-      stage = Stage { chart: next, renamed: @renamed, retitled: @retitled, wish: draft.now().as_typed(wish) }
+      stage = Stage {
+        chart: next,
+        renamed: @renamed,
+        retitled: @retitled,
+        wish: draft.now().as_typed(wish),
+      }
+
       @all[@open] = ModelDraft { stages: draft.stages + [stage] }
     }
     :undo => if draft.stages.size > 1 {

@@ -7,6 +7,15 @@ import ./lines { Lines, Position }
 // `holder` is who has the position in the starting chart.
 pub data Listing { id: Text, title: Text, holder: Text? }
 
+// Whether this can still be the position that was listed like that, since ids may be given out
+// again.
+pub fn Listing.is_still(self, was: Listing) -> Bool {
+  unicode.name_key(@title) == unicode.name_key(was.title)
+    or (@holder is some(name)
+      and was.holder is some(old_name)
+      and unicode.name_key(name) == unicode.name_key(old_name))
+}
+
 pub type Org {
   pub readonly start: Chart,
   pub readonly listings: List<Listing>,

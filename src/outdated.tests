@@ -6,6 +6,11 @@ import ./running { example_chart, open_chart, press, quit, screen }
 
 const care_move = `{"move":"team","head":"care","boss":"fleet"}`
 
+// The same once it has been saved again, in a draft that isn't outdated.
+const listed_care_move = `{"move":"team","head":"care","boss":"fleet","listings":[`
+  + `{"id":"care","title":"Customer Care Lead","holder":"Noor Haddad"},`
+  + `{"id":"fleet","title":"Fleet Manager","holder":"Renée Dubois"}]}`
+
 const three_moves = care_move
   + `,{"move":"person","from":{"id":"wh","holder":"Tom Brennan"},"to":{"id":"night"},`
   + `"left_behind":{"led_by":{"id":"wh1","holder":"Luis Ortega"}}},`
@@ -106,7 +111,7 @@ test "an outdated draft's name is taken until it's deleted" with scenarios {
     press(program, "\x15Other\r{up}d", "Draft 1 has 3 moves.")
     press(program, "ym\x15Draft 1\r", "Moves in Draft 1")
     quit(program)
-    expect read_file("drafts/drafts.json") == saved_file([saved_draft("Draft 1", care_move)])
+    expect read_file("drafts/drafts.json") == saved_file([saved_draft("Draft 1", listed_care_move)])
   })
 }
 
@@ -132,8 +137,11 @@ test "a copy of an outdated draft has the moves that still fit" with scenarios {
     expect has_row(screen(program), "Draft 3 1 1 1 1 1")
     expect has_row(screen(program), "Draft 1 3 outdated")
     quit(program)
-    expect read_file("drafts/drafts.json")
-      == saved_file(two_drafts + [saved_draft("Draft 3", care_move)])
+    expect read_file("drafts/drafts.json") == saved_file([
+      two_drafts[0],
+      saved_draft("Draft 2", listed_care_move),
+      saved_draft("Draft 3", listed_care_move),
+    ])
   })
 }
 

@@ -13,7 +13,9 @@ import ./running { example_chart, open_chart, press, quit, screen }
 const file = "drafts/drafts.json"
 const restored = `{"drafts":[{"name":"Restored","moves":[]}]}`
 const no_moves = `{"drafts":[{"name":"Draft 1","moves":[]}]}`
-const one_move = `{"drafts":[{"name":"Draft 1","moves":[{"move":"team","head":"ops"}]}]}`
+
+const one_move = `{"drafts":[{"name":"Draft 1","moves":[{"move":"team","head":"ops",`
+  + `"listings":[{"id":"ops","title":"Operations Director","holder":"Adaeze Okafor"}]}]}]}`
 
 fn kept(number: Int) -> Text? { read_file("drafts/drafts-outside-{number}.json") }
 

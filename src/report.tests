@@ -7,7 +7,7 @@ test "the document has every conversation of a very large group" {
   // N1 has 300 reports, and leaves for the vacant position 2.
   org = org_of(chart_of([none, 0, 0] + List.filled(300, some(Position(1))), vacant: [2]))
   var moved = Draft.new("Plan", org, limits)
-  moved.make(:person(1, 2, :stay))
+  moved.make(org, :person(1, 2, :stay))
 
   var expected = "Conversations for Plan\n"
   expected.add("\nN0 (T0): 1 conversation\n  - N1 (T1): moves to T2 [p2].\n")
@@ -28,7 +28,7 @@ test "the document lists every move, even if they cancel out" {
   var moved = Draft.new("Plan", org, limits), expected = "\nMoves\n"
   for number in 1..=20 {
     boss = number % 2
-    moved.make(:team(2, boss))
+    moved.make(org, :team(2, boss))
     expected.add("  {number}. T2 and its team move under T{boss}.\n")
   }
 
@@ -40,7 +40,7 @@ test "people who share a name and a title can be told apart" {
     "id,title,reports_to,holder,budget\na,Lead,,Kim,1\nb,Lead,,Kim,1\nc,Cook,a,Cy,1\nd,Cook,b,Cy,1"
   )
   var moved = Draft.new("Plan", org, limits)
-  moved.make(:team(3, 0))
+  moved.make(org, :team(3, 0))
   expect entries(moved).map(entry => entry.describe(org))
     == ["Kim [b] (Lead): 1 conversation", "Cy [d] (Cook): will report to Kim [a]."]
 }

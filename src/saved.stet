@@ -7,16 +7,16 @@ import ./draft_names
 import ./flags { Limits }
 import ./lines { Position }
 import ./moves { Move }
-import ./org { Org, Problem }
+import ./org { Listing, Org, Problem }
 import ./outline { Outline }
 
 data File { drafts: List<SavedDraft> }
 data SavedDraft { name: Text, moves: List<SavedMove> }
 pub type SavedMove = person(PersonMove) | position(PositionMove) | team(TeamMove)
-data PersonMove { from: Seat, to: Seat, left_behind: SavedLeftBehind }
+data PersonMove { from: Seat, to: Seat, left_behind: SavedLeftBehind, listings: List<Listing>? }
 type SavedLeftBehind = stay | report_to(Text) | led_by(Seat)
-data PositionMove { moved: Text, boss: Text?, heir: Text? }
-data TeamMove { head: Text, boss: Text? }
+data PositionMove { moved: Text, boss: Text?, heir: Text?, listings: List<Listing>? }
+data TeamMove { head: Text, boss: Text?, listings: List<Listing>? }
 
 // A position and who held it, so that a move never falls on someone who has been hired since.
 data Seat { id: Text, holder: Text? }
@@ -24,16 +24,30 @@ data Seat { id: Text, holder: Text? }
 File is Json { is_saved = true }
 SavedMove is Json { tag = :member("move") }
 
+// What the chart file said of the move's positions when it was made. Older files don't have that.
+fn SavedMove.listings(self) -> List<Listing>? {
+  match self {
+    :person(person) => person.listings
+    :position(position) => position.listings
+    :team(team) => team.listings
+  }
+}
+
+// An outdated draft is saved as it was read, since this chart may not be the one that it's about.
 pub fn encode(org: Org, drafts: [Draft]) -> Text {
   json.encode(File {
     drafts: drafts.map(each => SavedDraft {
       name: each.name,
-      moves: each.steps.map(step => to_saved(org, step)) + each.left_out(),
+      moves: if each.misfit is some(misfit) {
+        misfit.moves
+      } else {
+        each.steps.map(step => to_saved(org, step, step.listings.value))
+      },
     }),
   })
 }
 
-fn to_saved(org: Org, step: Step) -> SavedMove {
+fn to_saved(org: Org, step: Step, take listings: List<Listing>?) -> SavedMove {
   match step.move {
     :person(from, to, left_behind) => :person(PersonMove {
       from: seat(org, from, step.holder(from)),
@@ -43,13 +57,16 @@ fn to_saved(org: Org, step: Step) -> SavedMove {
         :report_to(heir) => :report_to(org.id(heir))
         :led_by(successor) => :led_by(seat(org, successor, step.holder(successor)))
       },
+      listings,
     })
     :position(moved, boss, heir) => :position(PositionMove {
       moved: org.id(moved),
       boss: boss.map(at => org.id(at)),
       heir: heir.map(at => org.id(at)),
+      listings,
     })
-    :team(head, boss) => :team(TeamMove { head: org.id(head), boss: boss.map(at => org.id(at)) })
+    :team(head, boss) =>
+      :team(TeamMove { head: org.id(head), boss: boss.map(at => org.id(at)), listings })
   }
 }
 
@@ -104,7 +121,7 @@ fn rebuild(org: Org, limits: Limits, kept: SavedDraft) -> Draft {
     invariant steps.size == index and identical(draft.chart_after(org.start, steps), some(chart))
 
     step = replay(edit chart, org, move) catch e {
-      misfit = Misfit { moves: kept.moves[index..], reason: e.message }
+      misfit = Misfit { moves: kept.moves, reason: e.message }
       return Draft.after(kept.name, org, limits, steps, chart, misfit)
     }
 
@@ -118,15 +135,28 @@ spec fn is_saved_as(org: Org, made: Draft, kept: SavedDraft) -> Bool {
   made.name == kept.name
     and made.start == org.start
     and made.steps.size <= kept.moves.size
-    and made.left_out() == kept.moves[made.steps.size..]
-    and every at in 0..made.steps.size { to_saved(org, made.steps[at]) == kept.moves[at] }
+    and if made.misfit is some(misfit) {
+      misfit.moves == kept.moves
+    } else {
+      made.steps.size == kept.moves.size
+    }
+    and every at in 0..made.steps.size { is_made_from(org, made.steps[at], kept.moves[at]) }
+}
+
+// The step names the same ids as the saved move, and moves the same people. Each of its positions
+// keeps the listing that was saved for it, and still has that title or that holder.
+spec fn is_made_from(org: Org, step: Step, kept: SavedMove) -> Bool {
+  to_saved(org, step, kept.listings()) == kept
+    and step.listings == step.move.positions().map(at => first_listing(org, kept, at))
+    and every at in step.move.positions() {
+      org.listings[at].is_still(first_listing(org, kept, at))
+    }
 }
 
 fn replay(edit onto: Chart, org: Org, kept: SavedMove) -> Step {
-  // The move that's made names the same positions as the saved one, and moves the same people.
   claim if succeeds {
-    to_saved(org, result) == kept
-      and result == Step.of(old onto, result.move)
+    is_made_from(org, result, kept)
+      and result == Step.of(old onto, result.move, result.listings)
       and identical(moves.applied(old onto, result.move), some(onto))
   }
 
@@ -134,35 +164,48 @@ fn replay(edit onto: Chart, org: Org, kept: SavedMove) -> Step {
 
   move: Move = match kept {
     :person(person) => :person(
-      find_seat(org, onto, person.from),
-      find_seat(org, onto, person.to),
+      find_seat(org, kept, onto, person.from),
+      find_seat(org, kept, onto, person.to),
       match person.left_behind {
         :stay => :stay
-        :report_to(heir) => :report_to(find(org, heir))
-        :led_by(successor) => :led_by(find_seat(org, onto, successor))
+        :report_to(heir) => :report_to(find(org, kept, heir))
+        :led_by(successor) => :led_by(find_seat(org, kept, onto, successor))
       },
     )
     :position(position) => :position(
-      find(org, position.moved),
-      find_if_given(org, position.boss),
-      find_if_given(org, position.heir),
+      find(org, kept, position.moved),
+      find_if_given(org, kept, position.boss),
+      find_if_given(org, kept, position.heir),
     )
-    :team(team) => :team(find(org, team.head), find_if_given(org, team.boss))
+    :team(team) => :team(find(org, kept, team.head), find_if_given(org, kept, team.boss))
   }
 
-  step = Step.of(onto, move)
+  step = Step.of(onto, move, Frozen.of(move.positions().map(at => first_listing(org, kept, at))))
   moves.apply(edit onto, move) catch refusal { fail Problem { message: refusal.message } }
   step
 }
 
-fn find(org: Org, id: Str) -> Position {
-  org.find(id) else fail Problem { message: "no position has the id {id}" }
+// A move that was saved without a position's listing takes today's, and is held to that from now
+// on.
+fn first_listing(org: Org, kept: SavedMove, at: Position) -> Listing {
+  now = org.listings[at]
+  kept.listings()?.first_where(was => was.id == now.id) else now
 }
 
-fn find_if_given(org: Org, id: Text?) -> Position? { find(org, try id) }
+fn find(org: Org, kept: SavedMove, id: Str) -> Position {
+  at = org.find(id) else fail Problem { message: "no position has the id {id}" }
+  (was, now) = (first_listing(org, kept, at), org.listings[at])
+  if not now.is_still(was) {
+    fail Problem { message: "id {id} was {was.title} and is now {now.title}" }
+  }
 
-fn find_seat(org: Org, within: Chart, expected: Seat) -> Position {
-  at = find(org, expected.id)
+  at
+}
+
+fn find_if_given(org: Org, kept: SavedMove, id: Text?) -> Position? { find(org, kept, try id) }
+
+fn find_seat(org: Org, kept: SavedMove, within: Chart, expected: Seat) -> Position {
+  at = find(org, kept, expected.id)
   if seat(org, at, within.holders[at]) != expected {
     was = if expected.holder is some(name) { "held by {name}" } else { "vacant" }
     fail Problem { message: "{expected.id} is no longer {was}" }

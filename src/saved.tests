@@ -8,6 +8,13 @@ const rows = "a,Chief,,Ann,9\nb,Clerk,a,Bo,5\nc,Cook,a,,4\nd,Driver,a,Di,4\n"
 const file = `{"drafts":[{"name":"One","moves":[{"move":"person","from":{"id":"b","holder":"Bo"},`
   + `"to":{"id":"c"},"left_behind":"stay"},{"move":"team","head":"b","boss":"d"}]}]}`
 
+// The same after its next save, on a chart where the cook has become the chef.
+const with_listings = `{"drafts":[{"name":"One","moves":[{"move":"person",`
+  + `"from":{"id":"b","holder":"Bo"},"to":{"id":"c"},"left_behind":"stay",`
+  + `"listings":[{"id":"b","title":"Clerk","holder":"Bo"},{"id":"c","title":"Chef"}]},`
+  + `{"move":"team","head":"b","boss":"d","listings":[{"id":"b","title":"Clerk","holder":"Bo"},`
+  + `{"id":"d","title":"Driver","holder":"Di"}]}]}]}`
+
 test "drafts are the same after they're saved and read back" (
   first: Seed,
   rest: List<Seed>,
@@ -16,7 +23,7 @@ test "drafts are the same after they're saved and read back" (
   org = org_of(chart_from(first, rest))
   var moved = Draft.new("Two", org, limits)
   for seed in seeds.first_items(12) {
-    moved.make(move_from(seed, org.start.size())) catch _ {}
+    moved.make(org, move_from(seed, org.start.size())) catch _ {}
   }
 
   [one, two] = decode(encode(org, [Draft.new("One", org, limits), moved]), org, limits)
@@ -39,7 +46,7 @@ test "however the chart changes, each draft opens as it would alone, and keeps a
   for index, seeds in plans {
     var made = Draft.new("Plan {index}", org, limits)
     for seed in seeds {
-      made.make(move_from(seed, org.start.size())) catch _ {}
+      made.make(org, move_from(seed, org.start.size())) catch _ {}
     }
 
     drafts.push(made)
@@ -64,7 +71,7 @@ test "drafts survive new rows, titles and budgets, and a new order" {
   )
   drafts = decode(file, org, limits)
   expect drafts[0].steps.map(step => step.move) == [:person(3, 2, :stay), :team(3, 0)]
-  expect encode(org, drafts) == file
+  expect encode(org, drafts) == with_listings
 }
 
 fn refusal(chart_rows: Str, saved: Str = file) -> Text {
@@ -85,6 +92,19 @@ test "a move that no longer fits the chart is named" {
   expect first_misfit(rows.replace("d,Driver", "e,Driver")) == (2, "no position has the id d")
   expect first_misfit(rows.replace("Driver,a", "Driver,b"))
     == (2, "A team can't report to a position inside it.")
+}
+
+test "a move is held to the chart file's titles and holders, and to the old reasons too" {
+  fitting = rows.replace("Cook", "Chef")
+  (was, now, expected): (Str, Str, (Int, Text)?) = each(
+    // The first move leaves b vacant in the draft, but Bo still has it in the file.
+    ("Clerk", "Typist", none),
+    ("Clerk,a,Bo", "Typist,a,Tim", (1, "id b was Clerk and is now Typist")),
+    ("Clerk,a,Bo", "Clerk,a,BO", (1, "b is no longer held by Bo")),
+    ("Driver,a,Di", "Courier,a,", (2, "id d was Driver and is now Courier")),
+    ("Chief,,Ann", "Owner,,Olga", none),
+  )
+  expect first_misfit(fitting.replace(was, now), with_listings) == expected
 }
 
 // Bo becomes the cook, and Di steps in as the clerk.

@@ -4,8 +4,8 @@ import ./samples { MoveSeed, chart_of, move_from, org_of }
 
 // 0 is above 1 and 4. 1 is above 2 and 3. 4 is above 5, which is vacant.
 fn words_for(move: Move) -> Text {
-  chart = chart_of([none, 0, 1, 1, 0, 4], vacant: [5])
-  step(org_of(chart), Step.of(chart, move))
+  org = org_of(chart_of([none, 0, 1, 1, 0, 4], vacant: [5]))
+  step(org, Step.new(org, org.start, move))
 }
 
 test words_for {
@@ -27,7 +27,7 @@ test "a move says which position it means, where a title is repeated" {
   org = Org.read(
     "id,title,reports_to,holder,budget\na,Packer,,Al,1\nb,Packer,,Bo,1\nc,Driver,,Cy,1\nd,Driver,,,1"
   )
-  expect step(org, Step.of(org.start, :team(1, 3)))
+  expect step(org, Step.new(org, org.start, :team(1, 3)))
     == "Packer [b] and its team move under Driver [d]."
 }
 
@@ -57,7 +57,7 @@ test "no two moves read the same, whatever the titles and names" (rows: [(Word, 
       seed = MoveSeed { kind: u8(kind), first: at % 4, second: at / 4 % 4, third: at / 16 }
       move = move_from(seed, 4)
       if moves.refusal(org.start, move) is not none { continue }
-      words = unicode.name_key(step(org, Step.of(org.start, move)))
+      words = unicode.name_key(step(org, Step.new(org, org.start, move)))
       expect meanings.get_or_insert(words, move) == move
     }
   }
