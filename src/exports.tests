@@ -1,5 +1,7 @@
 // What the whole program does when an export's file is already there.
-import server/scenarios { HostProcess, becomes_true, read_file, wait, write_file }
+import server/scenarios {
+  HostProcess, becomes_true, read_file, read_file_bytes, remove_file, wait, write_file,
+}
 import ./driver { escape }
 import ./main
 import ./running { example_chart, open_chart, press, screen }
@@ -51,5 +53,57 @@ test "a new draft's export leaves the file of a deleted draft of that name" with
     write_file("drafts/conversations-draft-2.txt", note)
     shown = after(program, "4dyn3e")
     expect read_file("drafts/conversations-draft-2.txt") == note and shown.contains(question)
+  })
+}
+
+// What happens to the file, or to the draft, between two exports.
+type Change = nothing | delete | write(List<u8>) | add_note | cut(u8) | undo | redo
+
+// The keys that are typed after `e`. Only a `y` to the question is a yes.
+table Reply  | keys: Str      | is_yes: Bool {
+  yes        | "y"            | true
+  no         | "\x1b"         | false
+  other_keys | "\r nYe4]\x1b" | false
+}
+
+test "whatever an export's file holds, only a yes replaces it with anything else" (
+  is_page_3: Bool,
+  rounds: [(Change, Reply); 6],
+) with scenarios {
+  set_time_limit(120s)
+  (page, list) = if is_page_3 { ("3", "conversations") } else { ("5", "managers") }
+  file: Text = "drafts/{list}-draft-1.txt"
+  scenarios.run(main.main, autostart: false, () => {
+    // The lists that are written without the swap and with it, where there's no file.
+    program = open_and_swap()
+    var lists = List<List<u8>>(), moves = 1
+    for key in ["u", "r"] {
+      _ = after(program, page + key + "e")
+      lists.push(read_file_bytes(file) else panic("it was written"))
+      remove_file(file)
+    }
+
+    for (change, reply) in rounds {
+      had = read_file_bytes(file) else lists[moves]
+      match change {
+        :nothing => {}
+        :delete => if read_file_bytes(file) is not none { remove_file(file) }
+        :write(bytes) => write_file(file, bytes)
+        :add_note => write_file(file, concat([had, note]))
+        :cut(size) => write_file(file, had.first_items(size))
+        :undo | :redo => {
+          moves = if change is :undo { 0 } else { 1 }
+          _ = after(program, if change is :undo { "u" } else { "r" })
+        }
+      }
+
+      found = read_file_bytes(file) else lists[moves]
+      is_asked = after(program, "e").contains(question)
+      expect read_file_bytes(file) == found and is_asked == (found != lists[moves])
+      if is_asked {
+        expect not after(program, reply.keys).contains(question)
+        expect read_file_bytes(file) == if reply.is_yes { lists[moves] } else { found }
+      }
+    }
   })
 }
