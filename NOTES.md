@@ -19,6 +19,7 @@ None.
 13. What I see after a drop is what I see when I quit and start again.
 14. A drop that a later move depends on is refused.
 15. A saved move never falls on a position whose title and holder have both changed.
+16. An export never replaces different contents without my yes.
 
 ## Other rules
 - A conversation is held by the person's actual manager in the starting chart. People who have no manager there are listed first, for the director herself.
@@ -53,4 +54,5 @@ None.
 - A save also fails if drafts.json can't be read, has become a link to the chart, or changes again during that save.
 - If the whole folder has gone, a save makes it again. In a new folder, nothing is written until something changes.
 - Only one copy of the program can have a folder open. That no longer holds once the folder has been deleted under it, and then each copy takes the other's saves for outside changes.
-- Draft names must differ in more than case and punctuation, since they name the exported files. An export, from page 3 or page 5, replaces the last one of that name, whatever its base was, and isn't updated by later moves. It's refused if that file is the chart itself.
+- Draft names must differ in more than case and punctuation, since they name the exported files. An export isn't updated by later moves.
+- An export asks whenever its file differs, even if that's only an earlier export, from before a move or with another base. A yes replaces what the file holds by then. An export is refused if the file is the chart itself, or can't be read.

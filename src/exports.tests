@@ -1,6 +1,9 @@
 // What the whole program does when an export's file is already there.
+import file_details
+import sim
 import server/scenarios {
-  HostProcess, becomes_true, read_file, read_file_bytes, remove_file, wait, write_file,
+  main_host, start_command, HostProcess, becomes_true, read_file, read_file_bytes, remove_file,
+  wait, write_file,
 }
 import ./driver { escape }
 import ./main
@@ -105,5 +108,63 @@ test "whatever an export's file holds, only a yes replaces it with anything else
         expect read_file_bytes(file) == if reply.is_yes { lists[moves] } else { found }
       }
     }
+  })
+}
+
+test "notes that are saved while an export is being written aren't lost" with scenarios {
+  scenarios.run(main.main, autostart: false, () => {
+    file = "drafts/conversations-draft-1.txt"
+    program = open_and_swap()
+    _ = after(program, "3")
+    operation = each(1..=20)
+    (_, was_in_time) = sim.pause_at_file_operation(
+      operation,
+      1m,
+      () => _ = after(program, "e"),
+      _ => {
+        // Once the list has been written out, there's one last look and then a rename.
+        is_written = main_host()
+          .edit_disk(disk => disk.files.any((_, bytes) => bytes.contains("Conversations for")))
+        write_file(file, note)
+        not is_written
+      },
+    )
+
+    wait(1s)
+    if was_in_time == true { expect read_file(file) == note }
+    if operation == 1 { expect was_in_time == true }
+    if operation == 20 { expect was_in_time != true }  // So no operation was left out.
+  })
+}
+
+test "a file that can't be read isn't replaced" with scenarios {
+  scenarios.run(main.main, autostart: false, () => {
+    program = open_and_swap()
+    write_file("drafts/managers-draft-1.txt", note)
+    main_host()
+      .run_function(() => file_details.chmod("drafts/managers-draft-1.txt", 0o200) catch e {
+        panic("{e}")
+      })
+
+    press(program, "5e", "Not exported")
+    expect read_file("drafts/managers-draft-1.txt") == note
+  })
+}
+
+test "a yes doesn't replace a file that has become a link to the chart" with scenarios {
+  scenarios.run(main.main, autostart: false, () => {
+    write_file("drafts/chart.csv", example_chart)
+    write_file("drafts/managers-draft-1.txt", note)
+    program = start_command("drafts/chart.csv drafts", has_terminal: true)
+    press(program, "5e", question)
+    remove_file("drafts/managers-draft-1.txt")
+    main_host()
+      .run_function(
+        () => file_details.make_symlink("chart.csv", "drafts/managers-draft-1.txt") catch e {
+          panic("{e}")
+        }
+      )
+    press(program, "y", "is your chart.")
+    expect read_file("drafts/chart.csv") == example_chart
   })
 }

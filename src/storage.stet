@@ -2,6 +2,7 @@
 import file_changes { Snapshot }
 import io
 import extra/term_ui as ui
+import extra/tui { Style }
 import ./app { App }
 import ./draft { Draft }
 import ./draft_names
@@ -22,6 +23,8 @@ pub type Storage {
   // may hold either what that found or what it tried to write. Anything else came from outside.
   known: List<List<u8>?>,
   newly_kept: Text? = none,
+  // Whether the user is being asked to let an export replace its file.
+  is_asking: Bool = false,
 }
 
 fn drafts_file(folder: Path) -> Path { "{folder}/drafts.json" }
@@ -170,28 +173,54 @@ pub fn Storage.autosave(edit self, edit app: App) {
 // The lists that can be exported. A file's name begins with its list's.
 pub type Export = conversations | managers
 
-// Runs as part of the view.
-pub fn Storage.offer_export(self, edit app: App) {
+// Runs as part of the view. The question takes all keys, so the page and the draft can't change.
+pub fn Storage.offer_export(edit self, edit app: App) {
+  // Nothing but a y to the question counts as a yes.
+  claim before Storage.export(_, _, _, has_yes) {
+    not has_yes or ui.is_pressed(:char('y'), _, _) returned true
+  }
+
   list: Export = match app.page {
     :conversations => :conversations
     :managers => :managers
     :chart | :flags | :drafts => return
   }
 
-  if ui.is_pressed(:char('e'), help: "export") {
-    file = @export(app, list) catch e { return app.refuse("Not exported: {e.message}") }
-    app.notice = :done("Wrote {file.display()}")
+  if ui.is_pressed(:char('e'), help: "export") { @try_export(edit app, list, has_yes: false) }
+  if not @is_asking { return }
+
+  ui.dialog("replace", "Replace the file?", width: :fixed(70), gap: 1, () => {
+    ui.text(export_name(list, app.draft().name), style: Style { bold: true })
+    ui.text("It differs from this list. Any notes that you wrote in it would be lost.")
+    if ui.is_pressed(:char('y'), help: "replace") { @try_export(edit app, list, has_yes: true) }
+    if ui.is_pressed(:escape, help: "leave it") { @is_asking = false }
+    ui.key_help()
+  })
+}
+
+fn Storage.try_export(edit self, edit app: App, list: Export, has_yes: Bool) {
+  @is_asking = false
+  outcome = @export(app, list, has_yes) catch e { return app.refuse("Not exported: {e.message}") }
+  match outcome {
+    :written(file) => app.notice = :done("Wrote {file.display()}")
+    :needs_yes => @is_asking = true
   }
 }
 
-fn Storage.export_file(self, list: Export, name: Str) -> Path {
-  "{@folder}/{list.name}-{draft_names.file_stem(name)}.txt"
+fn export_name(list: Export, draft_name: Str) -> Text {
+  "{list.name}-{draft_names.file_stem(draft_name)}.txt"
 }
 
-// Writes one of the open draft's lists, and returns the file's path.
-pub fn Storage.export(self, app: App, list: Export) -> Path {
-  claim never uses files except [files.read, io.save]
-  claim before io.save(file, text, _) {
+fn Storage.export_file(self, list: Export, draft_name: Str) -> Path {
+  "{@folder}/{export_name(list, draft_name)}"
+}
+
+pub type Exported = written(Path) | needs_yes
+
+// Writes one of the open draft's lists, unless its file holds something else and there's no yes.
+pub fn Storage.export(self, app: App, list: Export, has_yes: Bool) -> Exported {
+  claim never uses files except [files.read, Snapshot.replace_if_unchanged]
+  claim before Snapshot.replace_if_unchanged(_, file, text, _) {
     file == @export_file(list, app.draft().name)
       and text == match list {
         :conversations => report.document(app.org, app.draft())
@@ -200,11 +229,21 @@ pub fn Storage.export(self, app: App, list: Export) -> Path {
       }
   }
 
-  claim if succeeds { io.save returned _ }
-  claim if app.draft().is_outdated() { io.save never called }
+  // It never replaces different contents without a yes.
+  claim before Snapshot.replace_if_unchanged(replaced, _, text, _) {
+    has_yes or if replaced.bytes is some(bytes) { bytes == text }
+  }
+
+  claim if succeeds {
+    if result is :written(_) { Snapshot.replace_if_unchanged returned _ } else { not has_yes }
+  }
+
+  claim if app.draft().is_outdated() { Snapshot.replace_if_unchanged never called }
 
   // The chart may be in the folder too, under any name.
-  claim before io.save(file, _, _) { io.is_same_file(file, @chart_file) returned false }
+  claim before Snapshot.replace_if_unchanged(_, file, _, _) {
+    io.is_same_file(file, @chart_file) returned false
+  }
 
   if app.draft().is_outdated() { fail Problem { message: "{app.draft().name} is outdated." } }
 
@@ -219,6 +258,8 @@ pub fn Storage.export(self, app: App, list: Export) -> Path {
     :managers => managers_report.document(app.org, app.draft().name, app.base_name(), app.briefings)
   }
 
-  io.save(file, text) catch e { fail Problem { message: "{e}" } }
-  file
+  found = file_changes.snapshot(file) catch e { fail Problem { message: "{e}" } }
+  if not has_yes and found.bytes is some(bytes) and bytes != text { return :needs_yes }
+  found.replace_if_unchanged(file, text) catch e { fail Problem { message: "{e}" } }
+  :written(file)
 }
