@@ -89,6 +89,18 @@ fn Model.carry_out(self, wish: Wish) -> Model? {
   next
 }
 
+// How this move's words end, if its reports go to a position inside their own team.
+pub fn Model.moving_up(self, wish: Wish) -> Text? {
+  (from, heir) = match wish {
+    :person(source, at, :follow) | :person(source, _, :go_to(at)) | :position(source, _, some(at)) => (source, at)
+    else => return none
+  }
+
+  if not @above(heir).has(from) { return none }
+  place = if @bosses[from] is some(boss) { "under T{boss}" } else { "to the top of the chart" }
+  "; the position T{heir} moves up {place}."
+}
+
 fn name(person: Size?, otherwise: Str) -> Text {
   if person is some(number) { "N{number}" } else { otherwise }
 }

@@ -217,6 +217,16 @@ fn pages(edit driver: Driver) -> List<Text> {
 // A draft's moves, without who was in the positions that they name.
 fn moves_of(app: App) -> List<Move> { app.draft().steps.map(step => step.move) }
 
+// Checks which of the exported moves say that a position moves up.
+fn check_moving_up(app: App, expected: ModelDraft) {
+  lines = report.document(app.org, app.draft()).lines().last_items(expected.stages.size - 1)
+  for at, line in lines {
+    wish = expected.stages[at + 1].wish else panic("only the start has no move")
+    ending = expected.stages[at].chart.moving_up(wish)
+    expect if ending is some(words) { line.ends_with(words) } else { not line.contains("moves up") }
+  }
+}
+
 test "a drop keeps the other moves, matches the model, and looks the same after a restart" (
   seeds: Seeds,
   wishes: [Wish; 12],
@@ -240,6 +250,7 @@ test "a drop keeps the other moves, matches the model, and looks the same after 
     if expected.all[0].stages.size == kept.size { _ = kept.remove(kept.size - 1 - above) }
     expect moves_of(driver.app) == kept
     expect model_of(driver.app.draft().chart) == expected.all[0].now()
+    check_moving_up(driver.app, expected.all[0])
 
     var restarted = copy driver
     restart(edit restarted, driver.app.org)

@@ -1,6 +1,6 @@
 import unicode
 import ./moves { Move }
-import ./samples { MoveSeed, chart_of, move_from, org_of }
+import ./samples { MoveSeed, Seed, chart_from, chart_of, move_from, org_of }
 
 // 0 is above 1 and 4. 1 is above 2 and 3. 4 is above 5, which is vacant.
 fn words_for(move: Move) -> Text {
@@ -21,6 +21,44 @@ test words_for {
   :position(1, none, 2)        => "The position T1 moves to the top of the chart; its reports go to T2."
   :team(1, 5)                  => "T1 and its team move under T5."
   :team(1, none)               => "T1 and its team move to the top of the chart."
+}
+
+// It goes by the charts before and after, and not by the rule for when a position moves up.
+test "a move's words account for every reporting line that it changes" (seeds: [Seed; 5]) {
+  org = org_of(chart_from(seeds[0], seeds[1..]))
+  for move in every_move(5) {
+    after = moves.applied(org.start, move) else continue
+    heir: Position? = match move {
+      :person(_, _, :report_to(at)) | :position(_, _, some(at)) => at
+      else => none
+    }
+
+    // The rest of the words cover what moves, and the reports that it leaves behind.
+    var clauses = List<Text>()
+    for at, boss in after.lines.bosses {
+      is_left_behind = org.start.boss(at) == move.source() and at != heir
+      if boss == org.start.boss(at) or at == move.source() or is_left_behind { continue }
+      place = if boss is some(above) { "under T{above}" } else { "to the top of the chart" }
+      clauses.push("; the position T{at} moves up {place}")
+    }
+
+    words = step(org, Step.new(org, org.start, move))
+    expect words.ends_with(clauses.join("") + ".") and words.count("moves up") == clauses.size
+  }
+}
+
+fn every_move(count: Size) -> List<Move> {
+  List.filled_by(8 * count.pow(3), at => {
+    (kind, rest) = (u8(at % 8), at / 8)
+    seed = MoveSeed {
+      kind,
+      first: rest % count,
+      second: rest / count % count,
+      third: rest / count / count,
+    }
+
+    move_from(seed, count)
+  })
 }
 
 test "a move says which position it means, where a title is repeated" {
@@ -52,13 +90,9 @@ test "no two moves read the same, whatever the titles and names" (rows: [(Word, 
   org = Org.read(text)
 
   var meanings = Map<Text, Move>()
-  for kind in 0..8 {
-    for at in 0..64 {
-      seed = MoveSeed { kind: u8(kind), first: at % 4, second: at / 4 % 4, third: at / 16 }
-      move = move_from(seed, 4)
-      if moves.refusal(org.start, move) is not none { continue }
-      words = unicode.name_key(step(org, Step.new(org, org.start, move)))
-      expect meanings.get_or_insert(words, move) == move
-    }
+  for move in every_move(4) {
+    if moves.refusal(org.start, move) is not none { continue }
+    words = unicode.name_key(step(org, Step.new(org, org.start, move)))
+    expect meanings.get_or_insert(words, move) == move
   }
 }
