@@ -20,6 +20,7 @@ None.
 14. A drop that a later move depends on is refused.
 15. A saved move never falls on a position whose title and holder have both changed.
 16. An export never replaces different contents without my yes.
+17. A position that moves up to take over reports is named as moving in that move's words.
 
 ## Other rules
 - A conversation is held by the person's actual manager in the starting chart. People who have no manager there are listed first, for the director herself.
@@ -32,7 +33,7 @@ None.
 - The chart is UTF-8 text, separated by commas, semicolons, tabs or bars. Its first row that isn't empty has the headings. Extra columns and empty rows are ignored. A repeated id, an unknown `reports_to` or a loop is refused, with its line.
 - A manager's load counts people, including those under vacancies. A chain counts people, and not vacancies, and everyone past the limit is flagged. A vacancy is flagged if anyone is beneath it, at any depth.
 - A successor's own position is left vacant. If the move displaced someone, they take that position instead.
-- If reports are handed to a position inside the same team, that position first moves up beside its old leader's.
+- If reports are handed to a position inside the same team, that position first moves up beside its old leader's. The move's words and the choice "They follow" say so. That goes by the chart just before the move, so a drop or an edit to the chart file can change it.
 - A new move that would change nothing is refused. One that a drop leaves with nothing to change stays, and can be undone and redone.
 - A drop is refused if a later person's move would find anyone else, or a vacancy filled or opened, at its start, its destination or its successor's position. A namesake counts as someone else. So of a swap and the swap back, the second has to be dropped first. A drop is also refused if a later team move would make a loop.
 - A refused drop names the first move in its way, leaves the list open, and keeps what could be redone.

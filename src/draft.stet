@@ -4,7 +4,7 @@ import ./conversations { Conversation }
 import ./flags { Flag, Kind, Limits }
 import ./lines { Position }
 import ./managers { Version }
-import ./moves { Move }
+import ./moves { Move, Rise }
 import ./org { Listing, Org }
 import ./outline { Outline }
 import ./saved { SavedMove }
@@ -14,6 +14,7 @@ pub data Step {
   move: Move,
   // Who was in each of its positions just before.
   holders: List<(Position, Person?)>,
+  rise: Rise?,
   // What the chart file said of those positions when the user made the move. They're never brought
   // up to date, or a position could lose its title one week and its holder the next, unnoticed.
   listings: Frozen<List<Listing>>,
@@ -21,7 +22,7 @@ pub data Step {
 
 pub fn Step.of(before: Chart, move: Move, listings: Frozen<List<Listing>>) -> Step {
   holders = move.positions().map(position => (position, before.holders[position]))
-  Step { move, holders, listings }
+  Step { move, holders, rise: moves.rise(before, move), listings }
 }
 
 // A move that the user makes now.

@@ -92,7 +92,9 @@ fn Model.carry_out(self, wish: Wish) -> Model? {
 // How this move's words end, if its reports go to a position inside their own team.
 pub fn Model.moving_up(self, wish: Wish) -> Text? {
   (from, heir) = match wish {
-    :person(source, at, :follow) | :person(source, _, :go_to(at)) | :position(source, _, some(at)) => (source, at)
+    :person(source, at, :follow)
+      | :person(source, _, :go_to(at))
+      | :position(source, _, some(at)) => (source, at)
     else => return none
   }
 

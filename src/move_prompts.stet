@@ -42,7 +42,11 @@ fn left_behind_dialog(edit app: App, move: Move) {
     ui.column(
       () => for index, choice in interview.choices(move) {
         key = "1234".char_list()[index]
-        ui.text("{key}  {choice_text(app, move, choice)}")
+        ui.row(gap: 2, () => {
+          ui.label("{key}")
+          ui.text(choice_text(app, move, choice), width: :fill)
+        })
+
         if ui.is_pressed(:char(key)) { app.choose(move, choice) }
       }
     )
@@ -64,7 +68,11 @@ fn choice_text(app: App, move: Move, choice: Choice) -> Text {
         "They stay, and the position is left vacant"
       }
     }
-    :follow => "They follow {wording.holder(app.org, chart.holders[source])}"
+    :follow => {
+      :make(followed) = interview.choose(move, choice) else panic("nothing more is asked")
+      rise = wording.rise(app.org, moves.rise(chart, followed))
+      "They follow {wording.holder(app.org, chart.holders[source])}{rise}"
+    }
     :move_up => "They move up to {wording.place(app.org, chart.boss(source))}"
     :pick_successor => "They stay, and someone steps in to lead them…"
     :pick_heir => "They report to another position…"

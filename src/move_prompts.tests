@@ -1,4 +1,4 @@
-import ./driver { Driver, escape, has_row, left }
+import ./driver { Driver, escape, has_row, left, unwrapped }
 
 // Begins a move by `key` at one position, and picks another as its destination.
 fn moving(key: Str, source: Str, destination: Str) -> Driver {
@@ -49,7 +49,9 @@ test "a position's reports move up, or go to another position" {
   expect driver.press("").contains("1  They move up to Chief")
   expect driver.press("1").contains("The position Ops Head moves under Sales Head.")
   _ = driver.press_at("sales", "o^2")
-  expect driver.press_at("s1", "\r").contains("to the top of the chart; its reports go to Seller.")
+  expect unwrapped(driver.press_at("s1", "\r")).contains(
+    "to the top of the chart; its reports go to Seller; the position Seller moves up under Chief."
+  )
   expect made(driver) == [:position(1, 4, none), :position(4, none, 5)]
 }
 

@@ -34,6 +34,14 @@ pub fn Move.source(self) -> Position {
   }
 }
 
+// The position that takes over the reports, if one was chosen.
+fn Move.heir(self) -> Position? {
+  match self {
+    :person(_, _, :report_to(heir)) | :position(_, _, some(heir)) => heir
+    else => none
+  }
+}
+
 pub fn Move.positions(self) -> List<Position> {
   match self {
     :person(from, to, :stay) => [from, to]
@@ -103,6 +111,29 @@ pub fn apply(edit chart: Chart, move: Move) {
     :team(head, boss) => {
       if not chart.lines.set_boss(head, boss) { panic("a loop has been refused") }
     }
+  }
+}
+
+// A position that moves up to take over the reports of its own team's head, and its new boss.
+pub data Rise { position: Position, boss: Position? }
+
+pub fn rise(chart: Chart, move: Move) -> Rise? {
+  // It names any position that gets a new boss, other than the one that the move starts from and
+  // the reports that are handed over or up.
+  claim every at in 0..chart.holders.size {
+    if refusal(chart, move) is none
+        and at != move.source()
+        and boss_after(chart, move, at) != chart.lines.bosses[at] {
+      result == Rise { position: at, boss: boss_after(chart, move, at) }
+        or (chart.lines.bosses[at] == move.source() and move.heir() != at)
+    }
+  }
+
+  (from, heir) = (move.source(), try move.heir())
+  if chart.lines.team_has(from, heir) {
+    Rise { position: heir, boss: chart.boss(from) }
+  } else {
+    none
   }
 }
 

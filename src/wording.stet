@@ -3,6 +3,7 @@ import ./chart { Money, Person }
 import ./draft { Dependent, Draft, Step }
 import ./flags { Kind }
 import ./lines { Position }
+import ./moves { Rise }
 import ./org { Org }
 
 pub fn money(amount: Money) -> Text { amount.text().with_commas().trim_suffix(".00") }
@@ -25,6 +26,19 @@ pub fn place(org: Org, boss: Position?) -> Text {
 }
 
 pub fn step(org: Org, made: Step) -> Text {
+  // Whatever kind of move it is, it ends by naming a position that moves up.
+  claim result.ends_with(rise(org, made.rise) + ".")
+
+  "{what_was_asked(org, made)}{rise(org, made.rise)}."
+}
+
+// A clause to add to a move's words, which is empty if no position moves up.
+pub fn rise(org: Org, rising: Rise?) -> Text {
+  Rise { position: at, boss } = rising else return ""
+  "; the position {org.distinct_title(at)} moves up {destination(org, boss)}"
+}
+
+fn what_was_asked(org: Org, made: Step) -> Text {
   match made.move {
     :person(from, to, left_behind) => {
       mover = holder(org, made.holder(from))
@@ -41,13 +55,13 @@ pub fn step(org: Org, made: Step) -> Text {
           "{displaced(org, made, to, successor)}; {holder(org, made.holder(successor))} steps in"
       }
 
-      "{mover} moves from {org.distinct_title(from)} to {org.distinct_title(to)}{rest}."
+      "{mover} moves from {org.distinct_title(from)} to {org.distinct_title(to)}{rest}"
     }
     :position(moved, boss, heir) => {
       rest = if heir is some(at) { "; its reports go to {org.distinct_title(at)}" } else { "" }
-      "The position {org.distinct_title(moved)} moves {destination(org, boss)}{rest}."
+      "The position {org.distinct_title(moved)} moves {destination(org, boss)}{rest}"
     }
-    :team(head, boss) => "{org.distinct_title(head)} and its team move {destination(org, boss)}."
+    :team(head, boss) => "{org.distinct_title(head)} and its team move {destination(org, boss)}"
   }
 }
 

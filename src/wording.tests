@@ -18,7 +18,7 @@ test words_for {
   :person(1, 5, :led_by(2))    => "N1 moves from T1 to T5; N2 steps in."
   :person(1, 4, :led_by(2))    => "N1 moves from T1 to T4; N4 becomes T2; N2 steps in."
   :position(1, 4, none)        => "The position T1 moves under T4."
-  :position(1, none, 2)        => "The position T1 moves to the top of the chart; its reports go to T2."
+  :position(1, none, 2)        => "The position T1 moves to the top of the chart; its reports go to T2; the position T2 moves up under T0."
   :team(1, 5)                  => "T1 and its team move under T5."
   :team(1, none)               => "T1 and its team move to the top of the chart."
 }
