@@ -51,6 +51,27 @@ test "a file that was replaced is kept and named, at a save and on quitting" wit
   })
 }
 
+fn set_mode(mode: Int) {
+  main_host().run_function(() => file_details.chmod(file, mode) catch e { panic("{e}") })
+}
+
+fn mode_of(name: Str) -> Int? {
+  main_host().run_function(() => {
+    (file_details.metadata("drafts/{name}", follow: true) catch e { panic("{e}") })?.mode
+  })
+}
+
+test "a private file is kept private" with scenarios {
+  scenarios.run(main.main, autostart: false, () => {
+    program = open_and_save_a_move()
+    write_file(file, one_move + "\n")
+    set_mode(0o600)
+    press(program, "u", "drafts-outside-1.json")
+    expect kept(1) == one_move + "\n" and read_file(file) == no_moves
+    expect mode_of("drafts.json") == 0o600 and mode_of("drafts-outside-1.json") == 0o600
+  })
+}
+
 // What someone else does in the folder.
 type Meddling = nothing | delete | write(List<u8>) | restore_backup(u8) | delete_kept(u8)
 
