@@ -2,6 +2,7 @@
 import file_details
 import io
 import sim
+import unix { Metadata }
 import server/scenarios {
   main_host, HostProcess, becomes_true, read_file, read_file_bytes, remove_file, start_command,
   wait, write_file,
@@ -55,9 +56,10 @@ fn set_mode(mode: Int) {
   main_host().run_function(() => file_details.chmod(file, mode) catch e { panic("{e}") })
 }
 
-fn mode_of(name: Str) -> Int? {
+fn details_of(name: Str) -> Metadata {
   main_host().run_function(() => {
-    (file_details.metadata("drafts/{name}", follow: true) catch e { panic("{e}") })?.mode
+    found = file_details.metadata("drafts/{name}", follow: true) catch e { panic("{e}") }
+    found else panic("there's no {name}")
   })
 }
 
@@ -68,7 +70,57 @@ test "a private file is kept private" with scenarios {
     set_mode(0o600)
     press(program, "u", "drafts-outside-1.json")
     expect kept(1) == one_move + "\n" and read_file(file) == no_moves
-    expect mode_of("drafts.json") == 0o600 and mode_of("drafts-outside-1.json") == 0o600
+    expect details_of("drafts.json").mode == 0o600
+    expect details_of("drafts-outside-1.json").mode == 0o600
+  })
+}
+
+// What the group and everyone else may do.
+type Access = u8 where it <= 0o77
+
+test "a kept file lets in nobody whom drafts.json kept out" (
+  access: Access,
+  has_other_group: Bool,
+  quits: Bool,
+) with scenarios {
+  scenarios.run(main.main, autostart: false, () => {
+    program = open_and_save_a_move()
+    write_file(file, restored)
+    set_mode(0o600 + Int(access))
+    if has_other_group {
+      main_host().run_function(() => file_details.chown(file, none, 7) catch e { panic("{e}") })
+    }
+
+    was = details_of("drafts.json")
+    if quits { quit(program) } else { press(program, "u", "drafts-outside-1.json") }
+    now = details_of("drafts-outside-1.json")
+    expect kept(1) == restored and (now.mode & ~was.mode) == 0
+
+    // With another group, anyone may have been in the old group or outside it.
+    if now.group != was.group {
+      expect ((now.mode | (now.mode >> 3)) & 7 & ~(was.mode & (was.mode >> 3))) == 0
+    }
+  })
+}
+
+test "a private file's bytes are never in an open one, even for a moment" with scenarios {
+  scenarios.run(main.main, autostart: false, () => {
+    program = open_and_save_a_move()
+    write_file(file, restored)
+    set_mode(0o600)
+    operation = each(1..=30)
+    _ = sim.pause_at_file_operation(
+      operation,
+      1m,
+      () => {
+        program.type_text("u")
+        wait(1s)
+      },
+      _ => for name in main_host()
+          .run_function(() => io.list_names("drafts") catch e { panic("{e}") }) {
+        if read_file("drafts/{name}") == restored { expect details_of(name).mode == 0o600 }
+      },
+    )
   })
 }
 
