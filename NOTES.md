@@ -52,6 +52,7 @@ None.
 - A saved position or team move that fits takes whoever is there now, without a warning. Reports that a moved position has gained go up a level, unless the move named a position for them.
 - If a save fails, the screen says so and it's tried again. If it still fails at exit, the drafts are printed, and the exit code is 1.
 - The name of the latest kept file stays on the screen until the program is closed. Standard error names only a file that was kept on quitting.
+- A kept file is a copy, with drafts.json's times and at most its permissions. An export, or a drafts.json that was deleted and is written again, gets the permissions of any new file.
 - A save also fails if drafts.json can't be read, has become a link to the chart, or changes again during that save.
 - If the whole folder has gone, a save makes it again. In a new folder, nothing is written until something changes.
 - Only one copy of the program can have a folder open. That no longer holds once the folder has been deleted under it, and then each copy takes the other's saves for outside changes.

@@ -1,5 +1,6 @@
 // The folder that holds the drafts and the exported lists.
 import file_changes { Snapshot }
+import file_details
 import io
 import extra/term_ui as ui
 import extra/tui { Style }
@@ -83,7 +84,7 @@ pub fn Storage.save_changes(edit self, app: App) {
   claim never uses files except [
     files.read,
     io.make_folders,
-    io.save_new,
+    file_details.copy_new,
     Snapshot.replace_if_unchanged,
   ]
   claim before Snapshot.replace_if_unchanged(_, file, text, _) {
@@ -94,7 +95,9 @@ pub fn Storage.save_changes(edit self, app: App) {
   claim before Snapshot.replace_if_unchanged(replaced, _, _, _) {
     (old @known).has(replaced.bytes)
       or replaced.bytes is none
-      or any io.save_new(_, kept, _) returned _ { replaced.bytes is some(bytes) and bytes == kept }
+      or any file_details.copy_new(_, kept, _) returned _ {
+        any io.read(path) returned copied { path == kept and replaced.bytes == copied }
+      }
   }
 
   // Nor does anything else come to count as known, and so get replaced by a later save.
@@ -102,7 +105,9 @@ pub fn Storage.save_changes(edit self, app: App) {
     if contents is some(bytes) {
       (old @known).has(contents)
         or bytes == saved.encode(app.org, app.drafts).bytes
-        or any io.save_new(_, kept, _) returned _ { bytes == kept }
+        or any file_details.copy_new(_, kept, _) returned _ {
+          any io.read(path) returned copied { path == kept and bytes == copied }
+        }
     }
   }
 
@@ -150,8 +155,14 @@ fn Storage.keep(edit self, bytes: [u8]) {
 
   var number = 1
   while io.exists("{@folder}/{kept_name(number)}") { number += 1 }
-  io.save_new("{@folder}/{kept_name(number)}", bytes)
+
+  // A copy is never more open than its original, as a newly saved file could be.
+  kept: Path = "{@folder}/{kept_name(number)}"
+  file_details.copy_new(file, kept)
   @newly_kept = kept_name(number)
+
+  // The file may have changed again since it was read, and then those bytes haven't been kept.
+  if io.read(kept) != bytes { fail io.error(file, :changed) }
 }
 
 fn kept_name(number: Int) -> Text { "drafts-outside-{number}.json" }
