@@ -38,6 +38,8 @@ None.
 - A drop is refused if a later person's move would find anyone else, or a vacancy filled or opened, at its start, its destination or its successor's position. A namesake counts as someone else. So of a swap and the swap back, the second has to be dropped first. A drop is also refused if a later team move would make a loop.
 - A refused drop names the first move in its way, leaves the list open, and keeps what could be redone.
 - After a drop, a later position or team move takes whoever is there now, as a saved one does. The chart's cursor goes to where the dropped move started, as after an undo.
+- Page 1's details take four rows, or as many as they need, so long as the selected row stays in view. The status line comes first, so with double-width letters a very long move can cut them until the next key.
+- Page 1 keeps room for 12 characters of every title. To make it, flags are cut, down to `!…`, and then names. That goes by the whole chart, and not just the rows in view.
 - The groups of conversations go from the top of the starting chart down, so a manager hears their own news before passing any on.
 - On page 5, a manager is a person with any position beneath theirs in either chart, and is followed wherever they move. They're listed just if their reports, the vacancies that they cover, their Team or their Team budget differ. So a new position alone doesn't list them.
 - A manager is briefed by their actual manager in the starting chart. Managers, and the lines of each kind, go in page 1's order for the starting chart, where a person counts at the position that they started in. Neither depends on the base.

@@ -1,6 +1,7 @@
 // The state of the interface, and what the user can do to it. It knows nothing about the screen.
 import unicode
 import ./chart { Chart }
+import ./chart_columns { Needs }
 import ./draft { Draft, Step }
 import ./draft_names
 import ./interview { Choice, Next, Question, Subject }
@@ -23,6 +24,7 @@ pub type App {
   // The open draft, which every key acts on. It may be outdated, if it was selected on page 4.
   pub readonly current: Size,
   start: Start,
+  pub readonly column_needs: Needs,
   // The draft that page 5 compares the open one with, or none for the starting chart.
   pub readonly base: Size? = none,
   // What page 5 lists. It's kept, since its tab has a count on every page.
@@ -113,6 +115,7 @@ pub fn App.new(take org: Org, take drafts: List<Draft>) -> App {
     current,
     briefings: compare(start, drafts, none, current),
     start,
+    column_needs: Needs.of(org),
     cursor: drafts[current].outline.order[0],
     notice: if outdated > 0 { Notice.warning(warning) } else { none },
     org: Frozen.of(org),

@@ -11,27 +11,32 @@ const muted = Style { dim: true }
 const warning = Style { color: :yellow }
 const changed = Style { color: :cyan }
 
-const columns = [
-  ui.TableColumn { title: "Position" },
-  ui.TableColumn { title: "Holder", width: :at_most(20) },
-  ui.TableColumn { title: "Flags", width: :at_most(24) },
-  ui.TableColumn { title: "Team", width: :fit, align: :right },
-  ui.TableColumn { title: "Team budget", width: :fit, align: :right },
-]
+// The details always take this many rows, so that the chart seldom changes height.
+const min_detail_rows = 4
+
+// However long the details are, they leave the headings, the selected row and the rule below it.
+const min_chart_rows = 3
 
 pub fn show(edit app: App) {
   rows = app.rows()
   selected = rows.find(app.cursor) else panic("the cursor is never inside a folded team")
-  ui.with_size((width, _) => {
-    chosen = ui.table_list("chart", columns, rows.size, selected, (row, column) => {
-      cell(app, rows[row], column, width)
-    })
+  ui.with_size((width, height) => {
+    max_levels = width / 12
+    chosen = ui.table_list(
+      "chart",
+      columns(app, width, max_levels),
+      rows.size,
+      selected,
+      (row, column) => { cell(app, rows[row], column, max_levels) },
+    )
 
     app.cursor = rows[chosen]
-  })
+    ui.separator()
 
-  ui.separator()
-  ui.column(height: :fixed(4), () => details(app, app.cursor))
+    runs = details(app, app.cursor)
+    needed = min(tui.wrap(runs, width).size, height - min_chart_rows)
+    ui.column(height: :fixed(max(needed, min_detail_rows)), () => ui.styled_text(runs))
+  })
 
   if ui.is_pressed(:left) { app.fold() }
   if ui.is_pressed(:right) { app.unfold() }
@@ -39,12 +44,27 @@ pub fn show(edit app: App) {
   if ui.is_pressed(:char('/'), help: "find") { app.open_dialog(:search) }
 }
 
-fn cell(app: App, at: Position, column: Size, screen_width: Size) {
+fn columns(app: App, width: Size, max_levels: Size) -> List<ui.TableColumn> {
+  var depth = 0
+  for standing in app.draft().outline.standings { depth = max(depth, standing.depth) }
+
+  // Each level's guide takes two columns, and an ellipsis stands for the levels that aren't drawn.
+  shares = app.column_needs.share(width, indent: min(2 * depth, 2 * max_levels + 1))
+  [
+    ui.TableColumn { title: "Position" },
+    ui.TableColumn { title: "Holder", width: :at_most(shares.holder) },
+    ui.TableColumn { title: "Flags", width: :at_most(shares.flags) },
+    ui.TableColumn { title: "Team", width: :fit, align: :right },
+    ui.TableColumn { title: "Team budget", width: :fit, align: :right },
+  ]
+}
+
+fn cell(app: App, at: Position, column: Size, max_levels: Size) {
   draft = app.draft()
   holder = draft.chart.holders[at]
   standing = draft.outline.standings[at]
   match column {
-    0 => ui.styled_text(title_in_tree(app, at, screen_width / 12), wraps: false)
+    0 => ui.styled_text(title_in_tree(app, at, max_levels), wraps: false)
     1 if draft.talk_at(at) is not none => {
       ui.label("*{wording.holder(app.org, holder)}", style: changed)
     }
@@ -90,23 +110,34 @@ table guide(is_own_row: Bool, is_last_sibling: Bool) -> Str {
   false | true  => "  "
 }
 
-fn details(app: App, at: Position) {
+fn details(app: App, at: Position) -> List<Run> {
   draft = app.draft()
   holder = draft.chart.holders[at]
   budget = wording.money(draft.chart.budgets[at])
-  ui.label("{wording.holder(app.org, holder)} · {wording.position(app.org, at)} · budget {budget}")
+  who = "{wording.holder(app.org, holder)} · {wording.position(app.org, at)} · budget {budget}"
 
   manager = wording.manager(app.org, draft.chart.manager(at))
   reports = wording.people(draft.outline.standings[at].reports)
-  ui.label(
-    if holder is none { "Under {manager}." } else { "Reports to {manager}. Manages {reports}." }
-  )
+  line = if holder is none {
+    "Under {manager}."
+  } else {
+    "Reports to {manager}. Manages {reports}."
+  }
+
+  var runs: List<Run> = [Run { text: "{who}\n{line}", style: Style {} }]
 
   flags = draft.flags_at(at).map(kind => wording.flag(app.org, draft, at, kind))
-  if not flags.is_empty() { ui.text(flags.join(" "), style: warning) }
+  if not flags.is_empty() {
+    runs.push(Run { text: "\n{flags.join(" ")}", style: warning })
+  }
 
   if draft.talk_at(at) is some(talk) {
     host = if talk.host is some(person) { app.org.name(person) } else { "you" }
-    ui.text("*To be told by {host}: {report.news(app.org, talk)}.", style: changed)
+    runs.push(Run {
+      text: "\n*To be told by {host}: {report.news(app.org, talk)}.",
+      style: changed,
+    })
   }
+
+  runs
 }

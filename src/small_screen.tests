@@ -83,6 +83,16 @@ test "everyone's details are whole, and their row is in view" (
   }
 }
 
+test "the longest move's words fit under the longest details" {
+  shared = Spelling { script: each(:words, :one_word, :accented), shortfall: 0, is_shared: true }
+  var driver = open(List.filled(12, Row { title: shared, holder: shared, boss: 1 }), 15, 0)
+  _ = driver.press_at(id(1), "p")
+  _ = driver.press_at(id(3), "\r4")
+  _ = driver.press_at(id(5), "\r")
+  expect below_chart(driver.press("")).contains("movesupunder")
+  check_details(edit driver)
+}
+
 test "each row has 12 characters of its title and its mark, and names are cut last" (
   rows: [Row; 12],
   digits: Digits,
