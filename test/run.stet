@@ -57,6 +57,8 @@ fn main() {
     ("5", "Name 1 (Title 1 → Title 99999), briefed by Name 0"),
     ("b", "Compared with Plan 0"),
     ("e", "Wrote drafts/managers-draft-1.txt"),
+    ("be", "Replace the file?"),
+    ("y", "Wrote drafts/managers-draft-1.txt"),
     ("4\x1b[A", "Move 401 doesn't fit the chart"),
     ("c", "1 move was left out"),
     ("x", "A drop can't be undone."),
@@ -84,6 +86,10 @@ fn main() {
   if not list.contains("Name 7 (Title 7): will report to Name 99999.") { panic("it wrote {list}") }
   if io.read_text("drafts/managers-draft-1.txt").count(", from Name 2\n") != 400 {
     panic("it didn't list all who leave Name 2")
+  }
+
+  if not io.read_text("drafts/managers-draft-1.txt").contains("compared with Plan 1\n") {
+    panic("it didn't replace the export")
   }
 
   if not io.read_text("drafts/drafts.json").contains("Name 99999") { panic("it didn't save") }
