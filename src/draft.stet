@@ -14,15 +14,17 @@ pub data Step {
   move: Move,
   // Who was in each of its positions just before.
   holders: List<(Position, Person?)>,
-  rise: Rise?,
   // What the chart file said of those positions when the user made the move. They're never brought
   // up to date, or a position could lose its title one week and its holder the next, unnoticed.
   listings: Frozen<List<Listing>>,
+  rise: Rise?,
 }
 
 pub fn Step.of(before: Chart, move: Move, listings: Frozen<List<Listing>>) -> Step {
+  claim result.rise == moves.rise(before, move)
+
   holders = move.positions().map(position => (position, before.holders[position]))
-  Step { move, holders, rise: moves.rise(before, move), listings }
+  Step { move, holders, listings, rise: moves.rise(before, move) }
 }
 
 // A move that the user makes now.

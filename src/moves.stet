@@ -125,7 +125,9 @@ pub fn rise(chart: Chart, move: Move) -> Rise? {
         and at != move.source()
         and boss_after(chart, move, at) != chart.lines.bosses[at] {
       result == Rise { position: at, boss: boss_after(chart, move, at) }
-        or (chart.lines.bosses[at] == move.source() and move.heir() != at)
+        or (chart.lines.bosses[at] == move.source()
+          and not (move is :person(_, _, :report_to(heir)) | :position(_, _, some(heir))
+            and heir == at))
     }
   }
 
