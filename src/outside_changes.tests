@@ -96,10 +96,8 @@ test "a kept file lets in nobody whom drafts.json kept out" (
     now = details_of("drafts-outside-1.json")
     expect kept(1) == restored and (now.mode & ~was.mode) == 0
 
-    // With another group, anyone may have been in the old group or outside it.
-    if now.group != was.group {
-      expect ((now.mode | (now.mode >> 3)) & 7 & ~(was.mode & (was.mode >> 3))) == 0
-    }
+    // Under another group, the same mode would let in other people.
+    expect now.group == was.group
   })
 }
 
