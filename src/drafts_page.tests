@@ -1,8 +1,14 @@
-import ./driver { Driver, down, escape, has_row, left, screen_after, up }
+import ./driver { Driver, down, escape, example, has_row, left, screen_after, up }
 
 // Moves the Ops Head's team under the Sales Head.
 const team_move = down + "t" + down + down + down + "\r"
 const clear = "\x15"
+
+test "the headings are two spaces apart" {
+  var driver = example()
+  expect driver.press("4").lines()[3].trim_end()
+    == "Draft                     Moves  To tell  Overloaded  Long chains  Vacant leads"
+}
 
 test "a new draft starts from the starting chart, and a copy from its original" {
   screen = screen_after(team_move + "4cn" + up)

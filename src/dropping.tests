@@ -1,6 +1,8 @@
 // Dropping one move from a draft, by x on page 4.
 import server/scenarios { becomes_true, read_file, write_file }
-import ./driver { Driver, company, down, end, escape, example, has_row, home, left, right, up }
+import ./driver {
+  Driver, company, down, end, escape, example, has_row, home, left, right, unwrapped, up,
+}
 import ./main
 import ./running { example_chart, open_chart, press, quit }
 
@@ -143,6 +145,22 @@ test "a later team move takes the team as it is without the dropped move" {
       "Wen Zhao (Finance Director), briefed by Margit Halvorsen "
         + "Reports 2 → 3. Team 3 → 6. Budget 362,000 → 602,000 (+240,000)."
     )
+}
+
+test "a position no longer moves up once the move that put it in the team is dropped" {
+  words = "Tom Brennan moves from Warehouse Manager to Analyst; the reports follow"
+  var driver = example()
+  driver.move_team("fin3", "wh")
+  move_person(edit driver, "wh", "fin3")
+  expect unwrapped(driver.press("24"))
+    .contains("2. {words}; the position Analyst moves up under Operations Director.")
+  expect unwrapped(driver.press(drop_first)).contains("1. {words}.")
+
+  screen = driver.press("3")
+  expect screen.contains("Conversations (1)")
+  expect unwrapped(screen).contains(
+    "Tom Brennan (Warehouse Manager): moves to Analyst [fin3], and will report to Wen Zhao."
+  )
 }
 
 test "a move that's left with nothing to change stays, until it's dropped too" {

@@ -49,6 +49,19 @@ test "an export asks before it replaces my notes, and at no other time" with sce
   })
 }
 
+test "the question takes every key, so a yes exports the list that it asked about" with scenarios {
+  scenarios.run(main.main, autostart: false, () => {
+    program = open_and_swap()
+    asked = after(program, "4n[5ebe")
+    expect asked.contains(question) and asked.contains("managers-draft-1.txt")
+    for key in ["u", "b", "q", "1", "]"] { expect after(program, key) == asked }
+
+    press(program, "y", "Wrote drafts/managers-draft-1.txt")
+    list = read_file("drafts/managers-draft-1.txt") else panic("it was written")
+    expect list.starts_with("Managers for Draft 1, compared with Draft 2\n")
+  })
+}
+
 test "a new draft's export leaves the file of a deleted draft of that name" with scenarios {
   scenarios.run(main.main, autostart: false, () => {
     program = open_and_swap()

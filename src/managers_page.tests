@@ -1,4 +1,4 @@
-import ./driver { Driver, down, example, has_row, right, screen_after, up }
+import ./driver { Driver, down, end, example, has_row, right, screen_after, up }
 import ./running { example_chart }
 
 // What's between the tabs and the first blank row.
@@ -107,6 +107,13 @@ test "b goes through the other drafts, and back to the starting chart" {
 
   expect has_row(driver.press("3"), "Daniel Weiss (Sales Director): 1 conversation")
   expect driver.base_after("5b") == "the starting chart"
+}
+
+test "a new base selects the first line" {
+  var driver = example()
+  driver.move_team("care", "fleet")
+  expect driver.press("4n[5{end}\r").contains("Noor Haddad · Customer Care Lead [care]")
+  expect driver.press("5{end}b\r").contains("Adaeze Okafor · Operations Director [ops]")
 }
 
 test "b says so if there's no other draft, and works only on page 5" {

@@ -1,4 +1,4 @@
-import ./driver { Driver, escape, has_row, left, unwrapped }
+import ./driver { Driver, escape, example, has_row, left, unwrapped }
 
 // Begins a move by `key` at one position, and picks another as its destination.
 fn moving(key: Str, source: Str, destination: Str) -> Driver {
@@ -111,4 +111,10 @@ test "Esc cancels a move at any question" {
   var driver = moving("p", "ops", "sales")
   _ = driver.press(each("", "3", "4") + escape)
   expect made(driver).is_empty() and driver.app.question is none
+}
+
+test "Esc puts the cursor back where the move began" {
+  var driver = example()
+  expect driver.press_at("fleet1", "t/wen zhao\r").contains("Wen Zhao · Finance Director [fin]")
+  expect driver.press(escape).lines().any(row => row.starts_with("Hana Kim · Dispatcher [fleet1]"))
 }

@@ -162,3 +162,20 @@ test "an empty draft is added if all of them are outdated" with scenarios {
     expect read_file("drafts/drafts.json") == saved_file(two_drafts + [saved_draft("Draft 3", "")])
   })
 }
+
+test "a move that would now make a loop is explained, with one full stop" with scenarios {
+  scenarios.run(main.main, autostart: false, () => {
+    write_file("chart.csv", example_chart)
+    first = open_chart()
+    press(first, "/[care]\rt/[fleet]\r\r", "Conversations (1)")
+    quit(first)
+
+    write_file("chart.csv", example_chart.replace("Fleet Manager,ops", "Fleet Manager,care"))
+    second = open_chart()
+    row = "Move 1 doesn't fit the chart: A team can't report to a position inside it."
+    for (keys, page) in [("4{home}", "Moves in Draft 1"), ("1", "Draft 1 is outdated")] {
+      press(second, keys, page)
+      expect has_row(screen(second).replace("│", ""), row)
+    }
+  })
+}

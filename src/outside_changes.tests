@@ -7,7 +7,7 @@ import server/scenarios {
   main_host, HostProcess, becomes_true, read_file, read_file_bytes, remove_file, start_command,
   wait, write_file,
 }
-import ./driver { down }
+import ./driver { down, has_row }
 import ./main
 import ./running { example_chart, open_chart, press, quit, screen }
 
@@ -49,6 +49,29 @@ test "a file that was replaced is kept and named, at a save and on quitting" wit
     expect program.stderr().contains("drafts-outside-2.json")
     expect kept(1) == restored and kept(2) == "junk"
     expect screen(open_chart()).starts_with("Draft 1")
+  })
+}
+
+test "a kept file is still named after other keys" with scenarios {
+  scenarios.run(main.main, autostart: false, () => {
+    news = "drafts.json was changed from outside, and is kept as drafts-outside-1.json."
+    write_file("chart.csv", example_chart)
+    program = open_chart()
+    press(program, "/hana\rp/ruth\r\r", "Conversations (2)")
+    expect becomes_true(1s, () => read_file(file)?.contains("Hana") == true)
+    write_file(file, "junk")
+    press(program, "u", news)
+
+    for (key, effect) in [
+      ("2", "covered by"),
+      ("3", "Nobody's position"),
+      ("4", "None yet."),
+      ("r", "Redone"),
+    ] {
+      press(program, key, effect)
+      wait(1s)
+      expect has_row(screen(program), news)
+    }
   })
 }
 

@@ -20,6 +20,26 @@ test "drafts are there after the power fails" with scenarios {
   })
 }
 
+test "drafts.json has each move's ids, people and listings, on one line" with scenarios {
+  scenarios.run(main.main, autostart: false, () => {
+    write_file("chart.csv", example_chart)
+    program = open_chart()
+    press(program, "/[wh]\rp/[fin3]\r\r4/[fleet]\r\r", "Tom Brennan moves from")
+    press(program, "/[care]\ro^2/ben fischer\r\r", "The position Customer Care Lead moves")
+    quit(program)
+    expect read_file("drafts/drafts.json")
+      == `{"drafts":[{"name":"Draft 1","moves":[`
+        + `{"move":"person","from":{"id":"wh","holder":"Tom Brennan"},"to":{"id":"fin3"},`
+        + `"left_behind":{"report_to":"fleet"},"listings":[`
+        + `{"id":"wh","title":"Warehouse Manager","holder":"Tom Brennan"},`
+        + `{"id":"fin3","title":"Analyst"},`
+        + `{"id":"fleet","title":"Fleet Manager","holder":"Renée Dubois"}]},`
+        + `{"move":"position","moved":"care","heir":"care1","listings":[`
+        + `{"id":"care","title":"Customer Care Lead","holder":"Noor Haddad"},`
+        + `{"id":"care1","title":"Support Agent","holder":"Ben Fischer"}]}]}]}`
+  })
+}
+
 test "a second copy can't open the same drafts" with scenarios {
   scenarios.run(main.main, autostart: false, () => {
     write_file("chart.csv", company)
