@@ -16,7 +16,15 @@ pub type Notice = done(Text) | warning(Text) | refused(Text)
 
 pub type Page = chart | flags | conversations | drafts | managers
 
-pub type Dialog = rename | delete | drop | search | help
+// The lists that can be exported.
+pub type Export = conversations | managers
+
+pub fn Export.file_name(self, draft_name: Str) -> Text {
+  "{@name}-{draft_names.file_stem(draft_name)}.txt"
+}
+
+// `replace` asks whether an export may replace a file that holds something else.
+pub type Dialog = rename | delete | drop | search | help | replace(Export)
 
 pub type App {
   pub readonly org: Frozen<Org>,

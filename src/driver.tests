@@ -42,7 +42,7 @@ pub fn Driver.of(org: Org, size: (Int, Int), flag_limits: Limits = limits) -> Dr
 }
 
 pub fn Driver.frame(edit self) -> Frame {
-  @session.render((edit provider) => with ui.View = edit provider { view.show(edit @app) })
+  @session.render((edit provider) => with ui.View = edit provider { _ = view.show(edit @app) })
 }
 
 // Types the keys, and returns the screen's text.

@@ -8,6 +8,7 @@ import system
 import terminal
 import extra/term_ui as ui
 import ./app { App }
+import ./exports { Exporter }
 import ./flags { Limits }
 import ./org { Org, Problem }
 import ./saved
@@ -26,9 +27,9 @@ data Options {
 Options is cli.Cli { chart as "CHART", folder as "FOLDER" }
 
 // Nothing else may write, so nothing else can harm the chart or the drafts.
-claim never uses files except [files.read, storage.reserve, Storage.save_changes, Storage.export]
+claim never uses files except [files.read, storage.reserve, Storage.save_changes, Exporter.write]
 
-type State { app: App, storage: Storage }
+type State { app: App, storage: Storage, exporter: Exporter }
 
 // How long the program has to finish after a signal such as SIGTERM.
 const time_to_stop = 5s
@@ -36,16 +37,28 @@ const time_to_stop = 5s
 // Takes over the terminal, runs the view until it ends, and then puts the terminal back.
 fn run_on_screen(edit state: State) -> ui.Ending {
   (ending, received) = terminal.full_screen(time_to_stop, screen => with ScreenIo = screen.io() {
-    ui.run(edit state, (edit draft, edit provider) => with ui.View = edit provider {
-      draft.storage.offer_export(edit draft.app)
-      view.show(edit draft.app)
-      draft.storage.autosave(edit draft.app)
+    ui.run(edit state, (edit current, edit provider) => with ui.View = edit provider {
+      run_pass(edit current)
     })
   })
 
   // If a signal stopped the program, it exits by that signal once main has returned.
   if received is some(signal) { Signals.exit_with_signal(signal) }
   ending
+}
+
+// Runs the view once, and then does the work on files that it leads to.
+fn run_pass(edit state: State) {
+  // Only the view can say that there's a yes to replacing a file.
+  claim before Exporter.carry_out(_, _, passed) {
+    any view.show(_) returned asked { asked == passed }
+  }
+
+  if view.show(edit state.app) is some(request) {
+    state.exporter.carry_out(edit state.app, request)
+  }
+
+  state.storage.autosave(edit state.app)
 }
 
 fn read_chart(path: Path) -> Org {
@@ -58,9 +71,14 @@ fn run(options: Options) -> ui.Ending {
   claim after run_on_screen(_) returned _ { Storage.save_changes called }
   claim after run_on_screen(_) failed _ { Storage.save_changes called }
 
-  // The folder is locked before it's read, and exports are told which chart to spare.
+  // The folder is locked before it's read, and saves and exports are told which chart to spare.
   claim before storage.load(chart_file, folder, _, _) {
     storage.reserve(folder) returned _ and chart_file == options.chart.path()
+  }
+
+  claim before run_on_screen(state) {
+    state.exporter.chart_file == options.chart.path()
+      and state.exporter.folder == options.folder.path()
   }
 
   // The screen opens on the drafts that were loaded, and has one more only if they're all outdated.
@@ -85,7 +103,8 @@ fn run(options: Options) -> ui.Ending {
 
   limits = Limits { max_reports: options.max_reports, max_chain: options.max_chain }
   (opened, drafts) = storage.load(options.chart.path(), folder, org, limits)
-  var state = State { app: App.new(org, drafts), storage: opened }
+  exporter = Exporter { chart_file: options.chart.path(), folder }
+  var state = State { app: App.new(org, drafts), storage: opened, exporter }
   ending = run_on_screen(edit state) catch e {
     save_at_exit(edit state)
     fail Problem { message: "can't use the terminal: {e}" }

@@ -1,16 +1,12 @@
-// The folder that holds the drafts and the exported lists.
+// Loads and saves the drafts file.
 import file_changes { Snapshot }
 import file_details
 import io
 import extra/term_ui as ui
-import extra/tui { Style }
 import ./app { App }
 import ./draft { Draft }
-import ./draft_names
 import ./flags { Limits }
-import ./managers_report
 import ./org { Org, Problem }
-import ./report
 import ./saved
 
 const save_interval = 200ms
@@ -24,8 +20,6 @@ pub type Storage {
   // may hold either what that found or what it tried to write. Anything else came from outside.
   known: List<List<u8>?>,
   newly_kept: Text? = none,
-  // Whether the user is being asked to let an export replace its file.
-  is_asking: Bool = false,
 }
 
 fn drafts_file(folder: Path) -> Path { "{folder}/drafts.json" }
@@ -179,98 +173,4 @@ pub fn Storage.autosave(edit self, edit app: App) {
     @save_changes(app) catch e { app.save_problem = "Not saved: {e}" }
     if @take_news() is some(news) { app.outside_change = news }
   }
-}
-
-// The lists that can be exported. A file's name begins with its list's.
-pub type Export = conversations | managers
-
-// Runs as part of the view. The question takes all keys, so the page and the draft can't change.
-pub fn Storage.offer_export(edit self, edit app: App) {
-  // Nothing but a y to the question counts as a yes.
-  claim before Storage.export(_, _, _, has_yes) {
-    not has_yes or ui.is_pressed(:char('y'), _, _) returned true
-  }
-
-  list: Export = match app.page {
-    :conversations => :conversations
-    :managers => :managers
-    :chart | :flags | :drafts => return
-  }
-
-  if ui.is_pressed(:char('e'), help: "export") { @try_export(edit app, list, has_yes: false) }
-  if not @is_asking { return }
-
-  ui.dialog("replace", "Replace the file?", width: :fixed(70), gap: 1, () => {
-    ui.text(export_name(list, app.draft().name), style: Style { bold: true })
-    ui.text("It differs from this list. Any notes that you wrote in it would be lost.")
-    if ui.is_pressed(:char('y'), help: "replace") { @try_export(edit app, list, has_yes: true) }
-    if ui.is_pressed(:escape, help: "leave it") { @is_asking = false }
-    ui.key_help()
-  })
-}
-
-fn Storage.try_export(edit self, edit app: App, list: Export, has_yes: Bool) {
-  @is_asking = false
-  outcome = @export(app, list, has_yes) catch e { return app.refuse("Not exported: {e.message}") }
-  match outcome {
-    :written(file) => app.notice = :done("Wrote {file.display()}")
-    :needs_yes => @is_asking = true
-  }
-}
-
-fn export_name(list: Export, draft_name: Str) -> Text {
-  "{list.name}-{draft_names.file_stem(draft_name)}.txt"
-}
-
-fn Storage.export_file(self, list: Export, draft_name: Str) -> Path {
-  "{@folder}/{export_name(list, draft_name)}"
-}
-
-pub type Exported = written(Path) | needs_yes
-
-// Writes one of the open draft's lists, unless its file holds something else and there's no yes.
-pub fn Storage.export(self, app: App, list: Export, has_yes: Bool) -> Exported {
-  claim never uses files except [files.read, Snapshot.replace_if_unchanged]
-  claim before Snapshot.replace_if_unchanged(_, file, text, _) {
-    file == @export_file(list, app.draft().name)
-      and text == match list {
-        :conversations => report.document(app.org, app.draft())
-        :managers =>
-          managers_report.document(app.org, app.draft().name, app.base_name(), app.briefings)
-      }
-  }
-
-  // It never replaces different contents without a yes.
-  claim before Snapshot.replace_if_unchanged(replaced, _, text, _) {
-    has_yes or if replaced.bytes is some(bytes) { bytes == text }
-  }
-
-  claim if succeeds {
-    if result is :written(_) { Snapshot.replace_if_unchanged returned _ } else { not has_yes }
-  }
-
-  claim if app.draft().is_outdated() { Snapshot.replace_if_unchanged never called }
-
-  // The chart may be in the folder too, under any name.
-  claim before Snapshot.replace_if_unchanged(_, file, _, _) {
-    io.is_same_file(file, @chart_file) returned false
-  }
-
-  if app.draft().is_outdated() { fail Problem { message: "{app.draft().name} is outdated." } }
-
-  file = @export_file(list, app.draft().name)
-  is_chart = io.is_same_file(file, @chart_file) catch e { fail Problem { message: "{e}" } }
-  if is_chart {
-    fail Problem { message: "{file.display()} is your chart. Rename the draft." }
-  }
-
-  text = match list {
-    :conversations => report.document(app.org, app.draft())
-    :managers => managers_report.document(app.org, app.draft().name, app.base_name(), app.briefings)
-  }
-
-  found = file_changes.snapshot(file) catch e { fail Problem { message: "{e}" } }
-  if not has_yes and found.bytes is some(bytes) and bytes != text { return :needs_yes }
-  found.replace_if_unchanged(file, text) catch e { fail Problem { message: "{e}" } }
-  :written(file)
 }

@@ -4,6 +4,8 @@ import extra/tui { Style }
 import ./app { App, Page }
 import ./chart_page
 import ./drafts_page
+import ./export_prompts
+import ./exports { Request }
 import ./help
 import ./list_pages
 import ./managers_page
@@ -14,13 +16,18 @@ import ./wording
 const alarm = Style { color: :red, bold: true }
 const warning = Style { color: :yellow }
 
-// This runs several times for each key, so it changes the state only inside a handler.
-pub fn show(edit app: App) {
+// This runs several times for each key, so it changes the state only inside a handler. It uses
+// no files, so it returns any export that the user has asked for.
+pub fn show(edit app: App) -> Request? {
+  claim if result is some(asked) and asked.has_yes { export_prompts.replace_dialog returned true }
+
   ui.intercept_keys(_ => {
     app.notice = none
     false
   })
 
+  // The key line goes in the order that keys are handled, and e comes first.
+  var export = export_prompts.handle_key(app.page)
   heading(app)
   tabs(edit app)
   match app.page {
@@ -50,8 +57,13 @@ pub fn show(edit app: App) {
     some(:drop) => drafts_page.drop_dialog(edit app)
     some(:search) => search.dialog(edit app)
     some(:help) => help.dialog(edit app)
+    some(:replace(list)) => if export_prompts.replace_dialog(edit app, list) {
+      export = Request { list, has_yes: true }
+    }
     none => {}
   }
+
+  export
 }
 
 fn heading(app: App) {
