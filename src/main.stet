@@ -34,6 +34,8 @@ type State { app: App, storage: Storage, exporter: Exporter }
 // How long the program has to finish after a signal such as SIGTERM.
 const time_to_stop = 5s
 
+const save_interval = 200ms
+
 // Takes over the terminal, runs the view until it ends, and then puts the terminal back.
 fn run_on_screen(edit state: State) -> ui.Ending {
   (ending, received) = terminal.full_screen(time_to_stop, screen => with ScreenIo = screen.io() {
@@ -58,7 +60,16 @@ fn run_pass(edit state: State) {
     state.exporter.carry_out(edit state.app, request)
   }
 
-  state.storage.autosave(edit state.app)
+  autosave(edit state)
+}
+
+// Work goes on after a failure, and the save is tried again.
+fn autosave(edit state: State) {
+  if state.storage.has_unsaved_changes(state.app) and ui.every("save", save_interval) {
+    state.app.save_problem = none
+    state.storage.save_changes(state.app) catch e { state.app.save_problem = "Not saved: {e}" }
+    if state.storage.take_news() is some(news) { state.app.outside_change = news }
+  }
 }
 
 fn read_chart(path: Path) -> Org {

@@ -2,24 +2,23 @@
 import file_changes { Snapshot }
 import file_details
 import io
-import extra/term_ui as ui
 import ./app { App }
 import ./draft { Draft }
 import ./flags { Limits }
 import ./org { Org, Problem }
+import ./outside_changes { Keeper }
 import ./saved
-
-const save_interval = 200ms
 
 pub type Storage {
   chart_file: Path,
   folder: Path,
-  // The drafts as they were last read or written.
-  on_disk: Text,
+  // The drafts as they were last loaded or saved, or none if the last save failed. That may still
+  // have replaced the file, so the next one can't be skipped.
+  last_saved: Text?,
   // The file's exact bytes at that time, or none if there was no file. After a save that failed, it
   // may hold either what that found or what it tried to write. Anything else came from outside.
   known: List<List<u8>?>,
-  newly_kept: Text? = none,
+  keeper: Keeper,
 }
 
 fn drafts_file(folder: Path) -> Path { "{folder}/drafts.json" }
@@ -70,7 +69,15 @@ pub fn load(chart_file: Path, folder: Path, org: Org, limits: Limits) -> (Storag
     [Draft.new("Draft 1", org, limits)]
   }
 
-  (Storage { chart_file, folder, on_disk: saved.encode(org, drafts), known: [contents] }, drafts)
+  last_saved = saved.encode(org, drafts)
+  (
+    Storage { chart_file, folder, last_saved, known: [contents], keeper: Keeper.new(folder) },
+    drafts,
+  )
+}
+
+pub fn Storage.has_unsaved_changes(self, app: App) -> Bool {
+  saved.encode(app.org, app.drafts) != @last_saved
 }
 
 // Saves the drafts if they've changed, or if the file has.
@@ -113,16 +120,19 @@ pub fn Storage.save_changes(edit self, app: App) {
   // It skips the save only if the drafts haven't changed, and it has seen that the file hasn't.
   claim if succeeds {
     Snapshot.replace_if_unchanged returned _
-      or (old @on_disk == saved.encode(app.org, app.drafts)
+      or (old @last_saved == saved.encode(app.org, app.drafts)
         and any file_changes.snapshot(file, _) returned found {
           file == drafts_file(old @folder) and (old @known).has(found.bytes)
         })
   }
 
-  claim @on_disk == if succeeds { saved.encode(app.org, app.drafts) } else { "" }
+  claim if succeeds {
+    @last_saved == saved.encode(app.org, app.drafts)
+  } else {
+    @last_saved is none
+  }
 
-  // A save that fails may still have replaced the file, so the next one can't be skipped.
-  last_saved = replace(edit @on_disk, "")
+  last_saved = @last_saved.take()
   text = saved.encode(app.org, app.drafts)
   file = drafts_file(@folder)
   found = file_changes.snapshot(file)
@@ -130,7 +140,11 @@ pub fn Storage.save_changes(edit self, app: App) {
   if text != last_saved or not is_known {
     match found.bytes {
       none => io.make_folders(@folder)
-      some(bytes) => if not is_known { @keep(bytes) }
+      some(bytes) => if not is_known {
+        // If the file has become a link to the chart, it can't be replaced at all.
+        if io.is_same_file(file, @chart_file) { fail io.error(file, :denied) }
+        @keeper.keep(file, bytes)
+      }
     }
 
     @known = [found.bytes, copy text.bytes]
@@ -138,39 +152,8 @@ pub fn Storage.save_changes(edit self, app: App) {
     @known = [copy text.bytes]
   }
 
-  @on_disk = text
+  @last_saved = text
 }
-
-// Keeps what was put in the drafts file from outside, under the first name that's free.
-fn Storage.keep(edit self, bytes: [u8]) {
-  // If the file has become a link to the chart, it can't be replaced at all.
-  file = drafts_file(@folder)
-  if io.is_same_file(file, @chart_file) { fail io.error(file, :denied) }
-
-  var number = 1
-  while io.exists("{@folder}/{kept_name(number)}") { number += 1 }
-
-  // A copy is never more open than its original, as a newly saved file could be.
-  kept: Path = "{@folder}/{kept_name(number)}"
-  file_details.copy_new(file, kept)
-  @newly_kept = kept_name(number)
-
-  // The file may have changed again since it was read, and then those bytes haven't been kept.
-  if io.read(kept) != bytes { fail io.error(file, :changed) }
-}
-
-fn kept_name(number: Int) -> Text { "drafts-outside-{number}.json" }
 
 // What to tell the user, if the last save kept a file. It may have, even if it failed.
-pub fn Storage.take_news(edit self) -> Text? {
-  "drafts.json was changed from outside, and is kept as {try @newly_kept.take()}."
-}
-
-// Runs as part of the view. Work goes on after a failure, and the save is tried again.
-pub fn Storage.autosave(edit self, edit app: App) {
-  if saved.encode(app.org, app.drafts) != @on_disk and ui.every("save", save_interval) {
-    app.save_problem = none
-    @save_changes(app) catch e { app.save_problem = "Not saved: {e}" }
-    if @take_news() is some(news) { app.outside_change = news }
-  }
-}
+pub fn Storage.take_news(edit self) -> Text? { @keeper.take_news() }
