@@ -247,7 +247,8 @@ spec fn App.has_gone_on(self, before: App, next: Next) -> Bool {
     :ask(question) => @question == question and identical(@drafts, before.drafts)
     :make(move) => if moves.applied(was.chart, move) is some(moved)
         and (moved.lines.bosses != was.chart.lines.bosses or moved.holders != was.chart.holders) {
-      @draft().steps == was.steps + [Step.new(@org, was.chart, move)] and @question is none
+      @draft().steps == was.steps + [Step.with_current_listings(@org, was.chart, move)]
+        and @question is none
     } else {
       identical(@drafts, before.drafts) and @notice is some(:refused(_))
     }

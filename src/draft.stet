@@ -20,16 +20,21 @@ pub data Step {
   rise: Rise?,
 }
 
-pub fn Step.of(before: Chart, move: Move, listings: Frozen<List<Listing>>) -> Step {
+// A move that's made again, after a drop or a restart, keeps the listings that it had.
+pub fn Step.with_listings(before: Chart, move: Move, listings: Frozen<List<Listing>>) -> Step {
   claim result.rise == moves.rise(before, move)
 
   holders = move.positions().map(position => (position, before.holders[position]))
   Step { move, holders, listings, rise: moves.rise(before, move) }
 }
 
-// A move that the user makes now.
-pub fn Step.new(org: Org, before: Chart, move: Move) -> Step {
-  Step.of(before, move, Frozen.of(move.positions().map(position => org.listings[position])))
+// A move that the user makes now takes its listings from the chart file.
+pub fn Step.with_current_listings(org: Org, before: Chart, move: Move) -> Step {
+  Step.with_listings(
+    before,
+    move,
+    Frozen.of(move.positions().map(position => org.listings[position])),
+  )
 }
 
 pub fn Step.holder(self, position: Position) -> Person? {
@@ -157,13 +162,13 @@ pub fn Draft.make(edit self, org: Org, move: Move) {
   claim if fails { identical(self, old self) }
   claim if succeeds {
     identical(moves.applied(old @chart, move), some(@chart.value))
-      and @steps == old @steps + [Step.new(org, old @chart, move)]
+      and @steps == old @steps + [Step.with_current_listings(org, old @chart, move)]
       and @undone.is_empty()
   }
 
   var chart: Chart = @chart
   moves.apply(edit chart, move)
-  @show(@steps + [Step.new(org, @chart, move)], chart)
+  @show(@steps + [Step.with_current_listings(org, @chart, move)], chart)
   @undone.clear()
 }
 
@@ -236,7 +241,7 @@ pub fn Draft.drop_move(edit self, dropped: Size) -> Step {
 
     if index == dropped { continue }
     proof stays_refused(@start, others, steps.size + 1)
-    step = Step.of(chart, was.move, was.listings)
+    step = Step.with_listings(chart, was.move, was.listings)
     if step.movers() != was.movers() { fail Dependent { index, harm: :moves_others } }
 
     // With the same people in place, a loop is the only reason left to refuse it.
@@ -264,14 +269,14 @@ spec fn has_true_holders(start: Chart, steps: [Step]) -> Bool {
   earlier = steps[..steps.size - 1]
   has_true_holders(start, earlier)
     and chart_after(start, earlier) is some(before)
-    and last == Step.of(before, last.move, last.listings)
+    and last == Step.with_listings(before, last.move, last.listings)
 }
 
 // As `chart_after`, but also none if a move would fall on other people than it first did.
 pub spec fn chart_after_repeating(start: Chart, steps: [Step]) -> Chart? {
   last = steps.last() else return start
   before = try chart_after_repeating(start, steps[..steps.size - 1])
-  if Step.of(before, last.move, last.listings).movers() != last.movers() { return none }
+  if Step.with_listings(before, last.move, last.listings).movers() != last.movers() { return none }
   moves.applied(before, last.move)
 }
 

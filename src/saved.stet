@@ -1,5 +1,5 @@
-// The drafts as they're kept between runs: each one's name and moves. Positions go by their ids, so
-// the drafts survive edits to the chart file that don't touch those moves.
+// The drafts as they're saved between runs: each one's name and moves. Positions go by their ids,
+// so the drafts survive edits to the chart file that don't touch those moves.
 import json { Json }
 import ./chart { Chart, Person }
 import ./draft { Draft, Misfit, Step }
@@ -24,13 +24,16 @@ data Seat { id: Text, holder: Text? }
 File is Json { is_saved = true }
 SavedMove is Json { tag = :member("move") }
 
-// What the chart file said of the move's positions when it was made. Older files don't have that.
-fn SavedMove.listings(self) -> List<Listing>? {
-  match self {
+// What the chart file said of this position when the move was made. Older files don't have that, so
+// their moves take today's listing, and are held to it from now on.
+fn SavedMove.listing_for(self, now: Listing) -> Listing {
+  listings = match self {
     :person(person) => person.listings
     :position(position) => position.listings
     :team(team) => team.listings
   }
+
+  listings?.first_where(was => was.id == now.id) else now
 }
 
 // An outdated draft is saved as it was read, since this chart may not be the one that it's about.
@@ -41,13 +44,14 @@ pub fn encode(org: Org, drafts: [Draft]) -> Text {
       moves: if each.misfit is some(misfit) {
         misfit.moves
       } else {
-        each.steps.map(step => to_saved(org, step, step.listings.value))
+        each.steps.map(step => to_saved(org, step))
       },
     }),
   })
 }
 
-fn to_saved(org: Org, step: Step, take listings: List<Listing>?) -> SavedMove {
+fn to_saved(org: Org, step: Step) -> SavedMove {
+  listings: List<Listing>? = step.listings.value
   match step.move {
     :person(from, to, left_behind) => :person(PersonMove {
       from: seat(org, from, step.holder(from)),
@@ -81,13 +85,13 @@ fn seat(org: Org, at: Position, holder: Person?) -> Seat {
 pub fn decode(bytes: [u8], org: Org, limits: Limits) -> List<Draft> {
   // No draft or move is skipped or altered, so the next save can't lose any of them.
   claim if succeeds {
-    json.decode_saved<File>(bytes) returns saved
-      and result.size == saved.drafts.size
-      and every at in 0..result.size { is_saved_as(org, result[at], saved.drafts[at]) }
+    json.decode_saved<File>(bytes) returns contents
+      and result.size == contents.drafts.size
+      and every at in 0..result.size { is_saved_as(org, result[at], contents.drafts[at]) }
   }
 
   // Whatever the chart is, only the file itself can keep the drafts closed.
-  claim if json.decode_saved<File>(bytes) returns saved and not saved.drafts.is_empty() {
+  claim if json.decode_saved<File>(bytes) returns contents and not contents.drafts.is_empty() {
     succeeds or draft_names.objection returned some(_)
   }
 
@@ -98,118 +102,148 @@ pub fn decode(bytes: [u8], org: Org, limits: Limits) -> List<Draft> {
   if file.drafts.is_empty() { fail Problem { message: "it has no drafts" } }
 
   var drafts = List<Draft>()
-  for done, kept in file.drafts {
+  for done, saved in file.drafts {
     invariant drafts.size == done and Outline.of.calls.size <= 2 * done
 
     // The drafts that are done match the file.
     invariant every at in 0..done { is_saved_as(org, drafts[at], file.drafts[at]) }
 
-    if draft_names.objection(kept.name, drafts) is some(reason) { fail Problem { message: reason } }
-    drafts.push(rebuild(org, limits, kept))
+    if draft_names.objection(saved.name, drafts) is some(reason) {
+      fail Problem { message: reason }
+    }
+
+    drafts.push(rebuild(org, limits, saved))
   }
 
   drafts
 }
 
-fn rebuild(org: Org, limits: Limits, kept: SavedDraft) -> Draft {
-  claim succeeds and is_saved_as(org, result, kept)
+fn rebuild(org: Org, limits: Limits, saved: SavedDraft) -> Draft {
+  claim succeeds and is_saved_as(org, result, saved)
   claim result.is_outdated() == replay failed _
   claim Outline.of.calls.size <= 2
 
   var steps = List<Step>(), chart = copy org.start
-  for index, move in kept.moves {
+  for index, move in saved.moves {
     invariant steps.size == index and identical(draft.chart_after(org.start, steps), some(chart))
 
     step = replay(edit chart, org, move) catch e {
-      misfit = Misfit { moves: kept.moves, reason: e.message }
-      return Draft.after(kept.name, org, limits, steps, chart, misfit)
+      misfit = Misfit { moves: saved.moves, reason: e.message }
+      return Draft.after(saved.name, org, limits, steps, chart, misfit)
     }
 
     steps.push(step)
   }
 
-  Draft.after(kept.name, org, limits, steps, chart)
+  Draft.after(saved.name, org, limits, steps, chart)
 }
 
-spec fn is_saved_as(org: Org, made: Draft, kept: SavedDraft) -> Bool {
-  made.name == kept.name
+spec fn is_saved_as(org: Org, made: Draft, saved: SavedDraft) -> Bool {
+  made.name == saved.name
     and made.start == org.start
-    and made.steps.size <= kept.moves.size
+    and made.steps.size <= saved.moves.size
     and if made.misfit is some(misfit) {
-      misfit.moves == kept.moves
+      misfit.moves == saved.moves
     } else {
-      made.steps.size == kept.moves.size
+      made.steps.size == saved.moves.size
     }
-    and every at in 0..made.steps.size { is_made_from(org, made.steps[at], kept.moves[at]) }
+    and every at in 0..made.steps.size { is_made_from(org, made.steps[at], saved.moves[at]) }
 }
 
 // The step names the same ids as the saved move, and moves the same people. Each of its positions
 // keeps the listing that was saved for it, and still has that title or that holder.
-spec fn is_made_from(org: Org, step: Step, kept: SavedMove) -> Bool {
-  to_saved(org, step, kept.listings()) == kept
-    and step.listings == step.move.positions().map(at => first_listing(org, kept, at))
+spec fn is_made_from(org: Org, step: Step, saved: SavedMove) -> Bool {
+  without_listings(to_saved(org, step)) == without_listings(saved)
+    and step.listings == step.move.positions().map(at => saved.listing_for(org.listings[at]))
     and every at in step.move.positions() {
-      org.listings[at].is_still(first_listing(org, kept, at))
+      org.listings[at].is_still(saved.listing_for(org.listings[at]))
     }
 }
 
-fn replay(edit onto: Chart, org: Org, kept: SavedMove) -> Step {
+// An older file's move gains listings when it's made again, so they're compared apart from the
+// rest.
+spec fn without_listings(saved: SavedMove) -> SavedMove {
+  match saved {
+    :person(person) => :person(PersonMove { ..person, listings: none })
+    :position(position) => :position(PositionMove { ..position, listings: none })
+    :team(team) => :team(TeamMove { ..team, listings: none })
+  }
+}
+
+fn replay(edit onto: Chart, org: Org, saved: SavedMove) -> Step {
   claim if succeeds {
-    is_made_from(org, result, kept)
-      and result == Step.of(old onto, result.move, result.listings)
+    is_made_from(org, result, saved)
+      and result == Step.with_listings(old onto, result.move, result.listings)
       and identical(moves.applied(old onto, result.move), some(onto))
   }
 
   claim if fails { identical(onto, old onto) }
 
-  move: Move = match kept {
-    :person(person) => :person(
-      find_seat(org, kept, onto, person.from),
-      find_seat(org, kept, onto, person.to),
-      match person.left_behind {
-        :stay => :stay
-        :report_to(heir) => :report_to(find(org, kept, heir))
-        :led_by(successor) => :led_by(find_seat(org, kept, onto, successor))
-      },
-    )
-    :position(position) => :position(
-      find(org, kept, position.moved),
-      find_if_given(org, kept, position.boss),
-      find_if_given(org, kept, position.heir),
-    )
-    :team(team) => :team(find(org, kept, team.head), find_if_given(org, kept, team.boss))
-  }
+  for mention in saved.mentions() { check_fit(org, onto, saved, mention) }
 
-  step = Step.of(onto, move, Frozen.of(move.positions().map(at => first_listing(org, kept, at))))
+  move = from_saved(org, saved)
+  listings = move.positions().map(at => saved.listing_for(org.listings[at]))
+  step = Step.with_listings(onto, move, Frozen.of(listings))
   moves.apply(edit onto, move) catch refusal { fail Problem { message: refusal.message } }
   step
 }
 
-// A move that was saved without a position's listing takes today's, and is held to that from now
-// on.
-fn first_listing(org: Org, kept: SavedMove, at: Position) -> Listing {
+// A position that a saved move names. It has a seat if the move changes who holds it.
+data Mention { id: Str, seat: read Seat? = none }
+
+// They're in the order that the user chose them, and the first that doesn't fit is the one
+// reported.
+fn SavedMove.mentions(self) -> List<Mention> {
+  match self {
+    :person(person) => match person.left_behind {
+      :stay => [person.from.mention(), person.to.mention()]
+      :report_to(heir) => [person.from.mention(), person.to.mention(), Mention { id: heir }]
+      :led_by(successor) => [person.from.mention(), person.to.mention(), successor.mention()]
+    }
+    :position(position) => mention_ids([position.moved, position.boss, position.heir])
+    :team(team) => mention_ids([team.head, team.boss])
+  }
+}
+
+fn Seat.mention(self) -> Mention { Mention { id: @id, seat: self } }
+
+fn mention_ids(ids: [Str?]) -> List<Mention> { ids.filter_map(id => some(Mention { id: try id })) }
+
+// Fails, with the reason, unless this is still the position that the move meant.
+fn check_fit(org: Org, chart: Chart, saved: SavedMove, mention: Mention) {
+  at = find(org, mention.id)
   now = org.listings[at]
-  kept.listings()?.first_where(was => was.id == now.id) else now
-}
-
-fn find(org: Org, kept: SavedMove, id: Str) -> Position {
-  at = org.find(id) else fail Problem { message: "no position has the id {id}" }
-  (was, now) = (first_listing(org, kept, at), org.listings[at])
+  was = saved.listing_for(now)
   if not now.is_still(was) {
-    fail Problem { message: "id {id} was {was.title} and is now {now.title}" }
+    fail Problem { message: "id {mention.id} was {was.title} and is now {now.title}" }
   }
 
-  at
+  if mention.seat is some(expected) and seat(org, at, chart.holders[at]) != expected {
+    held = if expected.holder is some(name) { "held by {name}" } else { "vacant" }
+    fail Problem { message: "{mention.id} is no longer {held}" }
+  }
 }
 
-fn find_if_given(org: Org, kept: SavedMove, id: Text?) -> Position? { find(org, kept, try id) }
-
-fn find_seat(org: Org, kept: SavedMove, within: Chart, expected: Seat) -> Position {
-  at = find(org, kept, expected.id)
-  if seat(org, at, within.holders[at]) != expected {
-    was = if expected.holder is some(name) { "held by {name}" } else { "vacant" }
-    fail Problem { message: "{expected.id} is no longer {was}" }
+fn from_saved(org: Org, saved: SavedMove) -> Move {
+  match saved {
+    :person(person) => :person(
+      find(org, person.from.id),
+      find(org, person.to.id),
+      match person.left_behind {
+        :stay => :stay
+        :report_to(heir) => :report_to(find(org, heir))
+        :led_by(successor) => :led_by(find(org, successor.id))
+      },
+    )
+    :position(position) => :position(
+      find(org, position.moved),
+      position.boss.map(id => find(org, id)),
+      position.heir.map(id => find(org, id)),
+    )
+    :team(team) => :team(find(org, team.head), team.boss.map(id => find(org, id)))
   }
+}
 
-  at
+fn find(org: Org, id: Str) -> Position {
+  org.find(id) else fail Problem { message: "no position has the id {id}" }
 }

@@ -74,14 +74,14 @@ test "drafts survive new rows, titles and budgets, and a new order" {
   expect encode(org, drafts) == with_listings
 }
 
-fn refusal(chart_rows: Str, saved: Str = file) -> Text {
-  _ = decode(saved, Org.read(header + chart_rows), limits) catch e { return e.message }
+fn refusal(chart_rows: Str, text: Str = file) -> Text {
+  _ = decode(text, Org.read(header + chart_rows), limits) catch e { return e.message }
   "accepted"
 }
 
 // The number of the first move that doesn't fit, and why.
-fn first_misfit(chart_rows: Str, saved: Str = file) -> (Int, Text)? {
-  drafts = decode(saved, Org.read(header + chart_rows), limits)
+fn first_misfit(chart_rows: Str, text: Str = file) -> (Int, Text)? {
+  drafts = decode(text, Org.read(header + chart_rows), limits)
   (drafts[0].steps.size + 1, (try drafts[0].misfit).reason)
 }
 
@@ -105,6 +105,13 @@ test "a move is held to the chart file's titles and holders, and to the old reas
     ("Chief,,Ann", "Owner,,Olga", none),
   )
   expect first_misfit(fitting.replace(was, now), with_listings) == expected
+}
+
+test "if several of a move's positions don't fit, the first gives the reason" {
+  no_chef = rows.replace("c,Cook", "e,Cook")
+  expect first_misfit(no_chef, with_listings) == (1, "no position has the id c")
+  expect first_misfit(no_chef.replace("Bo", "Bea"), with_listings)
+    == (1, "b is no longer held by Bo")
 }
 
 // Bo becomes the cook, and Di steps in as the clerk.

@@ -5,7 +5,7 @@ import ./samples { MoveSeed, Seed, chart_from, chart_of, move_from, org_of }
 // 0 is above 1 and 4. 1 is above 2 and 3. 4 is above 5, which is vacant.
 fn words_for(move: Move) -> Text {
   org = org_of(chart_of([none, 0, 1, 1, 0, 4], vacant: [5]))
-  step(org, Step.new(org, org.start, move))
+  step(org, Step.with_current_listings(org, org.start, move))
 }
 
 test words_for {
@@ -42,7 +42,7 @@ test "a move's words account for every reporting line that it changes" (seeds: [
       clauses.push("; the position T{at} moves up {place}")
     }
 
-    words = step(org, Step.new(org, org.start, move))
+    words = step(org, Step.with_current_listings(org, org.start, move))
     expect words.ends_with(clauses.join("") + ".") and words.count("moves up") == clauses.size
   }
 }
@@ -65,7 +65,7 @@ test "a move says which position it means, where a title is repeated" {
   org = Org.read(
     "id,title,reports_to,holder,budget\na,Packer,,Al,1\nb,Packer,,Bo,1\nc,Driver,,Cy,1\nd,Driver,,,1"
   )
-  expect step(org, Step.new(org, org.start, :team(1, 3)))
+  expect step(org, Step.with_current_listings(org, org.start, :team(1, 3)))
     == "Packer [b] and its team move under Driver [d]."
 }
 
@@ -92,7 +92,7 @@ test "no two moves read the same, whatever the titles and names" (rows: [(Word, 
   var meanings = Map<Text, Move>()
   for move in every_move(4) {
     if moves.refusal(org.start, move) is not none { continue }
-    words = unicode.name_key(step(org, Step.new(org, org.start, move)))
+    words = unicode.name_key(step(org, Step.with_current_listings(org, org.start, move)))
     expect meanings.get_or_insert(words, move) == move
   }
 }
