@@ -100,33 +100,34 @@ pub fn Draft.new(name: Str, org: Org, limits: Limits) -> Draft {
   claim result.name == name and result.limits == limits and result.steps.is_empty()
   claim not result.is_outdated()
 
-  Draft.after(name, org, limits, [], org.start)
+  Draft.after(name, Frozen.of(org.start), limits, [], org.start)
 }
 
-// A draft whose moves have been made already, and led to this chart.
+// A draft whose moves have been made already, and led to this chart. This is the one place where
+// its outline, flags and conversations are worked out.
 pub fn Draft.after(
   name: Str,
-  org: Org,
+  start: Frozen<Chart>,
   limits: Limits,
   take steps: List<Step>,
   take chart: Chart,
   take misfit: Misfit? = none,
 ) -> Draft {
-  proved require identical(chart_after(org.start, steps), some(chart))
-  proved require is_permutation(chart.holders, org.start.holders)
-  proved require chart.head_count() == org.start.head_count() and chart.budgets == org.start.budgets
+  proved require start.is_starting() and identical(chart_after(start, steps), some(chart))
+  proved require is_permutation(chart.holders, start.holders)
+  proved require chart.head_count() == start.head_count() and chart.budgets == start.budgets
 
   outline = Outline.of(chart)
   Draft {
     name,
-    start: Frozen.of(org.start),
+    start,
     limits,
     steps,
     misfit,
     undone: [],
     flags: Frozen.of(flags.find_all(chart, outline, limits)),
     outline: Frozen.of(outline),
-    talks: Frozen.of(conversations.between(org.start, chart)),
+    talks: Frozen.of(conversations.between(start, chart)),
     chart: Frozen.of(chart),
   }
 }
@@ -143,16 +144,13 @@ pub fn Draft.move_count(self) -> Size {
 // The copy has just the moves that fit, so it's never outdated.
 pub fn Draft.copy_as(self, name: Str) -> Draft { Draft { ..self, name, misfit: none } }
 
-fn Draft.show(edit self, take steps: List<Step>, take chart: Chart) {
+// Gives the draft these moves, which lead to this chart, and leaves `undone` to be redone.
+fn Draft.set_steps(edit self, take steps: List<Step>, take chart: Chart, take undone: List<Step>) {
   proved require identical(chart_after(@start, steps), some(chart))
   proved require is_permutation(chart.holders, @start.holders)
   proved require chart.head_count() == @start.head_count() and chart.budgets == @start.budgets
 
-  @outline = Frozen.of(Outline.of(chart))
-  @flags = Frozen.of(flags.find_all(chart, @outline, @limits))
-  @talks = Frozen.of(conversations.between(@start, chart))
-  @chart = Frozen.of(chart)
-  @steps = steps
+  self = Draft { ..Draft.after(@name, @start, @limits, steps, chart, @misfit), undone }
 }
 
 pub fn Draft.make(edit self, org: Org, move: Move) {
@@ -168,8 +166,7 @@ pub fn Draft.make(edit self, org: Org, move: Move) {
 
   var chart: Chart = @chart
   moves.apply(edit chart, move)
-  @show(@steps + [Step.with_current_listings(org, @chart, move)], chart)
-  @undone.clear()
+  @set_steps(@steps + [Step.with_current_listings(org, @chart, move)], chart, undone: [])
 }
 
 // Takes back the last move and returns it. The rest are made again, so no old charts are kept.
@@ -191,8 +188,7 @@ pub fn Draft.undo(edit self) -> Step? {
     moves.apply(edit chart, step.move) catch _ { panic("the move was accepted before") }
   }
 
-  @show(steps, chart)
-  @undone.push(last)
+  @set_steps(steps, chart, undone: @undone + [last])
   last
 }
 
@@ -209,7 +205,7 @@ pub fn Draft.redo(edit self) -> Step? {
   step = try @undone.pop()
   var chart: Chart = @chart
   moves.apply(edit chart, step.move) catch _ { panic("the move was accepted before") }
-  @show(@steps + [step], chart)
+  @set_steps(@steps + [step], chart, undone: @undone)
   step
 }
 
@@ -250,8 +246,7 @@ pub fn Draft.drop_move(edit self, dropped: Size) -> Step {
   }
 
   gone = @steps[dropped]
-  @show(steps, chart)
-  @undone.clear()
+  @set_steps(steps, chart, undone: [])
   gone
 }
 

@@ -123,19 +123,20 @@ fn rebuild(org: Org, limits: Limits, saved: SavedDraft) -> Draft {
   claim result.is_outdated() == replay failed _
   claim Outline.of.calls.size <= 2
 
+  start = Frozen.of(org.start)
   var steps = List<Step>(), chart = copy org.start
   for index, move in saved.moves {
     invariant steps.size == index and identical(draft.chart_after(org.start, steps), some(chart))
 
     step = replay(edit chart, org, move) catch e {
       misfit = Misfit { moves: saved.moves, reason: e.message }
-      return Draft.after(saved.name, org, limits, steps, chart, misfit)
+      return Draft.after(saved.name, start, limits, steps, chart, misfit)
     }
 
     steps.push(step)
   }
 
-  Draft.after(saved.name, org, limits, steps, chart)
+  Draft.after(saved.name, start, limits, steps, chart)
 }
 
 spec fn is_saved_as(org: Org, made: Draft, saved: SavedDraft) -> Bool {
