@@ -67,7 +67,7 @@ pub type App {
   // Page 5's list is never out of date.
   claim @briefings == compare(@start, @drafts, @base, @current)
   // The base stays until it's opened.
-  claim every method except [next_base, delete_draft] {
+  claim every method except [select, next_base, delete_draft] {
     @base == if old @base == @current { none } else { old @base }
   }
   // One draft never affects another: only the open one can change.
@@ -94,6 +94,7 @@ pub type App {
     undo,
     redo,
     drop_move,
+    finish_change,
     rename,
     delete_draft,
   ] {
@@ -268,18 +269,27 @@ fn App.go_on(edit self, next: Next) {
 }
 
 fn App.make(edit self, move: Move) {
-  var moved = copy @draft()
-  moved.make(@org, move) catch e { return @refuse(e.message) }
-  if moved.chart.lines.bosses == @draft().chart.lines.bosses
-      and moved.chart.holders == @draft().chart.holders {
+  var changed = copy @draft()
+  changed.make(@org, move) catch e { return @refuse(e.message) }
+  if changed.chart.lines.bosses == @draft().chart.lines.bosses
+      and changed.chart.holders == @draft().chart.holders {
     return @refuse("It's already there.")
   }
 
-  @notice = :done(wording.step(@org, moved.steps[moved.steps.size - 1]))
-  @drafts[@current] = moved
-  @briefings = compare(@start, @drafts, @base, @current)
   @question = none
-  @go_to(if move is :person(_, to, _) { to } else { move.source() })
+  words = wording.step(@org, changed.steps[changed.steps.size - 1])
+  @finish_change(changed, words, cursor: if move is :person(_, to, _) { to } else { move.source() })
+}
+
+// Ends a move, an undo, a redo or a drop. `changed` takes the open draft's place.
+fn App.finish_change(edit self, take changed: Draft, words: Str, cursor: Position) {
+  proved require not @draft().is_outdated() and not changed.is_outdated()
+  proved require changed.start.holders == @org.start.holders
+
+  @drafts[@current] = changed
+  @briefings = compare(@start, @drafts, @base, @current)
+  @notice = :done(words)
+  @go_to(cursor)
 }
 
 pub fn App.undo(edit self) {
@@ -290,10 +300,9 @@ pub fn App.undo(edit self) {
   }
 
   if @draft().is_outdated() { return @refuse("An outdated draft's moves can't be undone.") }
-  step = @drafts[@current].undo() else return @refuse("There's no move to undo.")
-  @briefings = compare(@start, @drafts, @base, @current)
-  @notice = :done("Undone: {wording.step(@org, step)}")
-  @go_to(step.move.source())
+  var changed = copy @draft()
+  step = changed.undo() else return @refuse("There's no move to undo.")
+  @finish_change(changed, "Undone: {wording.step(@org, step)}", cursor: step.move.source())
 }
 
 pub fn App.redo(edit self) {
@@ -303,10 +312,9 @@ pub fn App.redo(edit self) {
   }
 
   if @draft().is_outdated() { return @refuse("An outdated draft's moves can't be redone.") }
-  step = @drafts[@current].redo() else return @refuse("There's no move to redo.")
-  @briefings = compare(@start, @drafts, @base, @current)
-  @notice = :done("Redone: {wording.step(@org, step)}")
-  @go_to(step.move.source())
+  var changed = copy @draft()
+  step = changed.redo() else return @refuse("There's no move to redo.")
+  @finish_change(changed, "Redone: {wording.step(@org, step)}", cursor: step.move.source())
 }
 
 pub fn App.ask_to_drop(edit self) {
@@ -331,14 +339,10 @@ pub fn App.drop_move(edit self) {
       and @draft().undone.is_empty()
   }
 
-  step = @drafts[@current].drop_move(@row) catch later {
-    return @refuse(wording.refused_drop(@row, later))
-  }
-
-  @briefings = compare(@start, @drafts, @base, @current)
-  @notice = :done("Dropped: {wording.step(@org, step)}")
+  var changed = copy @draft()
+  step = changed.drop_move(@row) catch later { return @refuse(wording.refused_drop(@row, later)) }
   @dialog = none
-  @go_to(step.move.source())
+  @finish_change(changed, "Dropped: {wording.step(@org, step)}", cursor: step.move.source())
 }
 
 pub fn App.open_dialog(edit self, dialog: Dialog, typed: Str = "") {
@@ -347,12 +351,20 @@ pub fn App.open_dialog(edit self, dialog: Dialog, typed: Str = "") {
   @found.clear()
 }
 
+// Sets the open draft and the base. A base that's opened gives way to the starting chart.
+fn App.select(edit self, open: Size, base: Size?) {
+  proved require open < @drafts.size
+  proved require if base is some(at) { at < @drafts.size and not @drafts[at].is_outdated() }
+
+  @current = open
+  @base = if base == open { none } else { base }
+  @briefings = compare(@start, @drafts, @base, @current)
+}
+
 pub fn App.switch_to(edit self, index: Size) {
   require index < @drafts.size
 
-  @current = index
-  if @base == index { @base = none }
-  @briefings = compare(@start, @drafts, @base, @current)
+  @select(index, @base)
   @go_to(@cursor)
 }
 
@@ -381,8 +393,8 @@ pub fn App.next_base(edit self) {
   }
 
   if next == @base { return @refuse("There's no other draft to compare with.") }
-  (@base, @row) = (next, 0)
-  @briefings = compare(@start, @drafts, @base, @current)
+  @select(@current, next)
+  @row = 0
 }
 
 pub fn App.add_draft(edit self, is_copy: Bool) {
@@ -437,11 +449,11 @@ pub fn App.delete_draft(edit self) {
     @base is none
   }
 
-  _ = @drafts.remove(@current)
-  if @base is some(at) and at > @current { @base = at - 1 }
-  @current = min(@current, @drafts.size - 1)
-  if @base == @current { @base = none }
-  @briefings = compare(@start, @drafts, @base, @current)
+  // The draft after it is opened first, or the one before if it's the last.
+  deleted = @current
+  @switch_to(if deleted + 1 < @drafts.size { deleted + 1 } else { deleted - 1 })
+  _ = @drafts.remove(deleted)
+  if @current > deleted { @current -= 1 }
+  if @base is some(at) and at > deleted { @base = at - 1 }
   @dialog = none
-  @go_to(@cursor)
 }
