@@ -26,6 +26,12 @@ pub fn Export.file_name(self, draft_name: Str) -> Text {
 // `replace` asks whether an export may replace a file that holds something else.
 pub type Dialog = rename | delete | drop | search | help | replace(Export)
 
+// The selected row of each page that's a list.
+pub data Selections { flags: Size = 0, conversations: Size = 0, managers: Size = 0 }
+
+// What has been typed in the search, what that has found, and which of those is selected.
+pub data Search { query: Text = "", found: List<Position> = [], selected: Size = 0 }
+
 pub type App {
   pub readonly org: Frozen<Org>,
   pub readonly drafts: List<Draft>,
@@ -38,18 +44,17 @@ pub type App {
   // What page 5 lists. It's kept, since its tab has a count on every page.
   pub readonly briefings: Frozen<List<Briefing>>,
   pub page: Page = :chart,
-  // The selected row, on a page that's a list, in the search or in the list of moves to drop.
-  pub row: Size = 0,
+  pub selected: Selections = Selections {},
   // The cursor follows a position, wherever that moves. It's never inside a folded team.
   pub cursor: Position,
   pub folded: Set<Position> = Set(),
   // What's being asked, while a move is put together.
   pub question: Question? = none,
   pub dialog: Dialog? = none,
-  // The text in the dialog's input.
-  pub typed: Text = "",
-  // What the search for that text has found.
-  pub found: List<Position> = [],
+  // Each of these three belongs to one dialog.
+  pub search: Search = Search {},
+  pub new_name: Text = "",
+  pub move_to_drop: Size = 0,
   pub notice: Notice? = none,
   // Shown for as long as the drafts can't be saved.
   pub save_problem: Text? = none,
@@ -180,7 +185,8 @@ pub fn App.go_to(edit self, position: Position) {
   }
 }
 
-pub fn App.open(edit self, page: Page) { (@page, @row) = (page, 0) }
+// A list opens at its first row.
+pub fn App.open(edit self, page: Page) { (@page, @selected) = (page, Selections {}) }
 
 pub fn App.show_on_chart(edit self, position: Position) {
   @open(:chart)
@@ -324,32 +330,33 @@ pub fn App.ask_to_drop(edit self) {
 
   if @draft().steps.is_empty() { return @refuse("There's no move to drop.") }
   @open_dialog(:drop)
-  @row = @draft().steps.size - 1
+  @move_to_drop = @draft().steps.size - 1
 }
 
 // After a refusal the list stays open, so that the move that's in the way can be read or dropped.
 pub fn App.drop_move(edit self) {
   // It's the selected move that goes, from the open draft. A refusal leaves every draft as it was.
   claim @current == old @current
-  claim if draft.chart_after_repeating(@draft().start, (old self).draft().steps.without(old @row))
-      is none {
+  claim if draft.chart_after_repeating(
+    @draft().start,
+    (old self).draft().steps.without(old @move_to_drop),
+  ) is none {
     identical(@drafts, old @drafts) and @notice is some(:refused(_))
   } else {
-    draft.are_same_moves(@draft().steps, (old self).draft().steps.without(old @row))
+    draft.are_same_moves(@draft().steps, (old self).draft().steps.without(old @move_to_drop))
       and @draft().undone.is_empty()
   }
 
   var changed = copy @draft()
-  step = changed.drop_move(@row) catch later { return @refuse(wording.refused_drop(@row, later)) }
+  step = changed.drop_move(@move_to_drop) catch later {
+    return @refuse(wording.refused_drop(@move_to_drop, later))
+  }
+
   @dialog = none
   @finish_change(changed, "Dropped: {wording.step(@org, step)}", cursor: step.move.source())
 }
 
-pub fn App.open_dialog(edit self, dialog: Dialog, typed: Str = "") {
-  @dialog = dialog
-  @typed = typed
-  @found.clear()
-}
+pub fn App.open_dialog(edit self, dialog: Dialog) { (@dialog, @search) = (dialog, Search {}) }
 
 // Sets the open draft and the base. A base that's opened gives way to the starting chart.
 fn App.select(edit self, open: Size, base: Size?) {
@@ -394,7 +401,7 @@ pub fn App.next_base(edit self) {
 
   if next == @base { return @refuse("There's no other draft to compare with.") }
   @select(@current, next)
-  @row = 0
+  @selected.managers = 0
 }
 
 pub fn App.add_draft(edit self, is_copy: Bool) {
@@ -414,10 +421,15 @@ pub fn App.add_draft(edit self, is_copy: Bool) {
   @switch_to(@drafts.size - 1)
 }
 
+pub fn App.ask_to_rename(edit self) {
+  @open_dialog(:rename)
+  @new_name = @draft().name
+}
+
 pub fn App.rename(edit self) {
   claim @current == old @current and @draft().steps == (old self).draft().steps
 
-  name = unicode.words(@typed).join(" ")
+  name = unicode.words(@new_name).join(" ")
   if draft_names.objection(name, @drafts, @current) is some(reason) { return @refuse(reason) }
   @drafts[@current].name = name
   @dialog = none

@@ -38,7 +38,7 @@ pub fn show(edit app: App) {
   if ui.is_pressed(:enter) { app.open(:chart) }
   if ui.is_pressed(:char('n'), help: "new") { app.add_draft(is_copy: false) }
   if ui.is_pressed(:char('c'), help: "copy") { app.add_draft(is_copy: true) }
-  if ui.is_pressed(:char('m'), help: "rename") { app.open_dialog(:rename, app.draft().name) }
+  if ui.is_pressed(:char('m'), help: "rename") { app.ask_to_rename() }
   if ui.is_pressed(:char('d'), help: "delete") { app.ask_to_delete() }
   if ui.is_pressed(:char('x'), help: "drop a move") { app.ask_to_drop() }
 }
@@ -76,7 +76,7 @@ fn cell(draft: Draft, column: Size) -> Text {
 
 pub fn rename_dialog(edit app: App) {
   ui.dialog("rename", "Rename the draft", () => {
-    if ui.text_input("name", edit app.typed) { app.rename() }
+    if ui.text_input("name", edit app.new_name) { app.rename() }
     if ui.is_pressed(:escape, help: "cancel") { app.dialog = none }
     ui.key_help()
   })
@@ -98,9 +98,10 @@ pub fn delete_dialog(edit app: App) {
 pub fn drop_dialog(edit app: App) {
   ui.dialog("drop", "Drop which move?", width: :percent(100), height: :fixed(14), () => {
     ui.with_size((width, height) => {
-      app.row = ui.list("moves to drop", app.draft().steps.size, app.row, index => {
+      selected = app.move_to_drop
+      app.move_to_drop = ui.list("moves to drop", app.draft().steps.size, selected, index => {
         text = numbered_move(app, index)
-        list_pages.long_item(text, index == app.row, width, height, () => ui.text(text))
+        list_pages.long_item(text, index == selected, width, height, () => ui.text(text))
       })
     })
 

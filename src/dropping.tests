@@ -85,7 +85,7 @@ test "every move of a long list can be reached and read, on the way up and on th
 
       words =
         inside_list(driver.press("")).replace("│", "").replace("┃", "").words().list().join(" ")
-      expect driver.app.row == number - 1
+      expect driver.app.move_to_drop == number - 1
       expect words.contains(
         "{number}. {mover} moves from Dispatcher to Accountant, swapping with {other}."
       )

@@ -9,21 +9,24 @@ pub fn show_flags(edit app: App) {
   flags = app.draft().flags
   if flags.is_empty() { return empty_page("Nothing is flagged in this draft.") }
 
-  app.row = ui.list("flags", flags.size, app.row, row => {
+  app.selected.flags = ui.list("flags", flags.size, app.selected.flags, row => {
     at = flags[row].position
     holder = wording.holder(app.org, app.draft().chart.holders[at])
     ui.label("{holder} · {wording.position(app.org, at)}", style: Style { bold: true })
     indented(wording.flag(app.org, app.draft(), at, flags[row].kind))
   })
 
-  if ui.is_pressed(:enter, help: "show on the chart") { app.show_on_chart(flags[app.row].position) }
+  if ui.is_pressed(:enter, help: "show on the chart") {
+    app.show_on_chart(flags[app.selected.flags].position)
+  }
 }
 
 pub fn show_conversations(edit app: App) {
   entries = report.entries(app.draft())
   if entries.is_empty() { return empty_page(report.nobody_to_tell) }
 
-  app.row = ui.list("conversations", entries.size, app.row, row => {
+  selected = app.selected.conversations
+  app.selected.conversations = ui.list("conversations", entries.size, selected, row => {
     text = entries[row].describe(app.org)
     match entries[row] {
       :heading(_, _) => ui.text(text, style: Style { bold: true, color: :cyan })
@@ -32,7 +35,7 @@ pub fn show_conversations(edit app: App) {
   })
 
   if ui.is_pressed(:enter, help: "show on the chart") {
-    app.show_on_chart(entries[app.row].conversation().new_position)
+    app.show_on_chart(entries[app.selected.conversations].conversation().new_position)
   }
 }
 

@@ -17,14 +17,15 @@ pub fn show(edit app: App) {
 
   // Each line is an item, so that an entry can be longer than the screen.
   ui.with_size((width, height) => {
-    app.row = ui.list("managers", lines.size, app.row, row => {
+    selected = app.selected.managers
+    app.selected.managers = ui.list("managers", lines.size, selected, row => {
       (line, text) = (lines[row], lines[row].describe(app.org))
-      list_pages.long_item(text, row == app.row, width, height, () => show_line(line, text))
+      list_pages.long_item(text, row == selected, width, height, () => show_line(line, text))
     })
   })
 
   if ui.is_pressed(:enter, help: "show on the chart") {
-    app.show_on_chart(lines[app.row].position())
+    app.show_on_chart(lines[app.selected.managers].position())
   }
 }
 

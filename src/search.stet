@@ -21,15 +21,21 @@ fn find(app: App, query: Str) -> List<Position> {
 
 pub fn dialog(edit app: App) {
   ui.dialog("search", "Find", width: :fixed(64), height: :fixed(14), () => {
-    is_entered = ui.text_input("query", edit app.typed, placeholder: "A name, a title or an id")
-    if ui.has_changed("query", app.typed) { (app.found, app.row) = (find(app, app.typed), 0) }
+    is_entered =
+      ui.text_input("query", edit app.search.query, placeholder: "A name, a title or an id")
+    if ui.has_changed("query", app.search.query) {
+      app.search.found = find(app, app.search.query)
+      app.search.selected = 0
+    }
 
     ui.separator()
-    app.row = ui.list("found", app.found.size, app.row, takes_focus: false, row => {
-      ui.label(describe(app, app.found[row]))
+    found = app.search.found
+    selected = app.search.selected
+    app.search.selected = ui.list("found", found.size, selected, takes_focus: false, row => {
+      ui.label(describe(app, found[row]))
     })
 
-    if is_entered and app.found.get(app.row) is some(position) {
+    if is_entered and found.get(app.search.selected) is some(position) {
       app.dialog = none
       app.show_on_chart(position)
     }
