@@ -41,7 +41,7 @@ pub type App {
   pub readonly column_needs: Needs,
   // The draft that page 5 compares the open one with, or none for the starting chart.
   pub readonly base: Size? = none,
-  // What page 5 lists. It's kept, since its tab has a count on every page.
+  // What page 5 lists. It's stored, since its tab has a count on every page.
   pub readonly briefings: Frozen<List<Briefing>>,
   pub page: Page = :chart,
   pub selected: Selections = Selections {},

@@ -14,7 +14,7 @@ const min_flags = 2
 // The gaps between the five columns, and the scroll bar.
 const margins = 5
 
-// The most that each column could need, in any draft. It's kept, since it takes a look at every
+// The most that each column could need, in any draft. It's stored, since it takes a look at every
 // row.
 pub data Needs { title: Int, holder: Int, totals: Int }
 

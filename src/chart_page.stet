@@ -2,9 +2,9 @@
 import extra/term_ui as ui
 import extra/tui { Run, Style }
 import ./app { App }
+import ./conversations_report
 import ./lines { Position }
 import ./move_prompts
-import ./report
 import ./wording
 
 const muted = Style { dim: true }
@@ -134,7 +134,7 @@ fn details(app: App, at: Position) -> List<Run> {
   if draft.talk_at(at) is some(talk) {
     host = if talk.host is some(person) { app.org.name(person) } else { "you" }
     runs.push(Run {
-      text: "\n*To be told by {host}: {report.news(app.org, talk)}.",
+      text: "\n*To be told by {host}: {conversations_report.news(app.org, talk)}.",
       style: changed,
     })
   }

@@ -1,4 +1,4 @@
-// Who needs to be told about a draft, and by whom.
+// Who needs to be told about a proposed chart, and by whom.
 import ./chart { Chart, Person }
 import ./lines { Position }
 import ./outline { Outline }
@@ -11,20 +11,20 @@ pub data Conversation {
   new_manager: Person?,
 }
 
-pub fn between(start: Chart, draft: Chart) -> List<Conversation> {
-  proved require start.is_starting() and is_permutation(draft.holders, start.holders)
+pub fn between(start: Chart, proposed: Chart) -> List<Conversation> {
+  proved require start.is_starting() and is_permutation(proposed.holders, start.holders)
 
   // A person is listed just if their position or their actual manager differs.
   claim every was in 0..start.holders.size {
-    every now in 0..draft.holders.size {
-      if start.holders[was] is some(person) and draft.holders[now] == person {
+    every now in 0..proposed.holders.size {
+      if start.holders[was] is some(person) and proposed.holders[now] == person {
         result.any(talk => talk.person == person)
-          == (now != was or draft.nearest_above(now) != start.nearest_above(was))
+          == (now != was or proposed.nearest_above(now) != start.nearest_above(was))
       }
     }
   }
 
-  claim every talk in result { is_accurate(talk, start, draft) }
+  claim every talk in result { is_accurate(talk, start, proposed) }
 
   // Nobody is listed twice.
   claim every j in 0..result.size {
@@ -41,24 +41,24 @@ pub fn between(start: Chart, draft: Chart) -> List<Conversation> {
   }
 
   // The loop meets each person once, which is why nobody is listed twice.
-  proof each_has_one_position(start, draft)
+  proof each_has_one_position(start, proposed)
   var talks = List<Conversation>()
-  for new_position, holder in draft.holders {
+  for new_position, holder in proposed.holders {
     invariant every talk in talks {
-      talk.new_position < new_position and is_accurate(talk, start, draft) and is_news(talk)
+      talk.new_position < new_position and is_accurate(talk, start, proposed) and is_news(talk)
     }
 
     invariant every now in 0..new_position {
-      if draft.holders[now] is some(person)
+      if proposed.holders[now] is some(person)
           and (now != person.started_in
-            or draft.nearest_above(now) != start.nearest_above(person.started_in)) {
+            or proposed.nearest_above(now) != start.nearest_above(person.started_in)) {
         talks.any(talk => talk.person == person)
       }
     }
 
     person = holder else continue
     host = start.manager(person.started_in)
-    new_manager = draft.manager(new_position)
+    new_manager = proposed.manager(new_position)
     if new_position != person.started_in or new_manager != host {
       talks.push(Conversation { person, host, new_position, new_manager })
     }
@@ -76,24 +76,24 @@ spec fn is_news(talk: Conversation) -> Bool {
   talk.new_position != talk.person.started_in or talk.new_manager != talk.host
 }
 
-spec fn is_accurate(talk: Conversation, start: Chart, draft: Chart) -> Bool {
+spec fn is_accurate(talk: Conversation, start: Chart, proposed: Chart) -> Bool {
   start.holders.get(talk.person.started_in) == some(some(talk.person))
-    and draft.holders.get(talk.new_position) == some(some(talk.person))
+    and proposed.holders.get(talk.new_position) == some(some(talk.person))
     and talk.host == start.nearest_above(talk.person.started_in)
-    and talk.new_manager == draft.nearest_above(talk.new_position)
+    and talk.new_manager == proposed.nearest_above(talk.new_position)
 }
 
-// Everyone in a draft comes from the starting chart, and holds just one position.
-pub proof fn each_has_one_position(start: Chart, draft: Chart) {
-  require start.is_starting() and is_permutation(draft.holders, start.holders)
+// Everyone in a proposed chart comes from the starting chart, and holds just one position.
+pub proof fn each_has_one_position(start: Chart, proposed: Chart) {
+  require start.is_starting() and is_permutation(proposed.holders, start.holders)
 
-  claim every holder in draft.holders {
+  claim every holder in proposed.holders {
     if holder is some(person) { start.holders.get(person.started_in) == some(holder) }
   }
 
-  claim every j in 0..draft.holders.size {
+  claim every j in 0..proposed.holders.size {
     every i in 0..j {
-      draft.holders[i] is none or draft.holders[i] != draft.holders[j]
+      proposed.holders[i] is none or proposed.holders[i] != proposed.holders[j]
     }
   }
 }

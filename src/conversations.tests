@@ -5,9 +5,9 @@ import ./samples { chart_of, person }
 fn start() -> Chart { chart_of([none, 0, 1, 1, 0, 4, 5], vacant: [5]) }
 
 fn talks_after(made: [Move]) -> List<Conversation> {
-  var draft = start()
-  for move in made { moves.apply(edit draft, move) }
-  between(start(), draft)
+  var proposed = start()
+  for move in made { moves.apply(edit proposed, move) }
+  between(start(), proposed)
 }
 
 // Each conversation's host and person.

@@ -6,8 +6,8 @@ import ./draft { Draft }
 pub fn file_stem(name: Str) -> Text {
   var spaced = ""
   for char in unicode.name_key(name).chars {
-    is_kept = unicode.is_printable(char) and not unicode.is_punctuation_or_symbol(char)
-    spaced.push_char(if is_kept { char } else { ' ' })
+    is_in_word = unicode.is_printable(char) and not unicode.is_punctuation_or_symbol(char)
+    spaced.push_char(if is_in_word { char } else { ' ' })
   }
 
   spaced.words().list().join("-")

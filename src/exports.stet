@@ -2,9 +2,9 @@
 import file_changes { Snapshot }
 import io
 import ./app { App, Export }
+import ./conversations_report
 import ./managers_report
-import ./org { Problem }
-import ./report
+import ./problem { Problem }
 
 // `has_yes` says whether the user has agreed to replace whatever the file holds.
 pub data Request { list: Export, has_yes: Bool }
@@ -35,7 +35,7 @@ pub fn Exporter.write(self, app: App, request: Request) -> Outcome {
   claim before Snapshot.replace_if_unchanged(_, file, text, _) {
     file == @file(app, request.list)
       and text == match request.list {
-        :conversations => report.document(app.org, app.draft())
+        :conversations => conversations_report.document(app.org, app.draft())
         :managers =>
           managers_report.document(app.org, app.draft().name, app.base_name(), app.briefings)
       }
@@ -70,7 +70,7 @@ pub fn Exporter.write(self, app: App, request: Request) -> Outcome {
   }
 
   text = match request.list {
-    :conversations => report.document(app.org, app.draft())
+    :conversations => conversations_report.document(app.org, app.draft())
     :managers => managers_report.document(app.org, app.draft().name, app.base_name(), app.briefings)
   }
 

@@ -2,7 +2,7 @@
 import extra/term_ui as ui
 import extra/tui { Run, Style }
 import ./app { App }
-import ./report
+import ./conversations_report
 import ./wording
 
 pub fn show_flags(edit app: App) {
@@ -22,8 +22,8 @@ pub fn show_flags(edit app: App) {
 }
 
 pub fn show_conversations(edit app: App) {
-  entries = report.entries(app.draft())
-  if entries.is_empty() { return empty_page(report.nobody_to_tell) }
+  entries = conversations_report.entries(app.draft())
+  if entries.is_empty() { return empty_page(conversations_report.nobody_to_tell) }
 
   selected = app.selected.conversations
   app.selected.conversations = ui.list("conversations", entries.size, selected, row => {

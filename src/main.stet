@@ -10,7 +10,8 @@ import extra/term_ui as ui
 import ./app { App }
 import ./exports { Exporter }
 import ./flags { Limits }
-import ./org { Org, Problem }
+import ./org { Org }
+import ./problem { Problem }
 import ./saved
 import ./storage { Storage }
 import ./view

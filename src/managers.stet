@@ -31,11 +31,11 @@ pub fn Start.of(org: Org) -> Start {
   Start { version, people: Frozen.of(people.sorted_by(person => rows[person.started_in])) }
 }
 
-// A person whose actual manager differs. `position` is theirs in the draft.
+// A person whose actual manager differs. `position` is theirs in the proposed version.
 pub data Transfer { person: Person, position: Position, from: Person?, to: Person? }
 
 // A position that one person covers as a vacancy in one version, but not in the other.
-pub data Handover { position: Position, from: Person?, to: Person? }
+pub data CoverChange { position: Position, from: Person?, to: Person? }
 
 // Where a manager is in one version, and what they have there.
 pub data Figures { position: Position, reports: Size, team: Size, budget: Money }
@@ -49,8 +49,8 @@ pub data Briefing {
   after: Figures,
   joining: List<Transfer>,
   leaving: List<Transfer>,
-  gained: List<Handover>,
-  lost: List<Handover>,
+  gained: List<CoverChange>,
+  lost: List<CoverChange>,
 }
 
 // Who is where in one chart. `above` is indexed by position, and the others by `started_in`.
@@ -121,14 +121,14 @@ fn Roster.figures(self, outline: Outline, person: Person) -> Figures {
 }
 
 // The managers, and the lines of each kind, are in the order of the starting chart's outline.
-pub fn between(start: Start, base: Version, draft: Version) -> List<Briefing> {
+pub fn between(start: Start, base: Version, proposed: Version) -> List<Briefing> {
   proved require is_permutation(base.chart.holders, start.version.chart.holders)
-  proved require is_permutation(draft.chart.holders, start.version.chart.holders)
+  proved require is_permutation(proposed.chart.holders, start.version.chart.holders)
 
   // Everyone whose actual manager differs leaves the old one and joins the new, where there is one.
   claim every person in start.people {
     spec was = base.chart.manager_of(person)
-    spec now = draft.chart.manager_of(person)
+    spec now = proposed.chart.manager_of(person)
     if was != now {
       (was is none
           or result.any(
@@ -143,8 +143,8 @@ pub fn between(start: Start, base: Version, draft: Version) -> List<Briefing> {
 
   // Nobody else does, and nobody does so twice.
   claim every each in result {
-    are_accurate(each.joining, base.chart, draft.chart)
-      and are_accurate(each.leaving, base.chart, draft.chart)
+    are_accurate(each.joining, base.chart, proposed.chart)
+      and are_accurate(each.leaving, base.chart, proposed.chart)
       and (every transfer in each.joining { transfer.to == each.manager })
       and every transfer in each.leaving { transfer.from == each.manager }
   }
@@ -157,7 +157,7 @@ pub fn between(start: Start, base: Version, draft: Version) -> List<Briefing> {
   // The counts of reports are right, and the lines account for the difference.
   claim every each in result {
     each.before.reports == reports_of(each.manager, start.people, base.chart)
-      and each.after.reports == reports_of(each.manager, start.people, draft.chart)
+      and each.after.reports == reports_of(each.manager, start.people, proposed.chart)
       and each.before.reports + each.joining.size - each.leaving.size == each.after.reports
   }
 
@@ -165,21 +165,22 @@ pub fn between(start: Start, base: Version, draft: Version) -> List<Briefing> {
     each.host == start.version.chart.nearest_above(each.manager.started_in)
   }
 
-  (was, now) = (Roster.of(base.chart, start.people), Roster.of(draft.chart, start.people))
+  (was, now) = (Roster.of(base.chart, start.people), Roster.of(proposed.chart, start.people))
   transfers = find_transfers(start.people, was, now)
   prove every each in transfers {
     (each.from is none or start.people.any(manager => each.from == manager))
       and (each.to is none or start.people.any(manager => each.to == manager))
   }
 
-  handovers = start.version.outline.order.filter_map(position => {
+  cover_changes = start.version.outline.order.filter_map(position => {
     (from, to) = (was.cover(position), now.cover(position))
     if from == to { return none }
-    some(Handover { position, from, to })
+    some(CoverChange { position, from, to })
   })
 
   (joining, leaving) = (transfers.group_by(each => each.to), transfers.group_by(each => each.from))
-  (gained, lost) = (handovers.group_by(each => each.to), handovers.group_by(each => each.from))
+  (gained, lost) =
+    (cover_changes.group_by(each => each.to), cover_changes.group_by(each => each.from))
   hosts = start.version.chart.managers()
   var briefings = List<Briefing>()
   for index, manager in start.people {
@@ -192,7 +193,7 @@ pub fn between(start: Start, base: Version, draft: Version) -> List<Briefing> {
       each.joining == transfers.filter(transfer => transfer.to == each.manager)
         and each.leaving == transfers.filter(transfer => transfer.from == each.manager)
         and each.before.reports == reports_of(each.manager, start.people, base.chart)
-        and each.after.reports == reports_of(each.manager, start.people, draft.chart)
+        and each.after.reports == reports_of(each.manager, start.people, proposed.chart)
         and each.host == start.version.chart.nearest_above(each.manager.started_in)
     }
 
@@ -208,23 +209,23 @@ pub fn between(start: Start, base: Version, draft: Version) -> List<Briefing> {
       manager,
       host: hosts[manager.started_in],
       before: was.figures(base.outline, manager),
-      after: now.figures(draft.outline, manager),
+      after: now.figures(proposed.outline, manager),
       joining: joining.get(manager) else [],
       leaving: leaving.get(manager) else [],
       gained: gained.get(manager) else [],
       lost: lost.get(manager) else [],
     }
 
-    if briefing.is_news(base.outline, draft.outline) { briefings.push(briefing) }
+    if briefing.is_news(base.outline, proposed.outline) { briefings.push(briefing) }
   }
 
   prove every each in briefings {
-    are_accurate(each.joining, base.chart, draft.chart)
-      and are_accurate(each.leaving, base.chart, draft.chart)
+    are_accurate(each.joining, base.chart, proposed.chart)
+      and are_accurate(each.leaving, base.chart, proposed.chart)
       and each.joining.size == transfers.count(transfer => transfer.to == each.manager)
       and each.leaving.size == transfers.count(transfer => transfer.from == each.manager)
   } by {
-    shares_are_accurate(transfers, each.manager, base.chart, draft.chart)
+    shares_are_accurate(transfers, each.manager, base.chart, proposed.chart)
   }
 
   prove every transfer in transfers {
@@ -237,23 +238,23 @@ pub fn between(start: Start, base: Version, draft: Version) -> List<Briefing> {
   briefings
 }
 
-proof fn shares_are_accurate(transfers: [Transfer], manager: Person, base: Chart, draft: Chart) {
-  require are_accurate(transfers, base, draft)
+proof fn shares_are_accurate(transfers: [Transfer], manager: Person, base: Chart, proposed: Chart) {
+  require are_accurate(transfers, base, proposed)
 
-  claim are_accurate(transfers.filter(transfer => transfer.to == manager), base, draft)
-  claim are_accurate(transfers.filter(transfer => transfer.from == manager), base, draft)
+  claim are_accurate(transfers.filter(transfer => transfer.to == manager), base, proposed)
+  claim are_accurate(transfers.filter(transfer => transfer.from == manager), base, proposed)
   claim transfers.filter(transfer => transfer.to == manager).size
     == transfers.count(transfer => transfer.to == manager)
   claim transfers.filter(transfer => transfer.from == manager).size
     == transfers.count(transfer => transfer.from == manager)
 }
 
-spec fn are_accurate(transfers: [Transfer], base: Chart, draft: Chart) -> Bool {
+spec fn are_accurate(transfers: [Transfer], base: Chart, proposed: Chart) -> Bool {
   (every each in transfers {
     each.from == base.manager_of(each.person)
-      and each.to == draft.manager_of(each.person)
+      and each.to == proposed.manager_of(each.person)
       and each.from != each.to
-      and draft.holders.find(each.person) == each.position
+      and proposed.holders.find(each.person) == each.position
   })
     and every j in 0..transfers.size {
       every i in 0..j { transfers[i].person != transfers[j].person }
@@ -305,9 +306,9 @@ fn find_transfers(people: [Person], was: Roster, now: Roster) -> List<Transfer> 
 }
 
 // Someone who manages nothing in either version has no news, even if their own budget differs.
-fn Briefing.is_news(self, base: Outline, draft: Outline) -> Bool {
+fn Briefing.is_news(self, base: Outline, proposed: Outline) -> Bool {
   is_manager = base.standings[@before.position].positions_beneath > 0
-    or draft.standings[@after.position].positions_beneath > 0
+    or proposed.standings[@after.position].positions_beneath > 0
 
   @joining.size + @leaving.size + @gained.size + @lost.size > 0
     or (is_manager and (@before.team != @after.team or @before.budget != @after.budget))

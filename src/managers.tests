@@ -2,9 +2,9 @@ import ./moves { Move }
 import ./samples { chart_of, org_of, person }
 
 fn compare(start: Chart, made: [Move]) -> List<Briefing> {
-  var draft = copy start
-  for move in made { moves.apply(edit draft, move) }
-  between(Start.of(org_of(start)), Version.of(start), Version.of(draft))
+  var proposed = copy start
+  for move in made { moves.apply(edit proposed, move) }
+  between(Start.of(org_of(start)), Version.of(start), Version.of(proposed))
 }
 
 // 0 is above 1 and 4. 1 is above 2 and 3. 4 is above 5, which is vacant, and 5 is above 6.

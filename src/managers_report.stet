@@ -43,8 +43,8 @@ fn entry(briefing: Briefing) -> List<Line> {
     all.push(:leaves(transfer))
   }
 
-  for handover in briefing.gained { all.push(:gains(handover.position)) }
-  for handover in briefing.lost { all.push(:loses(handover.position)) }
+  for change in briefing.gained { all.push(:gains(change.position)) }
+  for change in briefing.lost { all.push(:loses(change.position)) }
   all
 }
 

@@ -9,10 +9,11 @@ fn example(id: Str) -> Position {
 // The document's entries, compared with the starting chart.
 fn entries_after(made: [Move], chart: Str = example_chart) -> Text {
   org = Org.read(chart)
-  var draft = copy org.start
-  for move in made { moves.apply(edit draft, move) }
+  var proposed = copy org.start
+  for move in made { moves.apply(edit proposed, move) }
   start = Start.of(org)
-  text = document(org, "Plan", "today", managers.between(start, start.version, Version.of(draft)))
+  text =
+    document(org, "Plan", "today", managers.between(start, start.version, Version.of(proposed)))
   text.strip_prefix("Managers for Plan, compared with today\n\n")?.strip_suffix("\n")
     else panic("it begins or ends wrongly")
 }

@@ -3,6 +3,7 @@ import csv
 import unicode
 import ./chart { Chart, Money, Person }
 import ./lines { Lines, Position }
+import ./problem { Problem }
 
 // `holder` is who has the position in the starting chart.
 pub data Listing { id: Text, title: Text, holder: Text? }
@@ -26,8 +27,6 @@ pub type Org {
   claim @start.is_starting()
   claim every id, position in @by_id { position < @listings.size and @listings[position].id == id }
 
-pub data Problem { message: Text }
-
 data Row { line: Size, listing: Listing, boss_id: Text, budget: Money }
 
 const columns = ["id", "title", "reports_to", "holder", "budget"]
@@ -45,11 +44,11 @@ pub fn Org.read(text: Str) -> Org {
     invariant every id, at in by_id { at < position and rows[at].listing.id == id }
 
     if by_id.put(row.listing.id, position) is some(earlier) {
-      fail problem(row.line, "line {rows[earlier].line} already has the id {row.listing.id}")
+      fail problem_at(row.line, "line {rows[earlier].line} already has the id {row.listing.id}")
     }
 
     total =
-      total.checked_add(row.budget) else fail problem(row.line, "the total budget is too large")
+      total.checked_add(row.budget) else fail problem_at(row.line, "the total budget is too large")
   }
 
   start = Chart {
@@ -69,7 +68,7 @@ pub fn Org.read(text: Str) -> Org {
   Org { start, listings: rows.map(row => row.listing), by_id, name_counts, title_counts }
 }
 
-fn problem(line: Size, message: Str) -> Problem { Problem { message: "line {line}: {message}" } }
+fn problem_at(line: Size, message: Str) -> Problem { Problem { message: "line {line}: {message}" } }
 
 fn read_rows(text: Str) -> List<Row> {
   var reader = csv.reader(text, find_separator(text)), rows = List<Row>()
@@ -77,7 +76,7 @@ fn read_rows(text: Str) -> List<Row> {
   for column in columns {
     count = headings.count(heading => heading == column)
     if count > 1 {
-      fail problem(reader.line, "more than one column is called {column}")
+      fail problem_at(reader.line, "more than one column is called {column}")
     }
 
     if count == 0 {
@@ -125,13 +124,13 @@ fn read_row(line: Size, headings: [Text], cells: [Text]) -> Row {
   id = cell(headings, cells, "id")
   title = cell(headings, cells, "title")
   holder = cell(headings, cells, "holder")
-  if id.is_empty() { fail problem(line, "the position has no id") }
-  if title.is_empty() { fail problem(line, "the position has no title") }
+  if id.is_empty() { fail problem_at(line, "the position has no id") }
+  if title.is_empty() { fail problem_at(line, "the position has no title") }
 
   amount = cell(headings, cells, "budget")
   budget = read_amount(amount)
-    else fail problem(line, "the budget should be like 85000 or 85000.50, but is \"{amount}\"")
-  if budget < 0 { fail problem(line, "the budget is negative") }
+    else fail problem_at(line, "the budget should be like 85000 or 85000.50, but is \"{amount}\"")
+  if budget < 0 { fail problem_at(line, "the budget is negative") }
 
   is_vacant = vacancy_words.has(holder.lower_ascii())
   listing = Listing { id, title, holder: if is_vacant { none } else { holder } }
@@ -158,9 +157,9 @@ fn link(rows: [Row], by_id: Map<Text, Position>) -> Lines {
   for position, row in rows {
     if row.boss_id.is_empty() { continue }
     boss =
-      by_id.get(row.boss_id) else fail problem(row.line, "no position has the id {row.boss_id}")
+      by_id.get(row.boss_id) else fail problem_at(row.line, "no position has the id {row.boss_id}")
     if not lines.set_boss(position, boss) {
-      fail problem(row.line, "{row.listing.id} reports to itself, directly or through others")
+      fail problem_at(row.line, "{row.listing.id} reports to itself, directly or through others")
     }
   }
 

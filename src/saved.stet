@@ -7,8 +7,9 @@ import ./draft_names
 import ./flags { Limits }
 import ./lines { Position }
 import ./moves { Move }
-import ./org { Listing, Org, Problem }
+import ./org { Listing, Org }
 import ./outline { Outline }
+import ./problem { Problem }
 
 data File { drafts: List<SavedDraft> }
 data SavedDraft { name: Text, moves: List<SavedMove> }

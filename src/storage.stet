@@ -5,8 +5,9 @@ import io
 import ./app { App }
 import ./draft { Draft }
 import ./flags { Limits }
-import ./org { Org, Problem }
+import ./org { Org }
 import ./outside_changes { Keeper }
+import ./problem { Problem }
 import ./saved
 
 pub type Storage {

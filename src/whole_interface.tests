@@ -1,12 +1,12 @@
 // Types generated moves, and compares what the user then reads with the plain model.
 import ./app { App }
 import ./chart { Chart }
+import ./conversations_report
 import ./driver { Driver, down, escape, has_row, limits, up }
 import ./managers_report
 import ./model { Action, Model, ModelDraft, ModelDrafts, Stage, Wish }
 import ./moves { Move }
 import ./org { Org }
-import ./report
 import ./samples { Seed, Small, chart_from, org_of }
 import ./saved
 
@@ -88,7 +88,7 @@ fn check_pages(edit driver: Driver, start: Model, now: Model) {
   expect screen.contains("2 Flags ({flags.size})   3 Conversations ({talks.size})")
   expect under_headings(paragraph(screen.lines(), 3), "  ") == talks
 
-  document = report.document(driver.app.org, driver.app.draft())
+  document = conversations_report.document(driver.app.org, driver.app.draft())
   expect under_headings(document.lines().map(line => Text(line)), "  - ") == talks
 }
 
@@ -211,7 +211,7 @@ fn pages(edit driver: Driver) -> List<Text> {
   // A key that does nothing clears the status line.
   _ = driver.press_at("p0", "z")
   ["1", "2", "3", "4", "5"].map(key => driver.press(key))
-    + [report.document(driver.app.org, driver.app.draft())]
+    + [conversations_report.document(driver.app.org, driver.app.draft())]
 }
 
 // A draft's moves, without who was in the positions that they name.
@@ -219,7 +219,8 @@ fn moves_of(app: App) -> List<Move> { app.draft().steps.map(step => step.move) }
 
 // Checks which of the exported moves say that a position moves up.
 fn check_moving_up(app: App, expected: ModelDraft) {
-  lines = report.document(app.org, app.draft()).lines().last_items(expected.stages.size - 1)
+  lines =
+    conversations_report.document(app.org, app.draft()).lines().last_items(expected.stages.size - 1)
   for at, line in lines {
     wish = expected.stages[at + 1].wish else panic("only the start has no move")
     ending = expected.stages[at].chart.moving_up(wish)
@@ -242,13 +243,16 @@ test "a drop keeps the other moves, matches the model, and looks the same after 
   }
 
   for choice in drops {
-    var kept = moves_of(driver.app)
-    if kept.is_empty() { break }
-    above = choice % kept.size
+    var remaining = moves_of(driver.app)
+    if remaining.is_empty() { break }
+    above = choice % remaining.size
     act(edit driver, expected.all[0].now(), :drop(above))
     expected.act(:drop(above))
-    if expected.all[0].stages.size == kept.size { _ = kept.remove(kept.size - 1 - above) }
-    expect moves_of(driver.app) == kept
+    if expected.all[0].stages.size == remaining.size {
+      _ = remaining.remove(remaining.size - 1 - above)
+    }
+
+    expect moves_of(driver.app) == remaining
     expect model_of(driver.app.draft().chart) == expected.all[0].now()
     check_moving_up(driver.app, expected.all[0])
 
