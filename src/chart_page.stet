@@ -65,7 +65,7 @@ fn cell(app: App, at: Position, column: Size, max_levels: Size) {
   standing = draft.outline.standings[at]
   match column {
     0 => ui.styled_text(title_in_tree(app, at, max_levels), wraps: false)
-    1 if draft.talk_at(at) is not none => {
+    1 if draft.conversation_at(at) is not none => {
       ui.label("*{wording.holder(app.org, holder)}", style: changed)
     }
     1 => ui.label(wording.holder(app.org, holder), style: Style { dim: holder is none })
@@ -131,10 +131,10 @@ fn details(app: App, at: Position) -> List<Run> {
     runs.push(Run { text: "\n{flags.join(" ")}", style: warning })
   }
 
-  if draft.talk_at(at) is some(talk) {
-    host = if talk.host is some(person) { app.org.name(person) } else { "you" }
+  if draft.conversation_at(at) is some(conversation) {
+    host = if conversation.host is some(person) { app.org.name(person) } else { "you" }
     runs.push(Run {
-      text: "\n*To be told by {host}: {conversations_report.news(app.org, talk)}.",
+      text: "\n*To be told by {host}: {conversations_report.news(app.org, conversation)}.",
       style: changed,
     })
   }

@@ -18,13 +18,13 @@ pub fn between(start: Chart, proposed: Chart) -> List<Conversation> {
   claim every was in 0..start.holders.size {
     every now in 0..proposed.holders.size {
       if start.holders[was] is some(person) and proposed.holders[now] == person {
-        result.any(talk => talk.person == person)
+        result.any(conversation => conversation.person == person)
           == (now != was or proposed.nearest_above(now) != start.nearest_above(was))
       }
     }
   }
 
-  claim every talk in result { is_accurate(talk, start, proposed) }
+  claim every conversation in result { is_accurate(conversation, start, proposed) }
 
   // Nobody is listed twice.
   claim every j in 0..result.size {
@@ -42,17 +42,19 @@ pub fn between(start: Chart, proposed: Chart) -> List<Conversation> {
 
   // The loop meets each person once, which is why nobody is listed twice.
   proof each_has_one_position(start, proposed)
-  var talks = List<Conversation>()
+  var conversations = List<Conversation>()
   for new_position, holder in proposed.holders {
-    invariant every talk in talks {
-      talk.new_position < new_position and is_accurate(talk, start, proposed) and is_news(talk)
+    invariant every conversation in conversations {
+      conversation.new_position < new_position
+        and is_accurate(conversation, start, proposed)
+        and is_news(conversation)
     }
 
     invariant every now in 0..new_position {
       if proposed.holders[now] is some(person)
           and (now != person.started_in
             or proposed.nearest_above(now) != start.nearest_above(person.started_in)) {
-        talks.any(talk => talk.person == person)
+        conversations.any(conversation => conversation.person == person)
       }
     }
 
@@ -60,27 +62,28 @@ pub fn between(start: Chart, proposed: Chart) -> List<Conversation> {
     host = start.manager(person.started_in)
     new_manager = proposed.manager(new_position)
     if new_position != person.started_in or new_manager != host {
-      talks.push(Conversation { person, host, new_position, new_manager })
+      conversations.push(Conversation { person, host, new_position, new_manager })
     }
   }
 
   // Senior managers go first, so that each has heard their own news before passing any on.
   standings = Outline.of(start).standings
-  talks.sorted_by(talk => {
-    host = talk.host else return (-1, -1)
+  conversations.sorted_by(conversation => {
+    host = conversation.host else return (-1, -1)
     (Int(standings[host.started_in].depth), Int(host.started_in))
   })
 }
 
-spec fn is_news(talk: Conversation) -> Bool {
-  talk.new_position != talk.person.started_in or talk.new_manager != talk.host
+spec fn is_news(conversation: Conversation) -> Bool {
+  conversation.new_position != conversation.person.started_in
+    or conversation.new_manager != conversation.host
 }
 
-spec fn is_accurate(talk: Conversation, start: Chart, proposed: Chart) -> Bool {
-  start.holders.get(talk.person.started_in) == some(some(talk.person))
-    and proposed.holders.get(talk.new_position) == some(some(talk.person))
-    and talk.host == start.nearest_above(talk.person.started_in)
-    and talk.new_manager == proposed.nearest_above(talk.new_position)
+spec fn is_accurate(conversation: Conversation, start: Chart, proposed: Chart) -> Bool {
+  start.holders.get(conversation.person.started_in) == some(some(conversation.person))
+    and proposed.holders.get(conversation.new_position) == some(some(conversation.person))
+    and conversation.host == start.nearest_above(conversation.person.started_in)
+    and conversation.new_manager == proposed.nearest_above(conversation.new_position)
 }
 
 // Everyone in a proposed chart comes from the starting chart, and holds just one position.

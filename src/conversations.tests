@@ -4,7 +4,7 @@ import ./samples { chart_of, person }
 // 0 is above 1 and 4. 1 is above 2 and 3. 4 is above 5, which is vacant, and 5 is above 6.
 fn start() -> Chart { chart_of([none, 0, 1, 1, 0, 4, 5], vacant: [5]) }
 
-fn talks_after(made: [Move]) -> List<Conversation> {
+fn conversations_after(made: [Move]) -> List<Conversation> {
   var proposed = start()
   for move in made { moves.apply(edit proposed, move) }
   between(start(), proposed)
@@ -12,11 +12,12 @@ fn talks_after(made: [Move]) -> List<Conversation> {
 
 // Each conversation's host and person.
 fn pairs_after(made: [Move]) -> List<(Position?, Position)> {
-  talks_after(made).map(talk => (talk.host?.started_in, talk.person.started_in))
+  conversations_after(made)
+    .map(conversation => (conversation.host?.started_in, conversation.person.started_in))
 }
 
 test "only the head of a team that moves whole is told" {
-  expect talks_after([:team(1, 4)]) == [
+  expect conversations_after([:team(1, 4)]) == [
     Conversation { person: person(1), host: person(0), new_position: 1, new_manager: person(4) },
   ]
 }

@@ -6,29 +6,29 @@ import ./org { Org }
 import ./wording
 
 // A heading holds its group's first conversation, and the number in the group.
-pub type Entry = heading(Conversation, Size) | talk(Conversation)
+pub type Entry = heading(Conversation, Size) | item(Conversation)
 
 pub const nobody_to_tell = "Nobody's position or manager differs from the starting chart."
 
 pub fn entries(draft: Draft) -> List<Entry> {
   // No conversation is dropped, added or put out of order.
-  claim talks_in(result) == draft.talks
+  claim conversations_in(result) == draft.conversations
   claim are_under_their_hosts(result)
 
   var all = List<Entry>()
-  groups = draft.talks.chunks_by(talk => talk.host)
+  groups = draft.conversations.chunks_by(conversation => conversation.host)
   for index, group in groups {
-    invariant talks_in(all) == groups[..index].flat_map(done => done)
+    invariant conversations_in(all) == groups[..index].flat_map(done => done)
     invariant are_under_their_hosts(all)
 
-    spec before = talks_in(all)
-    prove every talk in group { talk.host == group[0].host }
+    spec before = conversations_in(all)
+    prove every conversation in group { conversation.host == group[0].host }
     all.push(:heading(group[0], group.size))
-    for at, talk in group {
-      invariant talks_in(all) == before + group[..at]
+    for at, conversation in group {
+      invariant conversations_in(all) == before + group[..at]
       invariant all.size > 0 and all[all.size - 1].conversation().host == group[0].host
 
-      all.push(:talk(talk))
+      all.push(:item(conversation))
     }
   }
 
@@ -38,17 +38,19 @@ pub fn entries(draft: Draft) -> List<Entry> {
 // The entries above each conversation, back to its heading, have the same host.
 spec fn are_under_their_hosts(listed: [Entry]) -> Bool {
   every at in 0..listed.size {
-    if listed[at] is :talk(talk) { at > 0 and listed[at - 1].conversation().host == talk.host }
+    if listed[at] is :item(conversation) {
+      at > 0 and listed[at - 1].conversation().host == conversation.host
+    }
   }
 }
 
-spec fn talks_in(listed: [Entry]) -> List<Conversation> {
-  listed.filter_map(entry => if entry is :talk(talk) { some(talk) } else { none })
+spec fn conversations_in(listed: [Entry]) -> List<Conversation> {
+  listed.filter_map(entry => if entry is :item(conversation) { some(conversation) } else { none })
 }
 
 pub fn Entry.conversation(self) -> Conversation {
   match self {
-    :heading(talk, _) | :talk(talk) => talk
+    :heading(conversation, _) | :item(conversation) => conversation
   }
 }
 
@@ -63,7 +65,7 @@ pub fn Entry.describe(self, org: Org) -> Text {
 
       "{host}: {count.with_noun("conversation", "conversations")}"
     }
-    :talk(talk) => "{introduce(org, talk.person)}: {news(org, talk)}."
+    :item(conversation) => "{introduce(org, conversation.person)}: {news(org, conversation)}."
   }
 }
 
@@ -72,14 +74,14 @@ fn introduce(org: Org, person: Person) -> Text {
 }
 
 // What changes for this person.
-pub fn news(org: Org, talk: Conversation) -> Text {
+pub fn news(org: Org, conversation: Conversation) -> Text {
   var changes = List<Text>()
-  if talk.new_position != talk.person.started_in {
-    changes.push("moves to {wording.position(org, talk.new_position)}")
+  if conversation.new_position != conversation.person.started_in {
+    changes.push("moves to {wording.position(org, conversation.new_position)}")
   }
 
-  if talk.new_manager != talk.host {
-    changes.push("will report to {wording.manager(org, talk.new_manager)}")
+  if conversation.new_manager != conversation.host {
+    changes.push("will report to {wording.manager(org, conversation.new_manager)}")
   }
 
   changes.join(", and ")
@@ -91,13 +93,13 @@ pub fn document(org: Org, draft: Draft) -> Text {
   claim every entry in entries(draft) { result.contains(entry.describe(org)) }
 
   var text = "Conversations for {draft.name}\n"
-  if draft.talks.is_empty() { text.add("\n{nobody_to_tell}\n") }
+  if draft.conversations.is_empty() { text.add("\n{nobody_to_tell}\n") }
   for at, entry in entries(draft) {
     invariant every done in entries(draft)[..at] { text.contains(done.describe(org)) }
 
     match entry {
       :heading(_, _) => text.add("\n{entry.describe(org)}\n")
-      :talk(_) => text.add("  - {entry.describe(org)}\n")
+      :item(_) => text.add("  - {entry.describe(org)}\n")
     }
   }
 

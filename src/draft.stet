@@ -77,7 +77,7 @@ pub type Draft {
   pub readonly chart: Frozen<Chart>,
   pub readonly outline: Frozen<Outline>,
   pub readonly flags: Frozen<List<Flag>>,
-  pub readonly talks: Frozen<List<Conversation>>,
+  pub readonly conversations: Frozen<List<Conversation>>,
 }
   // Whatever has been moved, undone or redone, it has the starting chart's people and budgets.
   claim @start.is_starting() and is_permutation(@chart.holders, @start.holders)
@@ -85,7 +85,7 @@ pub type Draft {
   // Its chart is where its moves lead, so what's saved and listed is what's shown.
   claim identical(chart_after(@start, @steps), some(@chart.value))
   // Its conversation list, its outline and its flags are never out of date.
-  claim @talks == conversations.between(@start, @chart)
+  claim @conversations == conversations.between(@start, @chart)
   claim @outline == Outline.of(@chart) and @flags == flags.find_all(@chart, @outline, @limits)
   claim every method { identical(@start, old @start) and @limits == old @limits }
 
@@ -127,7 +127,7 @@ pub fn Draft.after(
     undone: [],
     flags: Frozen.of(flags.find_all(chart, outline, limits)),
     outline: Frozen.of(outline),
-    talks: Frozen.of(conversations.between(start, chart)),
+    conversations: Frozen.of(conversations.between(start, chart)),
     chart: Frozen.of(chart),
   }
 }
@@ -292,6 +292,6 @@ pub fn Draft.flags_at(self, position: Position) -> List<Kind> {
 }
 
 // The conversation that this position's holder is owed, if any.
-pub fn Draft.talk_at(self, position: Position) -> Conversation? {
-  @talks.first_where(talk => talk.new_position == position)
+pub fn Draft.conversation_at(self, position: Position) -> Conversation? {
+  @conversations.first_where(conversation => conversation.new_position == position)
 }

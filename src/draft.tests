@@ -9,9 +9,9 @@ fn Draft.try_move(edit self, move: Move) { @make(org_of(@start), move) }
 test "the flags and the conversations follow each move and undo" {
   var draft = draft_of(chart_of([none, 0, 0, 1]))
   draft.try_move(:team(3, 0))
-  expect draft.flags.size == 1 and draft.talks.size == 1
+  expect draft.flags.size == 1 and draft.conversations.size == 1
   expect draft.undo()?.move == Move.team(3, 0)
-  expect draft.flags.is_empty() and draft.talks.is_empty() and draft.undo() is none
+  expect draft.flags.is_empty() and draft.conversations.is_empty() and draft.undo() is none
 }
 
 test "a new move ends the chance to redo, but a refused one doesn't" {
@@ -61,7 +61,9 @@ test "a drop leaves what the other moves would have made alone, and nothing to r
   expect draft.drop_move(dropped).move == made[dropped]
 
   alone = draft_with(made[..dropped] + made[dropped + 1..])
-  expect draft.steps == alone.steps and draft.talks == alone.talks and draft.flags == alone.flags
+  expect draft.steps == alone.steps
+    and draft.conversations == alone.conversations
+    and draft.flags == alone.flags
   expect draft.redo() is none
 }
 
@@ -112,11 +114,14 @@ test "just those whose situation differs are told, seniors first" (
     affected = start.holders
       .filter_map(holder => holder)
       .filter(person => situation(start, person) != situation(draft.chart, person))
-    expect draft.talks.map(talk => talk.person).sorted_by(person => person.started_in) == affected
+    expect draft.conversations
+        .map(conversation => conversation.person)
+        .sorted_by(person => person.started_in)
+      == affected
 
-    for index, talk in draft.talks {
-      expect talk.host == situation(start, talk.person).1
-      expect not draft.talks[index..].any(later => talk.host == later.person)
+    for index, conversation in draft.conversations {
+      expect conversation.host == situation(start, conversation.person).1
+      expect not draft.conversations[index..].any(later => conversation.host == later.person)
     }
   }
 }

@@ -69,7 +69,7 @@ fn cell(draft: Draft, column: Size) -> Text {
     1 => "{draft.move_count()}"
     2 if draft.is_outdated() => " outdated"
     _ if draft.is_outdated() => ""
-    2 => "{draft.talks.size}"
+    2 => "{draft.conversations.size}"
     else => "{draft.flags.count(flag => flag.kind == Kind.all[column - 3])}"
   }
 }

@@ -133,10 +133,10 @@ test "a later team move takes the team as it is without the dropped move" {
   _ = driver.press(drop_first)
   expect driver.press_at("care", "1").contains("Reports to Daniel Weiss.")
 
-  talks = driver.press("3")
-  expect talks.contains("Conversations (1)")
-  expect has_row(talks, "Adaeze Okafor (Operations Director): 1 conversation")
-  expect has_row(talks, "Renée Dubois (Fleet Manager): will report to Wen Zhao.")
+  screen = driver.press("3")
+  expect screen.contains("Conversations (1)")
+  expect has_row(screen, "Adaeze Okafor (Operations Director): 1 conversation")
+  expect has_row(screen, "Renée Dubois (Fleet Manager): will report to Wen Zhao.")
   expect driver.press("5")
     .lines()
     .map(line => line.trim())

@@ -30,7 +30,7 @@ pub fn show_conversations(edit app: App) {
     text = entries[row].describe(app.org)
     match entries[row] {
       :heading(_, _) => ui.text(text, style: Style { bold: true, color: :cyan })
-      :talk(_) => indented(text)
+      :item(_) => indented(text)
     }
   })
 

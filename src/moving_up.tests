@@ -4,11 +4,11 @@ import ./driver { Driver, escape, example, unwrapped }
 import ./main
 import ./running { example_chart, open_chart, press, quit, screen }
 
-table Case     | keys: Str                       | talks: Int | words: Str {
-  down_a_level | "/[wh]\rp/[night]\r\r2"         | 1          | "Tom Brennan moves from Warehouse Manager to Night Shift Lead; the reports follow; the position Night Shift Lead moves up under Operations Director."
-  from_the_top | "p/[fin2]\r\r2"                 | 2          | "Margit Halvorsen moves from Chief Executive to Payroll Officer; Kofi Mensah becomes Chief Executive; the reports follow; the position Payroll Officer moves up to the top of the chart."
-  handed_down  | "/[wh]\ro/[fin]\r\r2/[wh1]\r\r" | 10         | "The position Warehouse Manager moves under Finance Director; its reports go to Receiving Clerk; the position Receiving Clerk moves up under Operations Director."
-  other_team   | "/[wh]\rp/[fin3]\r\r2"          | 1          | "Tom Brennan moves from Warehouse Manager to Analyst; the reports follow."
+table Case     | keys: Str                       | conversations: Int | words: Str {
+  down_a_level | "/[wh]\rp/[night]\r\r2"         | 1                  | "Tom Brennan moves from Warehouse Manager to Night Shift Lead; the reports follow; the position Night Shift Lead moves up under Operations Director."
+  from_the_top | "p/[fin2]\r\r2"                 | 2                  | "Margit Halvorsen moves from Chief Executive to Payroll Officer; Kofi Mensah becomes Chief Executive; the reports follow; the position Payroll Officer moves up to the top of the chart."
+  handed_down  | "/[wh]\ro/[fin]\r\r2/[wh1]\r\r" | 10                 | "The position Warehouse Manager moves under Finance Director; its reports go to Receiving Clerk; the position Receiving Clerk moves up under Operations Director."
+  other_team   | "/[wh]\rp/[fin3]\r\r2"          | 1                  | "Tom Brennan moves from Warehouse Manager to Analyst; the reports follow."
 }
 
 test "a move reads the same everywhere, and names a position that moves up" with scenarios {
@@ -16,7 +16,7 @@ test "a move reads the same everywhere, and names a position that moves up" with
   scenarios.run(main.main, autostart: false, () => {
     write_file("chart.csv", example_chart)
     var program = open_chart()
-    press(program, move.keys, "Conversations ({move.talks})")
+    press(program, move.keys, "Conversations ({move.conversations})")
     expect unwrapped(screen(program)).contains(move.words)
 
     for _ in 0..2 {

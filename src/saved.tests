@@ -29,7 +29,7 @@ test "drafts are the same after they're saved and read back" (
   [one, two] = decode(encode(org, [Draft.new("One", org, limits), moved]), org, limits)
     else panic("there were two drafts")
   expect one.name == "One" and one.steps.is_empty()
-  expect two.name == "Two" and two.steps == moved.steps and two.talks == moved.talks
+  expect two.name == "Two" and two.steps == moved.steps and two.conversations == moved.conversations
 }
 
 // Next week's chart may lack positions, and have other reporting lines, vacancies and names.

@@ -107,7 +107,7 @@ fn tab_title(app: App, page: Page) -> Text {
     :conversations if app.draft().is_outdated() => "Conversations"
     :managers if app.draft().is_outdated() => "Managers"
     :flags => "Flags ({app.draft().flags.size})"
-    :conversations => "Conversations ({app.draft().talks.size})"
+    :conversations => "Conversations ({app.draft().conversations.size})"
     :drafts => "Drafts ({app.drafts.size})"
     :managers => "Managers ({app.briefings.size})"
   }

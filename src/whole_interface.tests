@@ -83,13 +83,13 @@ fn check_pages(edit driver: Driver, start: Model, now: Model) {
   flags = now.positions().flat_map(at => now.flags(at).map(flag => (now.describe(at), flag)))
   expect under_headings(paragraph(driver.press("2").lines(), 3), "  ") == flags.sorted()
 
-  talks = now.conversations(start)
+  conversations = now.conversations(start)
   screen = driver.press("3")
-  expect screen.contains("2 Flags ({flags.size})   3 Conversations ({talks.size})")
-  expect under_headings(paragraph(screen.lines(), 3), "  ") == talks
+  expect screen.contains("2 Flags ({flags.size})   3 Conversations ({conversations.size})")
+  expect under_headings(paragraph(screen.lines(), 3), "  ") == conversations
 
   document = conversations_report.document(driver.app.org, driver.app.draft())
-  expect under_headings(document.lines().map(line => Text(line)), "  - ") == talks
+  expect under_headings(document.lines().map(line => Text(line)), "  - ") == conversations
 }
 
 // Checks page 5, its tab and its export.
