@@ -5,10 +5,9 @@ import ./app { App }
 import ./conversations_report
 import ./lines { Position }
 import ./move_prompts
+import ./styles
 import ./wording
 
-const muted = Style { dim: true }
-const warning = Style { color: :yellow }
 const changed = Style { color: :cyan }
 
 // The details always take this many rows, so that the chart seldom changes height.
@@ -71,7 +70,7 @@ fn cell(app: App, at: Position, column: Size, max_levels: Size) {
     1 => ui.label(wording.holder(app.org, holder), style: Style { dim: holder is none })
     2 => {
       badges = draft.flags_at(at).map(kind => wording.flag_badge(draft, at, kind))
-      ui.label(if badges.is_empty() { "" } else { "! {badges.join(", ")}" }, style: warning)
+      ui.label(if badges.is_empty() { "" } else { "! {badges.join(", ")}" }, style: styles.warning)
     }
     3 => ui.label("{standing.team_size(holder)}", align: :right)
     else => ui.label(wording.money(standing.team_budget), align: :right)
@@ -97,9 +96,9 @@ fn title_in_tree(app: App, position: Position, max_levels: Size) -> List<Run> {
   is_moving = app.question?.source() == position
   title = Style { bold: app.has_team(position), color: if is_moving { :magenta } else { :usual } }
   [
-    Run { text: guides.reversed().join(""), style: muted },
+    Run { text: guides.reversed().join(""), style: styles.muted },
     Run { text: app.org.title(position), style: title },
-    Run { text: if is_folded { " +{hidden}" } else { "" }, style: muted },
+    Run { text: if is_folded { " +{hidden}" } else { "" }, style: styles.muted },
   ]
 }
 
@@ -114,7 +113,7 @@ fn details(app: App, at: Position) -> List<Run> {
   draft = app.draft()
   holder = draft.chart.holders[at]
   budget = wording.money(draft.chart.budgets[at])
-  who = "{wording.holder(app.org, holder)} · {wording.position(app.org, at)} · budget {budget}"
+  who = "{wording.holder_and_position(app.org, draft.chart, at)} · budget {budget}"
 
   manager = wording.manager(app.org, draft.chart.manager(at))
   reports = wording.people(draft.outline.standings[at].reports)
@@ -128,11 +127,11 @@ fn details(app: App, at: Position) -> List<Run> {
 
   flags = draft.flags_at(at).map(kind => wording.flag(app.org, draft, at, kind))
   if not flags.is_empty() {
-    runs.push(Run { text: "\n{flags.join(" ")}", style: warning })
+    runs.push(Run { text: "\n{flags.join(" ")}", style: styles.warning })
   }
 
   if draft.conversation_at(at) is some(conversation) {
-    host = if conversation.host is some(person) { app.org.name(person) } else { "you" }
+    host = wording.host(app.org, conversation.host)
     runs.push(Run {
       text: "\n*To be told by {host}: {conversations_report.news(app.org, conversation)}.",
       style: changed,

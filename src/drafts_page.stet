@@ -1,10 +1,10 @@
 // The drafts side by side, above the moves in the one that's selected.
 import extra/term_ui as ui
-import extra/tui { Style }
 import ./app { App }
 import ./draft { Draft }
 import ./flags { Kind }
-import ./list_pages
+import ./styles
+import ./widgets
 import ./wording
 
 const columns = [
@@ -26,7 +26,7 @@ pub fn show(edit app: App) {
   steps = app.draft().steps
   ui.panel("Moves in {app.draft().name}", height: :fill, () => {
     explain_misfit(app.draft())
-    if app.draft().move_count() == 0 { return ui.label("None yet.", style: Style { dim: true }) }
+    if app.draft().move_count() == 0 { return ui.label("None yet.", style: styles.muted) }
     ui.scroll_list(
       "moves",
       steps.size,
@@ -59,7 +59,7 @@ fn explain_misfit(draft: Draft) {
   misfit = draft.misfit else return
   ui.text(
     "Move {draft.steps.size + 1} doesn't fit the chart: {misfit.reason.trim_suffix(".")}.",
-    style: Style { color: :yellow },
+    style: styles.warning,
   )
 }
 
@@ -101,7 +101,7 @@ pub fn drop_dialog(edit app: App) {
       selected = app.move_to_drop
       app.move_to_drop = ui.list("moves to drop", app.draft().steps.size, selected, index => {
         text = numbered_move(app, index)
-        list_pages.long_item(text, index == selected, width, height, () => ui.text(text))
+        widgets.long_item(text, index == selected, width, height, () => ui.text(text))
       })
     })
 

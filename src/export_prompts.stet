@@ -1,8 +1,8 @@
 // The key that asks for an export, and the question before one replaces a file.
 import extra/term_ui as ui
-import extra/tui { Style }
 import ./app { App, Export, Page }
 import ./exports { Request }
+import ./styles
 
 pub fn handle_key(page: Page) -> Request? {
   claim if result is some(request) { not request.has_yes }
@@ -23,7 +23,7 @@ pub fn replace_dialog(edit app: App, list: Export) -> Bool {
 
   var is_yes = false
   ui.dialog("replace", "Replace the file?", width: :fixed(70), gap: 1, () => {
-    ui.text(list.file_name(app.draft().name), style: Style { bold: true })
+    ui.text(list.file_name(app.draft().name), style: styles.strong)
     ui.text("It differs from this list. Any notes that you wrote in it would be lost.")
     is_yes = ui.is_pressed(:char('y'), help: "replace")
     if is_yes or ui.is_pressed(:escape, help: "leave it") { app.dialog = none }

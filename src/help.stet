@@ -1,7 +1,7 @@
 // The list of keys.
 import extra/term_ui as ui
-import extra/tui { Style }
 import ./app { App }
+import ./styles
 
 const keys = [
   ("1 to 5", "Open the chart, flags, conversations, drafts or managers"),
@@ -23,7 +23,7 @@ pub fn dialog(edit app: App) {
     ui.column(
       () => for (key, meaning) in keys {
         ui.row(() => {
-          ui.label(key, style: Style { bold: true }, width: :fixed(9))
+          ui.label(key, style: styles.strong, width: :fixed(9))
           ui.text(meaning, width: :fill)
         })
       }

@@ -1,26 +1,26 @@
 // The page that lists the managers who gain or lose. Enter shows a line's subject on the chart.
 import extra/term_ui as ui
-import extra/tui { Style }
 import ./app { App }
-import ./list_pages
 import ./managers_report { Line }
+import ./styles
+import ./widgets
 
 pub fn show(edit app: App) {
   if ui.is_pressed(:char('b'), help: "next base") { app.next_base() }
   ui.column(height: :at_most(3), () => {
-    ui.text("Compared with {app.base_name()}", style: Style { bold: true })
+    ui.text("Compared with {app.base_name()}", style: styles.strong)
   })
 
   briefings = app.briefings
   lines = managers_report.lines(briefings)
-  if lines.is_empty() { return list_pages.empty_page(managers_report.nobody_listed) }
+  if lines.is_empty() { return widgets.empty_page(managers_report.nobody_listed) }
 
   // Each line is an item, so that an entry can be longer than the screen.
   ui.with_size((width, height) => {
     selected = app.selected.managers
     app.selected.managers = ui.list("managers", lines.size, selected, row => {
       (line, text) = (lines[row], lines[row].describe(app.org))
-      list_pages.long_item(text, row == selected, width, height, () => show_line(line, text))
+      widgets.long_item(text, row == selected, width, height, () => show_line(line, text))
     })
   })
 
@@ -30,9 +30,5 @@ pub fn show(edit app: App) {
 }
 
 fn show_line(line: Line, text: Str) {
-  if line is :heading(_) {
-    ui.text(text, style: Style { bold: true, color: :cyan })
-  } else {
-    list_pages.indented(text)
-  }
+  if line is :heading(_) { ui.text(text, style: styles.heading) } else { widgets.indented(text) }
 }

@@ -79,8 +79,7 @@ pub fn Line.position(self) -> Position {
 fn introduce(org: Org, briefing: Briefing) -> Text {
   (was, now) = (briefing.before.position, briefing.after.position)
   titles = org.distinct_title(was) + if now == was { "" } else { " → {org.distinct_title(now)}" }
-  host = if briefing.host is some(person) { org.name(person) } else { "you" }
-  "{org.name(briefing.manager)} ({titles}), briefed by {host}"
+  "{org.name(briefing.manager)} ({titles}), briefed by {wording.host(org, briefing.host)}"
 }
 
 fn compare(before: Figures, after: Figures) -> Text {

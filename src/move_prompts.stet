@@ -1,9 +1,9 @@
 // The keys and questions by which a move is made.
 import extra/term_ui as ui
-import extra/tui { Style }
 import ./app { App }
 import ./interview { Choice, Question }
 import ./moves { Move }
+import ./styles
 import ./wording
 
 pub fn handle_keys(edit app: App) {
@@ -38,7 +38,7 @@ pub fn prompt(app: App, question: Question) -> Text {
 
 fn left_behind_dialog(edit app: App, move: Move) {
   ui.dialog("left behind", "Those left behind", width: :fixed(70), gap: 1, () => {
-    ui.text(prompt(app, :left_behind(move)), style: Style { bold: true })
+    ui.text(prompt(app, :left_behind(move)), style: styles.strong)
     ui.column(
       () => for index, choice in interview.choices(move) {
         key = "1234".char_list()[index]

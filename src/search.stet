@@ -5,16 +5,12 @@ import ./app { App }
 import ./lines { Position }
 import ./wording
 
-fn describe(app: App, at: Position) -> Text {
-  "{wording.holder(app.org, app.draft().chart.holders[at])} · {wording.position(app.org, at)}"
-}
-
 // The positions whose descriptions have every word, whatever its case or accents.
 fn find(app: App, query: Str) -> List<Position> {
   words = text_search.fold(query).words().map(word => Text(word))
   if words.is_empty() { return [] }
   app.draft().outline.order.filter(at => {
-    description = text_search.fold(describe(app, at))
+    description = text_search.fold(wording.holder_and_position(app.org, app.draft().chart, at))
     words.all(word => description.contains(word))
   })
 }
@@ -32,7 +28,7 @@ pub fn dialog(edit app: App) {
     found = app.search.found
     selected = app.search.selected
     app.search.selected = ui.list("found", found.size, selected, takes_focus: false, row => {
-      ui.label(describe(app, found[row]))
+      ui.label(wording.holder_and_position(app.org, app.draft().chart, found[row]))
     })
 
     if is_entered and found.get(app.search.selected) is some(position) {

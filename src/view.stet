@@ -3,18 +3,19 @@ import extra/term_ui as ui
 import extra/tui { Style }
 import ./app { App, Page }
 import ./chart_page
+import ./conversations_page
 import ./drafts_page
 import ./export_prompts
 import ./exports { Request }
+import ./flags_page
 import ./help
-import ./list_pages
 import ./managers_page
 import ./move_prompts
 import ./search
+import ./styles
 import ./wording
 
 const alarm = Style { color: :red, bold: true }
-const warning = Style { color: :yellow }
 
 // This runs several times for each key, so it changes the state only inside a handler. It uses
 // no files, so it returns any export that the user has asked for.
@@ -34,8 +35,8 @@ pub fn show(edit app: App) -> Request? {
     :chart | :flags | :conversations | :managers if app.draft().is_outdated() =>
       drafts_page.show_outdated(app.draft())
     :chart => chart_page.show(edit app)
-    :flags => list_pages.show_flags(edit app)
-    :conversations => list_pages.show_conversations(edit app)
+    :flags => flags_page.show(edit app)
+    :conversations => conversations_page.show(edit app)
     :drafts => drafts_page.show(edit app)
     :managers => managers_page.show(edit app)
   }
@@ -72,7 +73,7 @@ fn heading(app: App) {
   budget = wording.money(draft.chart.total_budget())
   totals = "{wording.people(heads)} · {draft.chart.size() - heads} vacant · budget {budget}"
   ui.row(gap: 2, () => {
-    ui.label(draft.name, style: Style { bold: true }, width: :fill)
+    ui.label(draft.name, style: styles.strong, width: :fill)
     ui.label(if draft.is_outdated() { "outdated" } else { totals })
   })
 }
@@ -115,10 +116,10 @@ fn tab_title(app: App, page: Page) -> Text {
 
 fn status(app: App) {
   if app.save_problem is some(problem) { ui.label(problem, style: alarm) }
-  if app.outside_change is some(news) { ui.text(news, style: warning) }
+  if app.outside_change is some(news) { ui.text(news, style: styles.warning) }
   match app.notice {
     some(:done(text)) => ui.text(text, style: Style { color: :green })
-    some(:warning(text)) => ui.text(text, style: warning)
+    some(:warning(text)) => ui.text(text, style: styles.warning)
     some(:refused(text)) => ui.text(text, style: alarm)
     none => {
       prompt = if app.question is some(question) { move_prompts.prompt(app, question) } else { "" }

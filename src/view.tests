@@ -41,3 +41,7 @@ test "every tab fits in 80 columns, with large counts" {
 test "a click on a tab opens its page" {
   expect screen_after("\x1b[<0;65;2M\x1b[<0;65;2m").contains("Compared with the starting chart")
 }
+
+test "the pages can't be changed in the middle of a move" {
+  expect screen_after("t2").contains("Team budget")
+}

@@ -1,5 +1,5 @@
 // How people, positions and figures are put into words, on the screen and in files.
-import ./chart { Money, Person }
+import ./chart { Chart, Money, Person }
 import ./draft { Dependent, Draft, Step }
 import ./flags { Kind }
 import ./lines { Position }
@@ -17,8 +17,17 @@ pub fn holder(org: Org, person: Person?) -> Text {
   if person is some(known) { org.name(known) } else { "(vacant)" }
 }
 
+pub fn holder_and_position(org: Org, chart: Chart, at: Position) -> Text {
+  "{holder(org, chart.holders[at])} · {position(org, at)}"
+}
+
 pub fn manager(org: Org, person: Person?) -> Text {
   if person is some(known) { org.name(known) } else { "nobody" }
+}
+
+// Who tells or briefs someone. If they have no manager, that falls to the user.
+pub fn host(org: Org, person: Person?) -> Text {
+  if person is some(known) { org.name(known) } else { "you" }
 }
 
 pub fn place(org: Org, boss: Position?) -> Text {

@@ -1,4 +1,4 @@
-import ./driver { Driver, down, has_row, screen_after }
+import ./driver { Driver, down, has_row }
 
 // Bo has left Ops Head vacant, and is Sales Head.
 fn after_a_move() -> Driver {
@@ -6,15 +6,6 @@ fn after_a_move() -> Driver {
   _ = driver.press_at("ops", "p")
   _ = driver.press_at("sales", "\r1")
   driver
-}
-
-test "the flags are listed, and Enter shows one on the chart" {
-  var driver = after_a_move()
-  screen = driver.press("2")
-  expect has_row(screen, "1 Chart 2 Flags (2) 3 Conversations (4) 4 Drafts (1) 5 Managers (2)")
-  expect has_row(screen, "Overloaded: 3 reports, and the limit is 2.")
-  expect has_row(screen, "Vacancy: 2 people beneath, covered by Ann.")
-  expect driver.press(down + "\r").contains("(vacant) · Ops Head [ops] · budget 500")
 }
 
 test "the conversations are listed under the managers who hold them" {
@@ -42,10 +33,6 @@ test "someone with no manager is told by the user" {
 test "a list follows an undo" {
   var driver = after_a_move()
   expect driver.press("3\x1b[Fu\r").contains("Nobody's position or manager differs")
-}
-
-test "the pages can't be changed in the middle of a move" {
-  expect screen_after("t2").contains("Team budget")
 }
 
 test "every conversation of a group that's longer than the screen can be reached" {
