@@ -20,14 +20,10 @@ pub fn show(edit app: App) {
   rows = app.rows()
   selected = rows.find(app.cursor) else panic("the cursor is never inside a folded team")
   ui.with_size((width, height) => {
-    max_levels = width / 12
-    chosen = ui.table_list(
-      "chart",
-      columns(app, width, max_levels),
-      rows.size,
-      selected,
-      (row, column) => { cell(app, rows[row], column, max_levels) },
-    )
+    layout = app.column_needs.layout(width, app.draft().outline)
+    chosen = ui.table_list("chart", layout.columns, rows.size, selected, (row, column) => {
+      cell(app, rows[row], column, layout.max_levels)
+    })
 
     app.cursor = rows[chosen]
     ui.separator()
@@ -41,21 +37,6 @@ pub fn show(edit app: App) {
   if ui.is_pressed(:right) { app.unfold() }
   move_prompts.handle_keys(edit app)
   if ui.is_pressed(:char('/'), help: "find") { app.open_dialog(:search) }
-}
-
-fn columns(app: App, width: Size, max_levels: Size) -> List<ui.TableColumn> {
-  var depth = 0
-  for standing in app.draft().outline.standings { depth = max(depth, standing.depth) }
-
-  // Each level's guide takes two columns, and an ellipsis stands for the levels that aren't drawn.
-  shares = app.column_needs.share(width, indent: min(2 * depth, 2 * max_levels + 1))
-  [
-    ui.TableColumn { title: "Position" },
-    ui.TableColumn { title: "Holder", width: :at_most(shares.holder) },
-    ui.TableColumn { title: "Flags", width: :at_most(shares.flags) },
-    ui.TableColumn { title: "Team", width: :fit, align: :right },
-    ui.TableColumn { title: "Team budget", width: :fit, align: :right },
-  ]
 }
 
 fn cell(app: App, at: Position, column: Size, max_levels: Size) {

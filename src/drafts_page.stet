@@ -7,18 +7,36 @@ import ./styles
 import ./widgets
 import ./wording
 
-const columns = [
-  ui.TableColumn { title: "Draft" },
-  ui.TableColumn { title: "Moves", width: :fit, align: :right },
-  ui.TableColumn { title: " To tell", width: :fit, align: :right },
-  ui.TableColumn { title: " Overloaded", width: :fit, align: :right },
-  ui.TableColumn { title: " Long chains", width: :fit, align: :right },
-  ui.TableColumn { title: " Vacant leads", width: :fit, align: :right },
-]
+table Column   | title: Str     | is_set_off: Bool {
+  draft        | "Draft"        | false
+  moves        | "Moves"        | false
+  to_tell      | "To tell"      | true
+  overloaded   | "Overloaded"   | true
+  long_chains  | "Long chains"  | true
+  vacant_leads | "Vacant leads" | true
+}
+
+// A table leaves one space between its columns, and has no setting for more. Titles of two words
+// would run together, so words in a column that's set off get a second space before them.
+fn Column.spaced(self, words: Str) -> Text {
+  if @is_set_off { " {words}" } else { words }
+}
+
+const titles: List<Text> = Column.all.map(column => column.spaced(column.title))
+
+fn Column.layout(self) -> ui.TableColumn {
+  title = titles[Int(self)]
+  if self is :draft {
+    ui.TableColumn { title }
+  } else {
+    ui.TableColumn { title, width: :fit, align: :right }
+  }
+}
 
 pub fn show(edit app: App) {
-  chosen = ui.table_list("drafts", columns, app.drafts.size, app.current, (row, column) => {
-    ui.label(cell(app.drafts[row], column), align: columns[column].align)
+  columns = Column.all.map(column => column.layout())
+  chosen = ui.table_list("drafts", columns, app.drafts.size, app.current, (row, at) => {
+    ui.label(cell(app.drafts[row], Column.all[at]), align: columns[at].align)
   })
 
   if chosen != app.current { app.switch_to(chosen) }
@@ -63,16 +81,20 @@ fn explain_misfit(draft: Draft) {
   )
 }
 
-fn cell(draft: Draft, column: Size) -> Text {
+fn cell(draft: Draft, column: Column) -> Text {
   match column {
-    0 => draft.name
-    1 => "{draft.move_count()}"
-    2 if draft.is_outdated() => " outdated"
+    :draft => draft.name
+    :moves => "{draft.move_count()}"
+    :to_tell if draft.is_outdated() => column.spaced("outdated")
     _ if draft.is_outdated() => ""
-    2 => "{draft.conversations.size}"
-    else => "{draft.flags.count(flag => flag.kind == Kind.all[column - 3])}"
+    :to_tell => "{draft.conversations.size}"
+    :overloaded => flag_count(draft, :overloaded)
+    :long_chains => flag_count(draft, :long_chain)
+    :vacant_leads => flag_count(draft, :vacancy_with_staff)
   }
 }
+
+fn flag_count(draft: Draft, kind: Kind) -> Text { "{draft.flags.count(flag => flag.kind == kind)}" }
 
 pub fn rename_dialog(edit app: App) {
   ui.dialog("rename", "Rename the draft", () => {
