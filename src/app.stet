@@ -292,6 +292,8 @@ fn App.finish_change(edit self, take changed: Draft, words: Str, cursor: Positio
   proved require not @draft().is_outdated() and not changed.is_outdated()
   proved require changed.start.holders == @org.start.holders
 
+  claim @current == old @current and identical(@draft(), changed) and @question == old @question
+
   @drafts[@current] = changed
   @briefings = compare(@start, @drafts, @base, @current)
   @notice = :done(words)

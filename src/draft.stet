@@ -88,6 +88,7 @@ pub type Draft {
   claim @conversations == conversations.between(@start, @chart)
   claim @outline == Outline.of(@chart) and @flags == flags.find_all(@chart, @outline, @limits)
   claim every method { identical(@start, old @start) and @limits == old @limits }
+  claim every method { @misfit == old @misfit }
 
 // The chart that these moves lead to, or none if one of them is refused.
 pub spec fn chart_after(start: Chart, steps: [Step]) -> Chart? {

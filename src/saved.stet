@@ -155,11 +155,16 @@ spec fn is_saved_as(org: Org, made: Draft, saved: SavedDraft) -> Bool {
 // The step names the same ids as the saved move, and moves the same people. Each of its positions
 // keeps the listing that was saved for it, and still has that title or that holder.
 spec fn is_made_from(org: Org, step: Step, saved: SavedMove) -> Bool {
-  without_listings(to_saved(org, step)) == without_listings(saved)
+  is_same_move(org, step, saved)
+    and (every at in step.move.positions() { at < org.listings.size })
     and step.listings == step.move.positions().map(at => saved.listing_for(org.listings[at]))
     and every at in step.move.positions() {
       org.listings[at].is_still(saved.listing_for(org.listings[at]))
     }
+}
+
+spec fn is_same_move(org: Org, step: Step, saved: SavedMove) -> Bool {
+  if to_saved(org, step) returns again { without_listings(again) == without_listings(saved) }
 }
 
 // An older file's move gains listings when it's made again, so they're compared apart from the
@@ -181,11 +186,11 @@ fn replay(edit onto: Chart, org: Org, saved: SavedMove) -> Step {
 
   claim if fails { identical(onto, old onto) }
 
-  for mention in saved.mentions() { check_fit(org, onto, saved, mention) }
-
+  check_fit(org, onto, saved)
   move = from_saved(org, saved)
   listings = move.positions().map(at => saved.listing_for(org.listings[at]))
   step = Step.with_listings(onto, move, Frozen.of(listings))
+  proof fitting_move_is_made(org, onto, saved, step)
   moves.apply(edit onto, move) catch refusal { fail Problem { message: refusal.message } }
   step
 }
@@ -211,22 +216,78 @@ fn Seat.mention(self) -> Mention { Mention { id: @id, seat: self } }
 
 fn mention_ids(ids: [Str?]) -> List<Mention> { ids.filter_map(id => some(Mention { id: try id })) }
 
-// Fails, with the reason, unless this is still the position that the move meant.
-fn check_fit(org: Org, chart: Chart, saved: SavedMove, mention: Mention) {
-  at = find(org, mention.id)
-  now = org.listings[at]
-  was = saved.listing_for(now)
-  if not now.is_still(was) {
-    fail Problem { message: "id {mention.id} was {was.title} and is now {now.title}" }
+// Fails, with the reason, unless each position is still the one that the move meant.
+fn check_fit(org: Org, chart: Chart, saved: SavedMove) {
+  claim if succeeds {
+    every mention in saved.mentions() { fits(org, chart, saved, mention) }
   }
 
-  if mention.seat is some(expected) and seat(org, at, chart.holders[at]) != expected {
-    held = if expected.holder is some(name) { "held by {name}" } else { "vacant" }
-    fail Problem { message: "{mention.id} is no longer {held}" }
+  for mention in saved.mentions() {
+    at = find(org, mention.id)
+    now = org.listings[at]
+    was = saved.listing_for(now)
+    if not now.is_still(was) {
+      fail Problem { message: "id {mention.id} was {was.title} and is now {now.title}" }
+    }
+
+    if mention.seat is some(expected) and seat(org, at, chart.holders[at]) != expected {
+      held = if expected.holder is some(name) { "held by {name}" } else { "vacant" }
+      fail Problem { message: "{mention.id} is no longer {held}" }
+    }
+  }
+}
+
+spec fn fits(org: Org, chart: Chart, saved: SavedMove, mention: Mention) -> Bool {
+  org.find(mention.id) is some(at)
+    and org.listings[at].is_still(saved.listing_for(org.listings[at]))
+    and if mention.seat is some(expected) {
+      chart.holders.get(at) is some(holder) and seat(org, at, holder) == expected
+    }
+}
+
+// A move whose every mention fits would be saved again as it was read.
+proof fn fitting_move_is_made(org: Org, chart: Chart, saved: SavedMove, step: Step) {
+  require every mention in saved.mentions() { fits(org, chart, saved, mention) }
+  require from_saved(org, saved) returns move
+    and step == Step.with_listings(chart, move, step.listings)
+
+  claim is_same_move(org, step, saved)
+  claim every at in step.move.positions() {
+    org.listings[at].is_still(saved.listing_for(org.listings[at]))
+  }
+
+  prove fits(org, chart, saved, saved.mentions()[0])
+  prove if saved.mentions().size > 1 { fits(org, chart, saved, saved.mentions()[1]) }
+  prove if saved.mentions().size > 2 { fits(org, chart, saved, saved.mentions()[2]) }
+
+  if saved is :person(person) and step.move is :person(from, to, left_behind) {
+    prove saved.mentions()[0] == person.from.mention()
+      and saved.mentions()[1] == person.to.mention()
+    prove org.find(person.from.id) == from and org.find(person.to.id) == to
+    prove seat(org, from, chart.holders[from]) == person.from
+    prove seat(org, to, chart.holders[to]) == person.to
+    prove step.holder(from) == chart.holders[from] and step.holder(to) == chart.holders[to]
+    if person.left_behind is :led_by(expected) and left_behind is :led_by(successor) {
+      prove seat(org, successor, chart.holders[successor]) == expected
+      prove step.holder(successor) == chart.holders[successor]
+    }
+
+    if person.left_behind is :report_to(id) {
+      prove left_behind is :report_to(heir) and org.find(id) == heir and org.id(heir) == id
+    }
+
+    prove (person.left_behind is :stay) == (left_behind is :stay)
+    prove (person.left_behind is :led_by(_)) == (left_behind is :led_by(_))
   }
 }
 
 fn from_saved(org: Org, saved: SavedMove) -> Move {
+  claim if succeeds {
+    result.positions().size == saved.mentions().size and every at in 0..saved.mentions().size {
+      org.find(saved.mentions()[at].id) == result.positions()[at]
+    }
+  }
+
   match saved {
     :person(person) => :person(
       find(org, person.from.id),
@@ -239,13 +300,15 @@ fn from_saved(org: Org, saved: SavedMove) -> Move {
     )
     :position(position) => :position(
       find(org, position.moved),
-      position.boss.map(id => find(org, id)),
-      position.heir.map(id => find(org, id)),
+      find_if_given(org, position.boss),
+      find_if_given(org, position.heir),
     )
-    :team(team) => :team(find(org, team.head), team.boss.map(id => find(org, id)))
+    :team(team) => :team(find(org, team.head), find_if_given(org, team.boss))
   }
 }
 
 fn find(org: Org, id: Str) -> Position {
   org.find(id) else fail Problem { message: "no position has the id {id}" }
 }
+
+fn find_if_given(org: Org, id: Text?) -> Position? { find(org, try id) }
