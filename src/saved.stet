@@ -255,30 +255,6 @@ proof fn fitting_move_is_made(org: Org, chart: Chart, saved: SavedMove, step: St
   claim every at in step.move.positions() {
     org.listings[at].is_still(saved.listing_for(org.listings[at]))
   }
-
-  prove fits(org, chart, saved, saved.mentions()[0])
-  prove if saved.mentions().size > 1 { fits(org, chart, saved, saved.mentions()[1]) }
-  prove if saved.mentions().size > 2 { fits(org, chart, saved, saved.mentions()[2]) }
-
-  if saved is :person(person) and step.move is :person(from, to, left_behind) {
-    prove saved.mentions()[0] == person.from.mention()
-      and saved.mentions()[1] == person.to.mention()
-    prove org.find(person.from.id) == from and org.find(person.to.id) == to
-    prove seat(org, from, chart.holders[from]) == person.from
-    prove seat(org, to, chart.holders[to]) == person.to
-    prove step.holder(from) == chart.holders[from] and step.holder(to) == chart.holders[to]
-    if person.left_behind is :led_by(expected) and left_behind is :led_by(successor) {
-      prove seat(org, successor, chart.holders[successor]) == expected
-      prove step.holder(successor) == chart.holders[successor]
-    }
-
-    if person.left_behind is :report_to(id) {
-      prove left_behind is :report_to(heir) and org.find(id) == heir and org.id(heir) == id
-    }
-
-    prove (person.left_behind is :stay) == (left_behind is :stay)
-    prove (person.left_behind is :led_by(_)) == (left_behind is :led_by(_))
-  }
 }
 
 fn from_saved(org: Org, saved: SavedMove) -> Move {
