@@ -1,10 +1,10 @@
 // Dropping one move from a draft, by x on page 4.
-import server/scenarios { becomes_true, read_file, write_file }
+import server/scenarios { becomes_true, read_file }
 import ./driver {
   Driver, company, down, end, escape, example, has_row, home, left, right, unwrapped, up,
 }
 import ./main
-import ./running { example_chart, open_chart, press, quit }
+import ./running { example_chart, open_on, press, quit, reopen, swap_keys }
 
 const care_move = "Customer Care Lead and its team move under Fleet Manager."
 const swap_move = "Hana Kim moves from Dispatcher to Accountant, swapping with Ruth Adler."
@@ -229,10 +229,9 @@ test "a drop that would leave a loop is refused" {
 
 test "a drop is exported and saved, and looks the same after a restart" with scenarios {
   scenarios.run(main.main, autostart: false, () => {
-    write_file("chart.csv", example_chart)
-    program = open_chart()
+    program = open_on(example_chart)
     press(program, "/care lead\rt/fleet manager\r\r", care_move)
-    press(program, "/hana\rp/ruth\r\r", swap_move)
+    press(program, swap_keys, swap_move)
     press(program, "/tom bren\rp/night shift\r\r3/luis\r\r", "Conversations (10)")
     expect becomes_true(1s, () => read_file("drafts/drafts.json")?.contains("Luis") == true)
 
@@ -252,7 +251,7 @@ test "a drop is exported and saved, and looks the same after a restart" with sce
     expect shown.contains("Flags (1)   3 Conversations (8)   4 Drafts (1)   5 Managers (5)")
     quit(program)
 
-    again = open_chart()
+    again = reopen()
     press(again, "4", shown)
   })
 }

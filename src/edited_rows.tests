@@ -1,13 +1,8 @@
 // What the whole program does when an id in the chart file has come to mean another position.
-import server/scenarios { HostProcess, read_file, write_file }
+import server/scenarios { HostProcess, read_file }
 import ./driver { has_row, home, unwrapped }
 import ./main
-import ./running { example_chart, open_chart, press, quit, screen }
-
-fn open_on(chart: Str) -> HostProcess {
-  write_file("chart.csv", chart)
-  open_chart()
-}
+import ./running { example_chart, open_on, press, quit, screen, swap_keys, team_keys }
 
 // Selects the first draft on page 4, which should be outdated from its first move.
 fn check_misfit(program: HostProcess, reason: Str) {
@@ -58,7 +53,7 @@ const fleet_changed = "id fleet was Fleet Manager and is now Head of Fleet"
 test "a position may have a new title or a new holder, but not both" with scenarios {
   scenarios.run(main.main, autostart: false, () => {
     first = open_on(example_chart)
-    press(first, "/[care]\rt/[fleet]\r\r", "Conversations (1)")
+    press(first, team_keys("care", "fleet"), "Conversations (1)")
     quit(first)
 
     for (title, holder) in [
@@ -81,7 +76,7 @@ test "a title that's lost before one save and a holder that's lost after it add 
   keys = each("4n", "uurr4n", "4x\rn", "4c{home}dym\x15Draft 1\rn")
   scenarios.run(main.main, autostart: false, () => {
     first = open_on(example_chart)
-    press(first, "/[care]\rt/[fleet]\r\r/hana\rp/ruth\r\r", "Conversations (3)")
+    press(first, team_keys("care", "fleet") + swap_keys, "Conversations (3)")
     quit(first)
 
     second = open_on(with_fleet("Head of Fleet", "Renée Dubois"))
@@ -104,13 +99,11 @@ test "a position that's still vacant has to keep its title" with scenarios {
 
 test "a draft that was saved without titles is guarded from its next save on" with scenarios {
   scenarios.run(main.main, autostart: false, () => {
-    write_file(
-      "drafts/drafts.json",
-      `{"drafts":[{"name":"Draft 1","moves":[{"move":"team","head":"care","boss":"fleet"}]}]}`,
-    )
-    first = open_on(example_chart)
+    untitled =
+      `{"drafts":[{"name":"Draft 1","moves":[{"move":"team","head":"care","boss":"fleet"}]}]}`
+    first = open_on(example_chart, untitled)
     expect screen(first).starts_with("Draft 1") and screen(first).contains("Conversations (1)")
-    press(first, "/hana\rp/ruth\r\r", "Conversations (3)")
+    press(first, swap_keys, "Conversations (3)")
     quit(first)
     expect read_file("drafts/drafts-outside-1.json") is none
 

@@ -2,22 +2,14 @@
 import file_details
 import sim
 import server/scenarios {
-  main_host, start_command, HostProcess, becomes_true, read_file, read_file_bytes, remove_file,
-  wait, write_file,
+  HostProcess, main_host, read_file, read_file_bytes, remove_file, start_command, wait, write_file,
 }
-import ./driver { escape }
+import ./driver { escape, left }
 import ./main
-import ./running { example_chart, open_chart, press, screen }
+import ./running { example_chart, open_on, press, screen, swap_keys }
 
 const question = "Replace the file?"
 const note = "Told Hana on Monday.\n"
-
-fn open_and_swap() -> HostProcess {
-  write_file("chart.csv", example_chart)
-  program = open_chart()
-  press(program, "/hana\rp/ruth\r\r", "Conversations (2)")
-  program
-}
 
 // Types the keys, and returns the screen once they've had their effect.
 fn after(program: HostProcess, keys: Str) -> Text {
@@ -29,7 +21,8 @@ fn after(program: HostProcess, keys: Str) -> Text {
 test "an export asks before it replaces my notes, and at no other time" with scenarios {
   (page, name) = each(("3", "conversations-draft-1.txt"), ("5", "managers-draft-1.txt"))
   scenarios.run(main.main, autostart: false, () => {
-    program = open_and_swap()
+    program = open_on(example_chart)
+    press(program, swap_keys, "Conversations (2)")
     for _ in 0..2 {
       shown = after(program, page + "e")
       expect shown.contains("Wrote drafts/{name}") and not shown.contains(question)
@@ -51,7 +44,8 @@ test "an export asks before it replaces my notes, and at no other time" with sce
 
 test "the question takes every key, so a yes exports the list that it asked about" with scenarios {
   scenarios.run(main.main, autostart: false, () => {
-    program = open_and_swap()
+    program = open_on(example_chart)
+    press(program, swap_keys, "Conversations (2)")
     asked = after(program, "4n[5ebe")
     expect asked.contains(question) and asked.contains("managers-draft-1.txt")
     for key in ["u", "b", "q", "1", "]"] { expect after(program, key) == asked }
@@ -64,7 +58,8 @@ test "the question takes every key, so a yes exports the list that it asked abou
 
 test "a new draft's export leaves the file of a deleted draft of that name" with scenarios {
   scenarios.run(main.main, autostart: false, () => {
-    program = open_and_swap()
+    program = open_on(example_chart)
+    press(program, swap_keys, "Conversations (2)")
     press(program, "4c3e", "Wrote drafts/conversations-draft-2.txt")
     write_file("drafts/conversations-draft-2.txt", note)
     shown = after(program, "4dyn3e")
@@ -91,7 +86,8 @@ test "whatever an export's file holds, only a yes replaces it with anything else
   file: Text = "drafts/{list}-draft-1.txt"
   scenarios.run(main.main, autostart: false, () => {
     // The lists that are written without the swap and with it, where there's no file.
-    program = open_and_swap()
+    program = open_on(example_chart)
+    press(program, swap_keys, "Conversations (2)")
     var lists = List<List<u8>>(), moves = 1
     for key in ["u", "r"] {
       _ = after(program, page + key + "e")
@@ -127,7 +123,8 @@ test "whatever an export's file holds, only a yes replaces it with anything else
 test "notes that are saved while an export is being written aren't lost" with scenarios {
   scenarios.run(main.main, autostart: false, () => {
     file = "drafts/conversations-draft-1.txt"
-    program = open_and_swap()
+    program = open_on(example_chart)
+    press(program, swap_keys, "Conversations (2)")
     _ = after(program, "3")
     operation = each(1..=20)
     (_, was_in_time) = sim.pause_at_file_operation(
@@ -152,7 +149,8 @@ test "notes that are saved while an export is being written aren't lost" with sc
 
 test "a file that can't be read isn't replaced" with scenarios {
   scenarios.run(main.main, autostart: false, () => {
-    program = open_and_swap()
+    program = open_on(example_chart)
+    press(program, swap_keys, "Conversations (2)")
     write_file("drafts/managers-draft-1.txt", note)
     main_host()
       .run_function(() => file_details.chmod("drafts/managers-draft-1.txt", 0o200) catch e {

@@ -1,8 +1,8 @@
 // What's said when reports go to a position inside their own team, which moves up to lead them.
-import server/scenarios { read_file, write_file }
-import ./driver { Driver, escape, example, unwrapped }
+import server/scenarios { read_file }
+import ./driver { escape, example, unwrapped }
 import ./main
-import ./running { example_chart, open_chart, press, quit, screen }
+import ./running { example_chart, open_on, press, quit, reopen, screen }
 
 table Case     | keys: Str                       | conversations: Int | words: Str {
   down_a_level | "/[wh]\rp/[night]\r\r2"         | 1                  | "Tom Brennan moves from Warehouse Manager to Night Shift Lead; the reports follow; the position Night Shift Lead moves up under Operations Director."
@@ -14,8 +14,7 @@ table Case     | keys: Str                       | conversations: Int | words: S
 test "a move reads the same everywhere, and names a position that moves up" with scenarios {
   move = each(Case.all)
   scenarios.run(main.main, autostart: false, () => {
-    write_file("chart.csv", example_chart)
-    var program = open_chart()
+    var program = open_on(example_chart)
     press(program, move.keys, "Conversations ({move.conversations})")
     expect unwrapped(screen(program)).contains(move.words)
 
@@ -28,7 +27,7 @@ test "a move reads the same everywhere, and names a position that moves up" with
       expect unwrapped(screen(program).lines()[6..12].join(" ")).contains("1. {move.words}")
       press(program, escape, "n new")
       quit(program)
-      program = open_chart()
+      program = reopen()
     }
   })
 }

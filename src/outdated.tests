@@ -1,8 +1,8 @@
 // What the whole program does when the chart has changed under its saved drafts.
-import server/scenarios { HostProcess, read_file, write_file }
+import server/scenarios { read_file }
 import ./driver { has_row, home, up }
 import ./main
-import ./running { example_chart, open_chart, press, quit, screen }
+import ./running { example_chart, open_on, press, quit, screen, team_keys }
 
 const care_move = `{"move":"team","head":"care","boss":"fleet"}`
 
@@ -25,19 +25,14 @@ const two_drafts: List<Text> = [
   saved_draft("Draft 2", care_move),
 ]
 
-fn open_two_drafts_on(chart: Str) -> HostProcess {
-  write_file("chart.csv", chart)
-  write_file("drafts/drafts.json", saved_file(two_drafts))
-  open_chart()
-}
+const two_drafts_file = saved_file(two_drafts)
 
-fn open_after_correcting_tom() -> HostProcess {
-  open_two_drafts_on(example_chart.replace("Tom Brennan", "Thomas Brennan"))
-}
+// Draft 1's second move is of Tom, so it doesn't fit this.
+const tom_corrected = example_chart.replace("Tom Brennan", "Thomas Brennan")
 
 test "an outdated draft is listed, and the other opens" with scenarios {
   scenarios.run(main.main, autostart: false, () => {
-    program = open_after_correcting_tom()
+    program = open_on(tom_corrected, two_drafts_file)
     expect screen(program).starts_with("Draft 2")
       and screen(program).contains("1 draft is outdated")
     press(program, "3", "Daniel Weiss (Sales Director): 1 conversation")
@@ -53,7 +48,7 @@ test "an outdated draft is listed, and the other opens" with scenarios {
 
 test "an outdated draft has no pages or export, and takes no move, undo or redo" with scenarios {
   scenarios.run(main.main, autostart: false, () => {
-    program = open_after_correcting_tom()
+    program = open_on(tom_corrected, two_drafts_file)
     press(program, "4{up}u", "An outdated draft's moves can't be undone.")
     press(program, "r", "An outdated draft's moves can't be redone.")
     for keys in ["\r", "t^", "2", "3"] {
@@ -66,14 +61,14 @@ test "an outdated draft has no pages or export, and takes no move, undo or redo"
     press(program, "[", "Daniel Weiss")
     quit(program)
     expect read_file("drafts/conversations-draft-1.txt") is none
-    expect read_file("drafts/drafts.json") == saved_file(two_drafts)
+    expect read_file("drafts/drafts.json") == two_drafts_file
   })
 }
 
 test "an outdated draft takes no drop, even if none of its moves fits" with scenarios {
   scenarios.run(main.main, autostart: false, () => {
     (was, now) = each(("Tom Brennan", "Thomas Brennan"), ("care", "help"))
-    program = open_two_drafts_on(example_chart.replace(was, now))
+    program = open_on(example_chart.replace(was, now), two_drafts_file)
     press(program, "4{home}x", "An outdated draft's moves can't be dropped.")
     expect has_row(screen(program), "Draft 1 3 outdated")
     expect not screen(program).contains("Drop which move?")
@@ -84,7 +79,7 @@ test "an outdated draft takes no drop, even if none of its moves fits" with scen
 
 test "an outdated draft is never a base, and has no managers to show or export" with scenarios {
   scenarios.run(main.main, autostart: false, () => {
-    program = open_after_correcting_tom()
+    program = open_on(tom_corrected, two_drafts_file)
     press(program, "5b", "There's no other draft to compare with.")
     press(program, "4n5b", "Compared with Draft 2")
     press(program, "4\x1b[H", "Moves in Draft 1")
@@ -106,7 +101,7 @@ test "an outdated draft is never a base, and has no managers to show or export" 
 
 test "an outdated draft's name is taken until it's deleted" with scenarios {
   scenarios.run(main.main, autostart: false, () => {
-    program = open_after_correcting_tom()
+    program = open_on(tom_corrected, two_drafts_file)
     press(program, "4m\x15draft 1\r", "already a draft called Draft 1.")
     press(program, "\x15Other\r{up}d", "Draft 1 has 3 moves.")
     press(program, "ym\x15Draft 1\r", "Moves in Draft 1")
@@ -117,12 +112,11 @@ test "an outdated draft's name is taken until it's deleted" with scenarios {
 
 test "an outdated draft can be renamed, and opens again once the chart fits" with scenarios {
   scenarios.run(main.main, autostart: false, () => {
-    program = open_after_correcting_tom()
+    program = open_on(tom_corrected, two_drafts_file)
     press(program, "u4{up}m\x15Plan A\r", "Moves in Plan A")
     quit(program)
 
-    write_file("chart.csv", example_chart)
-    again = open_chart()
+    again = open_on(example_chart)
     expect screen(again).starts_with("Plan A") and not screen(again).contains("outdated")
     press(again, "4", "Moves in Plan A")
     expect has_row(screen(again), "Plan A 3 9 0 1 0")
@@ -132,7 +126,7 @@ test "an outdated draft can be renamed, and opens again once the chart fits" wit
 
 test "a copy of an outdated draft has the moves that still fit" with scenarios {
   scenarios.run(main.main, autostart: false, () => {
-    program = open_after_correcting_tom()
+    program = open_on(tom_corrected, two_drafts_file)
     press(program, "4{up}c", "2 moves were left out")
     expect has_row(screen(program), "Draft 3 1 1 1 1 1")
     expect has_row(screen(program), "Draft 1 3 outdated")
@@ -148,7 +142,7 @@ test "a copy of an outdated draft has the moves that still fit" with scenarios {
 test "an empty draft is added if all of them are outdated" with scenarios {
   scenarios.run(main.main, autostart: false, () => {
     rows = example_chart.lines().filter(row => not row.starts_with("care"))
-    program = open_two_drafts_on(rows.join("\n"))
+    program = open_on(rows.join("\n"), two_drafts_file)
     expect screen(program).starts_with("Draft 3") and screen(program).contains("24 people")
     expect screen(program).contains("2 drafts are outdated")
 
@@ -165,13 +159,11 @@ test "an empty draft is added if all of them are outdated" with scenarios {
 
 test "a move that would now make a loop is explained, with one full stop" with scenarios {
   scenarios.run(main.main, autostart: false, () => {
-    write_file("chart.csv", example_chart)
-    first = open_chart()
-    press(first, "/[care]\rt/[fleet]\r\r", "Conversations (1)")
+    first = open_on(example_chart)
+    press(first, team_keys("care", "fleet"), "Conversations (1)")
     quit(first)
 
-    write_file("chart.csv", example_chart.replace("Fleet Manager,ops", "Fleet Manager,care"))
-    second = open_chart()
+    second = open_on(example_chart.replace("Fleet Manager,ops", "Fleet Manager,care"))
     row = "Move 1 doesn't fit the chart: A team can't report to a position inside it."
     for (keys, page) in [("4{home}", "Moves in Draft 1"), ("1", "Draft 1 is outdated")] {
       press(second, keys, page)

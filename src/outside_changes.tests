@@ -4,12 +4,12 @@ import io
 import sim
 import unix { Metadata }
 import server/scenarios {
-  main_host, HostProcess, becomes_true, read_file, read_file_bytes, remove_file, start_command,
+  HostProcess, becomes_true, main_host, read_file, read_file_bytes, remove_file, start_command,
   wait, write_file,
 }
-import ./driver { down, has_row }
+import ./driver { down, has_row, left }
 import ./main
-import ./running { example_chart, open_chart, press, quit, screen }
+import ./running { example_chart, open_on, press, quit, reopen, screen, swap_keys }
 
 const file = "drafts/drafts.json"
 const restored = `{"drafts":[{"name":"Restored","moves":[]}]}`
@@ -21,8 +21,7 @@ const one_move = `{"drafts":[{"name":"Draft 1","moves":[{"move":"team","head":"o
 fn kept(number: Int) -> Text? { read_file("drafts/drafts-outside-{number}.json") }
 
 fn open_and_save_a_move() -> HostProcess {
-  write_file("chart.csv", example_chart)
-  program = open_chart()
+  program = open_on(example_chart)
   press(program, "{down}t^", "Conversations (1)")
   expect becomes_true(1s, () => read_file(file) == one_move)
   program
@@ -33,7 +32,7 @@ test "a file that was deleted is written again on quitting" with scenarios {
     program = open_and_save_a_move()
     remove_file(file)
     quit(program)
-    expect screen(open_chart()).contains("Conversations (1)") and kept(1) is none
+    expect screen(reopen()).contains("Conversations (1)") and kept(1) is none
   })
 }
 
@@ -48,16 +47,15 @@ test "a file that was replaced is kept and named, at a save and on quitting" wit
     quit(program)
     expect program.stderr().contains("drafts-outside-2.json")
     expect kept(1) == restored and kept(2) == "junk"
-    expect screen(open_chart()).starts_with("Draft 1")
+    expect screen(reopen()).starts_with("Draft 1")
   })
 }
 
 test "a kept file is still named after other keys" with scenarios {
   scenarios.run(main.main, autostart: false, () => {
     news = "drafts.json was changed from outside, and is kept as drafts-outside-1.json."
-    write_file("chart.csv", example_chart)
-    program = open_chart()
-    press(program, "/hana\rp/ruth\r\r", "Conversations (2)")
+    program = open_on(example_chart)
+    press(program, swap_keys, "Conversations (2)")
     expect becomes_true(1s, () => read_file(file)?.contains("Hana") == true)
     write_file(file, "junk")
     press(program, "u", news)
@@ -178,7 +176,7 @@ test "whatever is done to the file, no version of it is lost" (rounds: [(Meddlin
         quit(program)
         expect program.stderr().words().filter(word => word.contains("outside-")).size == names.size
         expect names.all(name => program.stderr().contains(name))
-        program = open_chart()
+        program = reopen()
         expect screen(program).contains("Conversations (1)   4 Drafts ({count})")
       } else {
         count += 1
@@ -200,12 +198,10 @@ test "whatever is done to the file, no version of it is lost" (rounds: [(Meddlin
 test "a file that was only read isn't kept or rewritten, however it's laid out" with scenarios {
   scenarios.run(main.main, autostart: false, () => {
     spaced = restored.replace(":", ": ") + "\n"
-    write_file("chart.csv", example_chart)
-    write_file(file, spaced)
-    quit(open_chart())
+    quit(open_on(example_chart, spaced))
     expect read_file(file) == spaced
 
-    program = open_chart()
+    program = reopen()
     press(program, "4n", "Drafts (2)")
     quit(program)
     expect kept(1) is none and program.stderr() == ""
@@ -214,8 +210,7 @@ test "a file that was only read isn't kept or rewritten, however it's laid out" 
 
 test "a file that appears in a new folder is kept too" with scenarios {
   scenarios.run(main.main, autostart: false, () => {
-    write_file("chart.csv", example_chart)
-    program = open_chart()
+    program = open_on(example_chart)
     write_file(file, restored)
     quit(program)
     expect kept(1) == restored and read_file(file) == no_moves

@@ -1,6 +1,6 @@
 // Works the whole program on a simulated machine, for the tests that need its files.
 import extra/tui
-import server/scenarios { HostProcess, becomes_true, start_command }
+import server/scenarios { HostProcess, becomes_true, start_command, write_file }
 
 pub const example_chart: Str = embed "../example.csv"
 
@@ -16,11 +16,25 @@ pub fn press(program: HostProcess, keys: Str, expected: Str) {
   expect becomes_true(1s, () => screen(program).contains(expected))
 }
 
-pub fn open_chart(options: Str = "") -> HostProcess {
+// Writes the chart, and drafts.json if it's given, and starts the program on them.
+pub fn open_on(chart: Str, drafts: Str? = none, options: Str = "") -> HostProcess {
+  write_file("chart.csv", chart)
+  if drafts is some(contents) { write_file("drafts/drafts.json", contents) }
+  reopen(options)
+}
+
+// Starts the program on the files as they are.
+pub fn reopen(options: Str = "") -> HostProcess {
   program = start_command("chart.csv drafts {options}", has_terminal: true)
   press(program, "", "Team budget")
   program
 }
+
+// The keys that move a team, given the ids of its head and its new boss.
+pub fn team_keys(head: Str, boss: Str) -> Text { "1/[{head}]\rt/[{boss}]\r\r" }
+
+// The keys that swap Hana Kim and Ruth Adler, on the example.
+pub const swap_keys = "/hana\rp/ruth\r\r"
 
 pub fn quit(program: HostProcess) {
   program.type_text("q")

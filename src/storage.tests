@@ -4,16 +4,15 @@ import server/scenarios {
 }
 import ./driver { company, down, has_row }
 import ./main
-import ./running { example_chart, open_chart, press, quit, screen }
+import ./running { example_chart, open_on, press, quit, reopen, screen, team_keys }
 
 test "drafts are there after the power fails" with scenarios {
   scenarios.run(main.main, autostart: false, () => {
-    write_file("chart.csv", company)
-    press(open_chart(), down + down + "p" + down + "\r4c", "Draft 2")
+    press(open_on(company), down + down + "p" + down + "\r4c", "Draft 2")
     wait(1s)
     power_loss()
 
-    again = open_chart()
+    again = reopen()
     press(again, "4" + down, "1. Cy moves from Packer to Driver, swapping with Di.")
     press(again, "u", "Conversations (0)")
     press(again, "[", "Conversations (2)")
@@ -22,8 +21,7 @@ test "drafts are there after the power fails" with scenarios {
 
 test "drafts.json has each move's ids, people and listings, on one line" with scenarios {
   scenarios.run(main.main, autostart: false, () => {
-    write_file("chart.csv", example_chart)
-    program = open_chart()
+    program = open_on(example_chart)
     press(program, "/[wh]\rp/[fin3]\r\r4/[fleet]\r\r", "Tom Brennan moves from")
     press(program, "/[care]\ro^2/ben fischer\r\r", "The position Customer Care Lead moves")
     quit(program)
@@ -42,21 +40,18 @@ test "drafts.json has each move's ids, people and listings, on one line" with sc
 
 test "a second copy can't open the same drafts" with scenarios {
   scenarios.run(main.main, autostart: false, () => {
-    write_file("chart.csv", company)
-    first = open_chart()
+    first = open_on(company)
     second = run_command("chart.csv drafts")
     expect second.exit_code == 1 and second.stderr == "reorg: drafts is open in another window\n"
 
-    first.type_text("q")
-    expect first.wait_for_exit(1s) == 0
-    _ = open_chart()
+    quit(first)
+    _ = reopen()
   })
 }
 
 test "a crash or a full disk during a save loses no earlier work" with scenarios {
   scenarios.run(main.main, autostart: false, () => {
-    write_file("chart.csv", company)
-    first = open_chart()
+    first = open_on(company)
     press(first, "4n", "Drafts (2)")
     wait(1s)
 
@@ -67,33 +62,28 @@ test "a crash or a full disk during a save loses no earlier work" with scenarios
 
     first.signal(:kill)
     wait(1s)
-    shown = screen(open_chart())
+    shown = screen(reopen())
     expect shown.contains("Drafts (2)") or shown.contains("Drafts (3)")
   })
 }
 
 test "a save that fails is shown, and is made once there's room" with scenarios {
   scenarios.run(main.main, autostart: false, () => {
-    write_file("chart.csv", company)
-    program = open_chart()
+    program = open_on(company)
     set_disk_fault(:full)
     press(program, "4n", "Not saved")
     set_disk_fault(:ok)
     expect becomes_true(1s, () => not screen(program).contains("Not saved"))
 
     power_loss()
-    press(open_chart(), "", "Drafts (2)")
+    press(reopen(), "", "Drafts (2)")
   })
 }
 
-// Moves Customer Care Lead's team under the position with this id.
-fn move_care(boss: Str) -> Text { "1/[care]\rt/[{boss}]\r\r" }
-
 test "e on page 5 writes every entry, and names the base" with scenarios {
   scenarios.run(main.main, autostart: false, () => {
-    write_file("chart.csv", example_chart)
-    program = open_chart()
-    press(program, move_care("fleet") + "5e", "Wrote drafts/managers-draft-1.txt")
+    program = open_on(example_chart)
+    press(program, team_keys("care", "fleet") + "5e", "Wrote drafts/managers-draft-1.txt")
     expect read_file("drafts/conversations-draft-1.txt") is none
     expect read_file("drafts/managers-draft-1.txt") == """
       Managers for Draft 1, compared with the starting chart
@@ -111,12 +101,12 @@ test "e on page 5 writes every entry, and names the base" with scenarios {
 
       """
 
-    press(program, "4c" + move_care("fin") + "5be", "Wrote drafts/managers-draft-2.txt")
+    press(program, "4c" + team_keys("care", "fin") + "5be", "Wrote drafts/managers-draft-2.txt")
     second = read_file("drafts/managers-draft-2.txt") else panic("it was written")
     expect second.starts_with("Managers for Draft 2, compared with Draft 1\n\nAdaeze Okafor")
     expect second.ends_with("(+148,000).\n  + Noor Haddad, from Renée Dubois\n")
 
-    press(program, "4n" + move_care("fin") + "5be", "Wrote drafts/managers-draft-3.txt")
+    press(program, "4n" + team_keys("care", "fin") + "5be", "Wrote drafts/managers-draft-3.txt")
     expect read_file("drafts/managers-draft-3.txt") == """
       Managers for Draft 3, compared with Draft 2
 
@@ -128,11 +118,10 @@ test "e on page 5 writes every entry, and names the base" with scenarios {
 
 test "the base isn't saved" with scenarios {
   scenarios.run(main.main, autostart: false, () => {
-    write_file("chart.csv", company)
-    program = open_chart()
+    program = open_on(company)
     press(program, "4n[5b", "Compared with Draft 2")
     quit(program)
-    press(open_chart(), "5", "Compared with the starting chart")
+    press(reopen(), "5", "Compared with the starting chart")
   })
 }
 
@@ -173,13 +162,11 @@ test "the options set the limits of new, added and reloaded drafts" with scenari
   )
 
   scenarios.run(main.main, autostart: false, () => {
-    write_file("chart.csv", chart_just_past_the_limits())
     for keys in ["4n", "4"] {
-      program = open_chart(options)
+      program = open_on(chart_just_past_the_limits(), options: options)
       press(program, keys, "Moves in")
       expect has_row(screen(program), "Draft 1 {row}") and has_row(screen(program), "Draft 2 {row}")
-      program.type_text("q")
-      expect program.wait_for_exit(1s) == 0
+      quit(program)
     }
   })
 }

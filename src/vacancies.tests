@@ -1,18 +1,17 @@
 // What the whole program does with a holder that only stands for a vacancy.
-import server/scenarios { HostProcess, write_file }
+import server/scenarios
 import ./driver { has_row, up }
 import ./main
-import ./running { example_chart, open_chart, press, screen }
+import ./running { example_chart, open_on, press, screen }
 
-fn open_with_night_lead(holder: Str) -> HostProcess {
-  write_file("chart.csv", example_chart.replace("Shift Lead,wh,,", "Shift Lead,wh,{holder},"))
-  open_chart()
+fn with_night_lead(holder: Str) -> Text {
+  example_chart.replace("Shift Lead,wh,,", "Shift Lead,wh,{holder},")
 }
 
 test "a holder such as Vacant isn't counted, and holds no conversation" with scenarios {
   holder = each("Vacant", "tbd", "-")
   scenarios.run(main.main, autostart: false, () => {
-    program = open_with_night_lead(holder)
+    program = open_on(with_night_lead(holder))
     shown = screen(program).words().list().join(" ")
     expect shown.contains("27 people · 3 vacant") and shown.contains("Tom Brennan ! 9 reports")
     expect shown.contains("Night Shift Lead (vacant) ! 3 beneath")
@@ -24,7 +23,7 @@ test "a holder such as Vacant isn't counted, and holds no conversation" with sce
 
 test "a name that only contains such a word is a person" with scenarios {
   scenarios.run(main.main, autostart: false, () => {
-    expect screen(open_with_night_lead("Ana Vacanti")).contains("28 people · 2 vacant")
+    expect screen(open_on(with_night_lead("Ana Vacanti"))).contains("28 people · 2 vacant")
   })
 }
 
@@ -32,8 +31,8 @@ test "an old draft that took Vacant for a person is outdated" with scenarios {
   scenarios.run(main.main, autostart: false, () => {
     swap = `{"move":"person","from":{"id":"wh1","holder":"Luis Ortega"},`
       + `"to":{"id":"night","holder":"Vacant"},"left_behind":"stay"}`
-    write_file("drafts/drafts.json", `{"drafts":[{"name":"Old","moves":[` + swap + "]}]}")
-    program = open_with_night_lead("Vacant")
+    program =
+      open_on(with_night_lead("Vacant"), `{"drafts":[{"name":"Old","moves":[` + swap + "]}]}")
     expect screen(program).contains("1 draft is outdated")
     press(program, "4{up}", "Move 1 doesn't fit the chart: night is no longer held by Vacant.")
   })
