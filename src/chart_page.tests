@@ -1,5 +1,5 @@
 import extra/term_ui as ui
-import ./driver { Driver, down, example, has_row, left, right, screen_after, unwrapped }
+import ./driver { Driver, down, end, example, has_row, left, right, screen_after, unwrapped }
 import ./flags { Limits }
 import ./org { Org }
 import ./running { example_chart }
@@ -32,7 +32,7 @@ test "a title is still in view at the bottom of a very deep chart" {
   var chart = "id,title,reports_to,holder,budget\n0,Top,,Ann,1\n"
   for level in 1..=200 { chart.add("{level},Level {level},{level - 1},Bo,1\n") }
   var driver = Driver.new(chart)
-  expect driver.press("\x1b[F").contains("└ Level 200")
+  expect driver.press(end).contains("└ Level 200")
 }
 
 fn selected_row(edit driver: Driver) -> Text { ui.highlighted_text(driver.frame()) }

@@ -1,10 +1,10 @@
-import ./driver { Driver, down, has_row }
+import ./driver { Driver, down, end, has_row }
 
 // Bo has left Ops Head vacant, and is Sales Head.
 fn after_a_move() -> Driver {
   var driver = Driver.new()
-  _ = driver.press_at("ops", "p")
-  _ = driver.press_at("sales", "\r1")
+  driver.move_person("ops", "sales")
+  _ = driver.press("1")
   driver
 }
 
@@ -32,15 +32,15 @@ test "someone with no manager is told by the user" {
 
 test "a list follows an undo" {
   var driver = after_a_move()
-  expect driver.press("3\x1b[Fu\r").contains("Nobody's position or manager differs")
+  expect driver.press("3{end}u\r").contains("Nobody's position or manager differs")
 }
 
 test "every conversation of a group that's longer than the screen can be reached" {
   var chart = "id,title,reports_to,holder,budget\na,Chief,,Ann,1\nb,Lead,a,Bo,1\nc,Spare,a,,1\n"
   for at in 0..40 { chart.add("w{at},Packer,b,Worker {at},1\n") }
   var driver = Driver.new(chart)
-  _ = driver.press_at("b", "p")
-  _ = driver.press_at("c", "\r1")
+  driver.move_person("b", "c")
+  _ = driver.press("1")
   expect driver.press("3" + down + down).contains("Bo (Lead): 40 conversations")
   for at in 0..40 {
     expect driver.press(down).contains("Worker {at} (Packer): will report to Ann.")

@@ -1,8 +1,7 @@
-import ./driver { Driver, down, escape, example, has_row, left, screen_after, up }
+import ./driver { Driver, clear, down, escape, example, has_row, left, screen_after, up }
 
 // Moves the Ops Head's team under the Sales Head.
 const team_move = down + "t" + down + down + down + "\r"
-const clear = "\x15"
 
 test "the headings are two spaces apart" {
   var driver = example()
@@ -20,8 +19,7 @@ test "a new draft starts from the starting chart, and a copy from its original" 
 test "a change to a copy leaves its original alone" {
   var driver = Driver.new()
   _ = driver.press(team_move + "4c\ru")
-  _ = driver.press_at("o1", "t")
-  _ = driver.press_at("ceo", "\r")
+  driver.move_team("o1", "ceo")
   expect has_row(driver.press("4"), "Draft 1 1 0 0 0 1")
   expect has_row(driver.press(""), "Draft 2 1 1 1 0 1")
 }

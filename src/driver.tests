@@ -15,6 +15,7 @@ pub const left = "\x1b[D"
 pub const home = "\x1b[H"
 pub const end = "\x1b[F"
 pub const escape = "\x1b"
+pub const clear = "\x15"  // Ctrl-U, which empties an input.
 
 pub const company = """
   id,title,reports_to,holder,budget
@@ -56,15 +57,15 @@ pub fn screen_after(keys: Str) -> Text {
   driver.press(keys)
 }
 
+pub fn single_spaced(text: Str) -> Text { text.words().list().join(" ") }
+
 // Whether a row of the screen reads like this, apart from the spaces between its words.
 pub fn has_row(screen: Str, row: Str) -> Bool {
-  screen.lines().any(line => line.words().list().join(" ") == row)
+  screen.lines().any(line => single_spaced(line) == row)
 }
 
 // The screen's words on one line, without any borders, so that it doesn't matter where they wrap.
-pub fn unwrapped(screen: Str) -> Text {
-  screen.replace("│", " ").replace("┃", " ").words().list().join(" ")
-}
+pub fn unwrapped(screen: Str) -> Text { single_spaced(screen.replace("│", " ").replace("┃", " ")) }
 
 // Puts the cursor on the position with this id, and then types the keys.
 pub fn Driver.press_at(edit self, id: Str, keys: Str) -> Text {
@@ -77,14 +78,20 @@ pub fn example() -> Driver {
   Driver.of(Org.read(example_chart), (80, 24), Limits { max_reports: 8, max_chain: 5 })
 }
 
-pub fn Driver.move_team(edit self, head: Str, boss: Str) {
-  _ = @press_at(head, "1t")
-  _ = @press_at(boss, "\r")
+// Begins a move by `key` at one position, and picks another as its destination. Any question about
+// those left behind is then open.
+pub fn Driver.move(edit self, key: Str, source: Str, destination: Str) {
+  _ = @press_at(source, "1" + key)
+  _ = @press_at(destination, "\r")
 }
+
+pub fn Driver.move_person(edit self, from: Str, to: Str) { @move("p", from, to) }
+
+pub fn Driver.move_team(edit self, head: Str, boss: Str) { @move("t", head, boss) }
 
 // Tom Brennan moves to Night Shift Lead, and Luis Ortega steps in.
 pub fn Driver.move_tom(edit self) {
-  _ = @press_at("wh", "1p")
-  _ = @press_at("night", "\r3")
+  @move_person("wh", "night")
+  _ = @press("3")
   _ = @press_at("wh1", "\r")
 }

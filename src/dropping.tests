@@ -14,15 +14,10 @@ const tom_move =
 
 const drop_first = "4x" + home + "\r"
 
-fn move_person(edit driver: Driver, from: Str, to: Str) {
-  _ = driver.press_at(from, "1p")
-  _ = driver.press_at(to, "\r")
-}
-
 fn three_moves() -> Driver {
   var driver = example()
   driver.move_team("care", "fleet")
-  move_person(edit driver, "fleet1", "fin1")
+  driver.move_person("fleet1", "fin1")
   driver.move_tom()
   expect driver.press("")
     .contains("Flags (1)   3 Conversations (10)   4 Drafts (1)   5 Managers (6)")
@@ -70,7 +65,7 @@ fn inside_list(screen: Str) -> Text { screen.lines()[6..15].join("\n") }
 
 test "every move of a long list can be reached and read, on the way up and on the way down" {
   var driver = example()
-  for _ in 0..30 { move_person(edit driver, "fleet1", "fin1") }
+  for _ in 0..30 { driver.move_person("fleet1", "fin1") }
   _ = driver.press("4x")
   for (key, numbers) in [
     (up, List.filled_by(30, at => 30 - at)),
@@ -83,8 +78,7 @@ test "every move of a long list can be reached and read, on the way up and on th
         ("Ruth Adler", "Hana Kim")
       }
 
-      words =
-        inside_list(driver.press("")).replace("│", "").replace("┃", "").words().list().join(" ")
+      words = unwrapped(inside_list(driver.press("")))
       expect driver.app.move_to_drop == number - 1
       expect words.contains(
         "{number}. {mover} moves from Dispatcher to Accountant, swapping with {other}."
@@ -137,21 +131,17 @@ test "a later team move takes the team as it is without the dropped move" {
   expect screen.contains("Conversations (1)")
   expect has_row(screen, "Adaeze Okafor (Operations Director): 1 conversation")
   expect has_row(screen, "Renée Dubois (Fleet Manager): will report to Wen Zhao.")
-  expect driver.press("5")
-    .lines()
-    .map(line => line.trim())
-    .join(" ")
-    .contains(
-      "Wen Zhao (Finance Director), briefed by Margit Halvorsen "
-        + "Reports 2 → 3. Team 3 → 6. Budget 362,000 → 602,000 (+240,000)."
-    )
+  expect unwrapped(driver.press("5")).contains(
+    "Wen Zhao (Finance Director), briefed by Margit Halvorsen "
+      + "Reports 2 → 3. Team 3 → 6. Budget 362,000 → 602,000 (+240,000)."
+  )
 }
 
 test "a position no longer moves up once the move that put it in the team is dropped" {
   words = "Tom Brennan moves from Warehouse Manager to Analyst; the reports follow"
   var driver = example()
   driver.move_team("fin3", "wh")
-  move_person(edit driver, "wh", "fin3")
+  driver.move_person("wh", "fin3")
   expect unwrapped(driver.press("24"))
     .contains("2. {words}; the position Analyst moves up under Operations Director.")
   expect unwrapped(driver.press(drop_first)).contains("1. {words}.")
@@ -197,8 +187,8 @@ test "a drop unfolds a team that would hide the cursor" {
 
 test "a drop that would move someone else is refused, until the later move has gone" {
   var driver = example()
-  move_person(edit driver, "fleet1", "fin1")
-  move_person(edit driver, "fin1", "fin3")
+  driver.move_person("fleet1", "fin1")
+  driver.move_person("fin1", "fin3")
   screen = driver.press(drop_first)
   expect has_row(
     screen,
@@ -212,8 +202,8 @@ test "a drop that would move someone else is refused, until the later move has g
 
 test "a namesake doesn't pass for the person whom a later move moved" {
   var driver = Driver.new(company.replace("Cy", "Di"))
-  move_person(edit driver, "o1", "o2")
-  move_person(edit driver, "o2", "s1")
+  driver.move_person("o1", "o2")
+  driver.move_person("o2", "s1")
   expect driver.press(drop_first).contains("move 2 wouldn't move the same people.")
 }
 

@@ -1,6 +1,6 @@
 // What the whole program does when an id in the chart file has come to mean another position.
 import server/scenarios { HostProcess, read_file }
-import ./driver { has_row, home, unwrapped }
+import ./driver { clear, has_row, home, unwrapped }
 import ./main
 import ./running { example_chart, open_on, press, quit, screen, swap_keys, team_keys }
 
@@ -73,7 +73,7 @@ test "a position may have a new title or a new holder, but not both" with scenar
 
 test "a title that's lost before one save and a holder that's lost after it add up" with scenarios {
   // It adds a draft, undoes and redoes both moves, drops the second, or keeps only a copy.
-  keys = each("4n", "uurr4n", "4x\rn", "4c{home}dym\x15Draft 1\rn")
+  keys = each("4n", "uurr4n", "4x\rn", "4c{home}dym{clear}Draft 1\rn")
   scenarios.run(main.main, autostart: false, () => {
     first = open_on(example_chart)
     press(first, team_keys("care", "fleet") + swap_keys, "Conversations (3)")

@@ -2,8 +2,8 @@ import ./driver { Driver, down, has_row }
 
 test "the flags are listed, and Enter shows one on the chart" {
   var driver = Driver.new()
-  _ = driver.press_at("ops", "p")
-  _ = driver.press_at("sales", "\r1")
+  driver.move_person("ops", "sales")
+  _ = driver.press("1")
   screen = driver.press("2")
   expect has_row(screen, "1 Chart 2 Flags (2) 3 Conversations (4) 4 Drafts (1) 5 Managers (2)")
   expect has_row(screen, "Overloaded: 3 reports, and the limit is 2.")

@@ -1,5 +1,5 @@
-import ./driver { Driver, down, end, example, has_row, right, screen_after, up }
-import ./running { example_chart }
+import ./driver { Driver, clear, down, end, example, has_row, right, screen_after, up }
+import ./running { example_chart, press }
 
 // What's between the tabs and the first blank row.
 fn page(screen: Str) -> Text {
@@ -41,7 +41,7 @@ test "there can be managers without conversations, and conversations without man
 test "the page follows an undo, a redo, another draft and a deletion" {
   var driver = example()
   driver.move_tom()
-  for (keys, count) in [("5\x1b[Fu\r", 0), ("r", 3), ("4n", 0), ("[", 3), ("]dy", 3), ("n", 0)] {
+  for (keys, count) in [("5{end}u\r", 0), ("r", 3), ("4n", 0), ("[", 3), ("]dy", 3), ("n", 0)] {
     expect driver.press(keys).contains("5 Managers ({count})")
   }
 }
@@ -125,7 +125,7 @@ test "the base stays through a move, an undo, a new name and a new draft" {
   var driver = three_drafts()
   _ = driver.press("5bb")
   driver.move_tom()
-  for keys in ["", "u", "r", "4m\x15Plan\r", "4n", "4c", "4dy", "]"] {
+  for keys in ["", "u", "r", "4m{clear}Plan\r", "4n", "4c", "4dy", "]"] {
     expect driver.base_after(keys) == "Draft 2"
   }
 }
@@ -161,7 +161,7 @@ test "a line is wrapped, and scrolls if it alone is longer than the screen" {
   driver.move_team("b", "a")
 
   // The heading has the long name, and the last line has the long title.
-  for keys in ["5", "\x1b[F"] {
+  for keys in ["5", end] {
     var seen = driver.press(keys)
     for _ in 0..50 { seen.add(driver.press(right)) }
     expect words.all(word => seen.contains(word))
@@ -171,5 +171,5 @@ test "a line is wrapped, and scrolls if it alone is longer than the screen" {
 
 test "a base's long name is wrapped" {
   name = "A plan with a name that's much too long for one row of the screen, version two"
-  expect screen_after("4m\x15{name}\rn5b").contains("two")
+  expect screen_after("4m{clear}{name}\rn5b").contains("two")
 }

@@ -1,36 +1,32 @@
 import ./driver { Driver, escape, example, has_row, left, unwrapped }
 
-// Begins a move by `key` at one position, and picks another as its destination.
-fn moving(key: Str, source: Str, destination: Str) -> Driver {
-  var driver = Driver.new()
-  _ = driver.press_at(source, key)
-  _ = driver.press_at(destination, "\r")
-  driver
-}
-
 fn made(driver: Driver) -> List<Move> { driver.app.draft().steps.map(step => step.move) }
 
 test "a person with no reports moves without a question" {
-  var driver = moving("p", "o1", "sales")
+  var driver = Driver.new()
+  driver.move_person("o1", "sales")
   screen = driver.press("")
   expect screen.contains("Cy moves from Packer to Sales Head.")
   expect has_row(screen, "│ ├ Packer (vacant) 0 100") and has_row(screen, "└ Sales Head *Cy 2 600")
 }
 
 test "a person's reports can stay or follow" {
-  var driver = moving("p", "ops", "sales")
+  var driver = Driver.new()
+  driver.move_person("ops", "sales")
   expect driver.press("").contains("1  They stay, and the position is left vacant")
   expect driver.press("1").contains("Bo moves from Ops Head to Sales Head.")
   expect made(driver) == [:person(1, 4, :stay)]
 
-  driver = moving("p", "ops", "s1")
+  driver = Driver.new()
+  driver.move_person("ops", "s1")
   expect driver.press("").contains("1  They stay, and report to Ed")
   expect driver.press("2").contains("to Seller; Ed becomes Ops Head; the reports follow.")
   expect made(driver) == [:person(1, 5, :report_to(5))]
 }
 
 test "a successor is picked on the chart, and a bad pick can be tried again" {
-  var driver = moving("p", "ops", "sales")
+  var driver = Driver.new()
+  driver.move_person("ops", "sales")
   expect driver.press("3").contains("Who steps in as Ops Head?")
   expect driver.press("\r").contains("already part of this move")
   expect driver.press_at("o2", "\r").contains("Di steps in.")
@@ -38,14 +34,16 @@ test "a successor is picked on the chart, and a bad pick can be tried again" {
 }
 
 test "a person's reports can go to another position" {
-  var driver = moving("p", "ops", "sales")
+  var driver = Driver.new()
+  driver.move_person("ops", "sales")
   _ = driver.press("4")
   expect driver.press_at("s1", "\r").contains("the reports go to Seller.")
   expect made(driver) == [:person(1, 4, :report_to(5))]
 }
 
 test "a position's reports move up, or go to another position" {
-  var driver = moving("o", "ops", "sales")
+  var driver = Driver.new()
+  driver.move("o", "ops", "sales")
   expect driver.press("").contains("1  They move up to Chief")
   expect driver.press("1").contains("The position Ops Head moves under Sales Head.")
   _ = driver.press_at("sales", "o^2")
@@ -56,10 +54,10 @@ test "a position's reports move up, or go to another position" {
 }
 
 test "the questions are about the draft, and not the starting chart" {
-  var driver = moving("p", "ops", "s1")
+  var driver = Driver.new()
+  driver.move_person("ops", "s1")
   _ = driver.press("1")
-  _ = driver.press_at("ops", "t")
-  _ = driver.press_at("sales", "\r")
+  driver.move_team("ops", "sales")
 
   expect driver.press_at("ops", "p").contains("Move Ed to which position?")
   screen = driver.press_at("s1", "\r")
@@ -69,7 +67,8 @@ test "the questions are about the draft, and not the starting chart" {
 }
 
 test "a team moves whole, and can be undone and redone" {
-  var driver = moving("t", "ops", "s1")
+  var driver = Driver.new()
+  driver.move_team("ops", "s1")
   expect has_row(driver.press(""), "└ Sales Head (vacant) ! 4 beneath 4 1,300.50")
   expect driver.press("u").contains("Undone: Ops Head and its team move under Seller.")
   expect driver.press("u").contains("no move to undo")
@@ -99,7 +98,8 @@ test "a team that moves into a folded one stays in view" {
 }
 
 test "a move that's refused says why, and isn't kept" {
-  var driver = moving("t", "ops", "o1")
+  var driver = Driver.new()
+  driver.move_team("ops", "o1")
   expect driver.press("").contains("can't report to a position inside it")
   expect driver.press_at("ceo", "\r").contains("It's already there.")
   _ = driver.press(escape)
@@ -108,7 +108,8 @@ test "a move that's refused says why, and isn't kept" {
 }
 
 test "Esc cancels a move at any question" {
-  var driver = moving("p", "ops", "sales")
+  var driver = Driver.new()
+  driver.move_person("ops", "sales")
   _ = driver.press(each("", "3", "4") + escape)
   expect made(driver).is_empty() and driver.app.question is none
 }

@@ -1,6 +1,6 @@
 // What the whole program does when the chart has changed under its saved drafts.
 import server/scenarios { read_file }
-import ./driver { has_row, home, up }
+import ./driver { clear, has_row, home, single_spaced, up }
 import ./main
 import ./running { example_chart, open_on, press, quit, screen, team_keys }
 
@@ -82,11 +82,11 @@ test "an outdated draft is never a base, and has no managers to show or export" 
     program = open_on(tom_corrected, two_drafts_file)
     press(program, "5b", "There's no other draft to compare with.")
     press(program, "4n5b", "Compared with Draft 2")
-    press(program, "4\x1b[H", "Moves in Draft 1")
+    press(program, "4{home}", "Moves in Draft 1")
     for key in ["1", "2", "3", "5b"] {
       press(program, "4", "Moves in Draft 1")
       press(program, key, "Draft 1 is outdated")
-      expect screen(program).lines()[3..23].join(" ").words().list().join(" ")
+      expect single_spaced(screen(program).lines()[3..23].join(" "))
         == "Draft 1 is outdated, so it has no chart, flags or conversations. "
           + "Move 2 doesn't fit the chart: wh is no longer held by Tom Brennan. "
           + "Press ] for another draft, or 4 and then c to copy the moves that still fit."
@@ -102,9 +102,9 @@ test "an outdated draft is never a base, and has no managers to show or export" 
 test "an outdated draft's name is taken until it's deleted" with scenarios {
   scenarios.run(main.main, autostart: false, () => {
     program = open_on(tom_corrected, two_drafts_file)
-    press(program, "4m\x15draft 1\r", "already a draft called Draft 1.")
-    press(program, "\x15Other\r{up}d", "Draft 1 has 3 moves.")
-    press(program, "ym\x15Draft 1\r", "Moves in Draft 1")
+    press(program, "4m{clear}draft 1\r", "already a draft called Draft 1.")
+    press(program, "{clear}Other\r{up}d", "Draft 1 has 3 moves.")
+    press(program, "ym{clear}Draft 1\r", "Moves in Draft 1")
     quit(program)
     expect read_file("drafts/drafts.json") == saved_file([saved_draft("Draft 1", listed_care_move)])
   })
@@ -113,7 +113,7 @@ test "an outdated draft's name is taken until it's deleted" with scenarios {
 test "an outdated draft can be renamed, and opens again once the chart fits" with scenarios {
   scenarios.run(main.main, autostart: false, () => {
     program = open_on(tom_corrected, two_drafts_file)
-    press(program, "u4{up}m\x15Plan A\r", "Moves in Plan A")
+    press(program, "u4{up}m{clear}Plan A\r", "Moves in Plan A")
     quit(program)
 
     again = open_on(example_chart)

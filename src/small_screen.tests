@@ -86,8 +86,8 @@ test "everyone's details are whole, and their row is in view" (
 test "the longest move's words fit under the longest details" {
   shared = Spelling { script: each(:words, :one_word, :accented), shortfall: 0, is_shared: true }
   var driver = open(List.filled(12, Row { title: shared, holder: shared, boss: 1 }), 15, 0)
-  _ = driver.press_at(id(1), "p")
-  _ = driver.press_at(id(3), "\r4")
+  driver.move_person(id(1), id(3))
+  _ = driver.press("4")
   _ = driver.press_at(id(5), "\r")
   expect below_chart(driver.press("")).contains("movesupunder")
   check_details(edit driver)

@@ -1,6 +1,6 @@
 // What the whole program does with a holder that only stands for a vacancy.
 import server/scenarios
-import ./driver { has_row, up }
+import ./driver { has_row, single_spaced, up }
 import ./main
 import ./running { example_chart, open_on, press, screen }
 
@@ -12,7 +12,7 @@ test "a holder such as Vacant isn't counted, and holds no conversation" with sce
   holder = each("Vacant", "tbd", "-")
   scenarios.run(main.main, autostart: false, () => {
     program = open_on(with_night_lead(holder))
-    shown = screen(program).words().list().join(" ")
+    shown = single_spaced(screen(program))
     expect shown.contains("27 people · 3 vacant") and shown.contains("Tom Brennan ! 9 reports")
     expect shown.contains("Night Shift Lead (vacant) ! 3 beneath")
 

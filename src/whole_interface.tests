@@ -2,7 +2,7 @@
 import ./app { App }
 import ./chart { Chart }
 import ./conversations_report
-import ./driver { Driver, down, escape, has_row, limits, up }
+import ./driver { Driver, down, escape, has_row, home, limits, single_spaced, up }
 import ./managers_report
 import ./model { Action, Model, ModelDraft, ModelDrafts, Stage, Wish }
 import ./moves { Move }
@@ -74,7 +74,7 @@ fn under_headings(lines: [Text], indent: Str) -> List<(Text, Text)> {
 fn check_pages(edit driver: Driver, start: Model, now: Model) {
   for at in now.positions() {
     shown = driver.press_at("p{at}", "1")
-    expect shown.words().list().join(" ").contains(now.row(start, at))
+    expect single_spaced(shown).contains(now.row(start, at))
     lines = shown.lines()
     rule = lines.find_last_where(line => line.starts_with("───")) else panic("there's no rule")
     expect paragraph(lines, rule + 1) == now.details(start, at)
@@ -324,7 +324,7 @@ test "outdated drafts match the model's, as names in the chart are changed and p
     check_drafts(edit driver, expected)
 
     expected.open = selected % expected.all.size
-    _ = driver.press("4\x1b[H" + down.repeat(expected.open))
+    _ = driver.press("4{home}" + down.repeat(expected.open))
     for action in actions {
       act(edit driver, expected.all[expected.open].now(), action)
       expected.act(action)
