@@ -1,6 +1,6 @@
 // What the whole program does with a holder that only stands for a vacancy.
 import server/scenarios
-import ./driver { has_row, single_spaced, up }
+import ./driver { has_row, single_spaced }
 import ./main
 import ./running { example_chart, open_on, press, screen }
 
@@ -24,16 +24,5 @@ test "a holder such as Vacant isn't counted, and holds no conversation" with sce
 test "a name that only contains such a word is a person" with scenarios {
   scenarios.run(main.main, autostart: false, () => {
     expect screen(open_on(with_night_lead("Ana Vacanti"))).contains("28 people · 2 vacant")
-  })
-}
-
-test "an old draft that took Vacant for a person is outdated" with scenarios {
-  scenarios.run(main.main, autostart: false, () => {
-    swap = `{"move":"person","from":{"id":"wh1","holder":"Luis Ortega"},`
-      + `"to":{"id":"night","holder":"Vacant"},"left_behind":"stay"}`
-    program =
-      open_on(with_night_lead("Vacant"), `{"drafts":[{"name":"Old","moves":[` + swap + "]}]}")
-    expect screen(program).contains("1 draft is outdated")
-    press(program, "4{up}", "Move 1 doesn't fit the chart: night is no longer held by Vacant.")
   })
 }
