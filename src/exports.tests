@@ -1,12 +1,13 @@
-// What the whole program does when an export's file is already there.
+// What the whole program exports, and what it does when the file is already there.
 import file_details
 import sim
 import server/scenarios {
-  HostProcess, main_host, read_file, read_file_bytes, remove_file, start_command, wait, write_file,
+  HostProcess, main_host, read_file, read_file_bytes, remove_file, set_disk_fault, start_command,
+  wait, write_file,
 }
-import ./driver { escape, left }
+import ./driver { clear, company, down, escape, left }
 import ./main
-import ./running { example_chart, open_on, press, screen, swap_keys }
+import ./running { example_chart, open_on, press, quit, screen, swap_keys, team_keys }
 
 const question = "Replace the file?"
 const note = "Told Hana on Monday.\n"
@@ -16,6 +17,91 @@ fn after(program: HostProcess, keys: Str) -> Text {
   program.type_text(keys)
   wait(500ms)
   screen(program)
+}
+
+const small_chart =
+  "id,title,reports_to,holder,budget\na,Chief,,Ann,9\nb,Clerk,a,Bo,5\nc,Cook,a,Cy,4\n"
+
+const swap_bo_and_cy = "{down}p{down}\r"
+
+test "e exports the conversation list, under a name that stays in the folder" with scenarios {
+  scenarios.run(main.main, autostart: false, () => {
+    program = open_on(small_chart)
+    press(
+      program,
+      swap_bo_and_cy + "4m{clear}../Plan B\r3e",
+      "Wrote drafts/conversations-plan-b.txt",
+    )
+    quit(program)
+    expect read_file("drafts/conversations-plan-b.txt") == """
+      Conversations for ../Plan B
+
+      Ann (Chief): 2 conversations
+        - Cy (Cook): moves to Clerk [b].
+        - Bo (Clerk): moves to Cook [c].
+
+      Moves
+        1. Bo moves from Clerk to Cook, swapping with Cy.
+
+      """
+  })
+}
+
+test "e exports the open draft, and leaves the other drafts' files alone" with scenarios {
+  scenarios.run(main.main, autostart: false, () => {
+    program = open_on(small_chart)
+    press(program, "3e4n\r" + swap_bo_and_cy + "3e", "Wrote drafts/conversations-draft-2.txt")
+    quit(program)
+    first = read_file("drafts/conversations-draft-1.txt") else panic("it was written")
+    expect first.contains("Nobody's position or manager")
+    second = read_file("drafts/conversations-draft-2.txt") else panic("it was written")
+    expect second.starts_with("Conversations for Draft 2\n\nAnn (Chief): 2 conversations\n")
+  })
+}
+
+test "e on page 5 writes every entry, and names the base" with scenarios {
+  scenarios.run(main.main, autostart: false, () => {
+    program = open_on(example_chart)
+    press(program, team_keys("care", "fleet") + "5e", "Wrote drafts/managers-draft-1.txt")
+    expect read_file("drafts/conversations-draft-1.txt") is none
+    expect read_file("drafts/managers-draft-1.txt") == """
+      Managers for Draft 1, compared with the starting chart
+
+      Adaeze Okafor (Operations Director), briefed by Margit Halvorsen
+        Reports 2 → 2. Team 14 → 17. Budget 953,000 → 1,101,000 (+148,000).
+
+      Renée Dubois (Fleet Manager), briefed by Adaeze Okafor
+        Reports 2 → 3. Team 3 → 6. Budget 240,000 → 388,000 (+148,000).
+        + Noor Haddad, from Daniel Weiss
+
+      Daniel Weiss (Sales Director), briefed by Margit Halvorsen
+        Reports 2 → 1. Team 9 → 6. Budget 731,000 → 583,000 (-148,000).
+        - Noor Haddad, to Renée Dubois
+
+      """
+
+    press(program, "4c" + team_keys("care", "fin") + "5be", "Wrote drafts/managers-draft-2.txt")
+    second = read_file("drafts/managers-draft-2.txt") else panic("it was written")
+    expect second.starts_with("Managers for Draft 2, compared with Draft 1\n\nAdaeze Okafor")
+    expect second.ends_with("(+148,000).\n  + Noor Haddad, from Renée Dubois\n")
+
+    press(program, "4n" + team_keys("care", "fin") + "5be", "Wrote drafts/managers-draft-3.txt")
+    expect read_file("drafts/managers-draft-3.txt") == """
+      Managers for Draft 3, compared with Draft 2
+
+      No manager gains or loses people, vacancies or budget.
+
+      """
+  })
+}
+
+test "an export that fails says so" with scenarios {
+  scenarios.run(main.main, autostart: false, () => {
+    program = open_on(small_chart)
+    set_disk_fault(:full)
+    press(program, "3e", "Not exported")
+    quit(program)
+  })
 }
 
 test "an export asks before it replaces my notes, and at no other time" with scenarios {
@@ -159,6 +245,17 @@ test "a file that can't be read isn't replaced" with scenarios {
 
     press(program, "5e", "Not exported")
     expect read_file("drafts/managers-draft-1.txt") == note
+  })
+}
+
+test "an export never replaces the chart" with scenarios {
+  (page, list) = each(("3", "conversations"), ("5", "managers"))
+  scenarios.run(main.main, autostart: false, () => {
+    write_file("work/{list}-draft-1.txt", company)
+    program = start_command("work/{list}-draft-1.txt work", has_terminal: true)
+    press(program, "{page}e", "Not exported: work/{list}-draft-1.txt is your chart.")
+    press(program, "4n{page}e", "Wrote work/{list}-draft-2.txt")
+    expect read_file("work/{list}-draft-1.txt") == company
   })
 }
 

@@ -91,39 +91,3 @@ test "a damaged drafts file is left alone" {
   io.save("drafts/drafts.json", "shopping list")
   expect main() == 1 and Fs.files["drafts/drafts.json"] == "shopping list"
 }
-
-test "e exports the conversation list, under a name that stays in the folder" {
-  run_as_written()
-  Stdin.after(1s, swap_keys + "4m\x15../Plan B\r3e")
-  Stdin.after(2s, "q")
-  expect main() == 0 and Stdout.out.contains("Wrote drafts/conversations-plan-b.txt")
-  expect Fs.files["drafts/conversations-plan-b.txt"] == """
-    Conversations for ../Plan B
-
-    Ann (Chief): 2 conversations
-      - Cy (Cook): moves to Clerk [b].
-      - Bo (Clerk): moves to Cook [c].
-
-    Moves
-      1. Bo moves from Clerk to Cook, swapping with Cy.
-
-    """
-}
-
-test "e exports the open draft, and leaves the other drafts' files alone" {
-  run_as_written()
-  Stdin.after(1s, "3e4n\r" + swap_keys + "3e")
-  Stdin.after(2s, "q")
-  expect main() == 0
-  expect Fs.files["drafts/conversations-draft-1.txt"].contains("Nobody's position or manager")
-  second = Fs.files["drafts/conversations-draft-2.txt"]
-  expect second.starts_with("Conversations for Draft 2\n\nAnn (Chief): 2 conversations\n")
-}
-
-test "an export that fails says so" {
-  run_as_written()
-  Fs.free_bytes = 0
-  Stdin.after(1s, "3e")
-  Stdin.after(2s, "q")
-  expect main() == 0 and Stdout.out.contains("Not exported")
-}

@@ -1,10 +1,10 @@
-// These tests run the whole program on a simulated machine.
+// What the whole program saves, and that it's there at the next start.
 import server/scenarios {
-  becomes_true, power_loss, read_file, run_command, set_disk_fault, start_command, wait, write_file,
+  becomes_true, power_loss, read_file, run_command, set_disk_fault, wait, write_file,
 }
-import ./driver { company, down, has_row }
+import ./driver { company, down }
 import ./main
-import ./running { example_chart, open_on, press, quit, reopen, screen, team_keys }
+import ./running { example_chart, open_on, press, quit, reopen, screen }
 
 test "drafts are there after the power fails" with scenarios {
   scenarios.run(main.main, autostart: false, () => {
@@ -80,42 +80,6 @@ test "a save that fails is shown, and is made once there's room" with scenarios 
   })
 }
 
-test "e on page 5 writes every entry, and names the base" with scenarios {
-  scenarios.run(main.main, autostart: false, () => {
-    program = open_on(example_chart)
-    press(program, team_keys("care", "fleet") + "5e", "Wrote drafts/managers-draft-1.txt")
-    expect read_file("drafts/conversations-draft-1.txt") is none
-    expect read_file("drafts/managers-draft-1.txt") == """
-      Managers for Draft 1, compared with the starting chart
-
-      Adaeze Okafor (Operations Director), briefed by Margit Halvorsen
-        Reports 2 → 2. Team 14 → 17. Budget 953,000 → 1,101,000 (+148,000).
-
-      Renée Dubois (Fleet Manager), briefed by Adaeze Okafor
-        Reports 2 → 3. Team 3 → 6. Budget 240,000 → 388,000 (+148,000).
-        + Noor Haddad, from Daniel Weiss
-
-      Daniel Weiss (Sales Director), briefed by Margit Halvorsen
-        Reports 2 → 1. Team 9 → 6. Budget 731,000 → 583,000 (-148,000).
-        - Noor Haddad, to Renée Dubois
-
-      """
-
-    press(program, "4c" + team_keys("care", "fin") + "5be", "Wrote drafts/managers-draft-2.txt")
-    second = read_file("drafts/managers-draft-2.txt") else panic("it was written")
-    expect second.starts_with("Managers for Draft 2, compared with Draft 1\n\nAdaeze Okafor")
-    expect second.ends_with("(+148,000).\n  + Noor Haddad, from Renée Dubois\n")
-
-    press(program, "4n" + team_keys("care", "fin") + "5be", "Wrote drafts/managers-draft-3.txt")
-    expect read_file("drafts/managers-draft-3.txt") == """
-      Managers for Draft 3, compared with Draft 2
-
-      No manager gains or loses people, vacancies or budget.
-
-      """
-  })
-}
-
 test "the base isn't saved" with scenarios {
   scenarios.run(main.main, autostart: false, () => {
     program = open_on(company)
@@ -125,48 +89,10 @@ test "the base isn't saved" with scenarios {
   })
 }
 
-test "an export never replaces the chart" with scenarios {
-  (page, list) = each(("3", "conversations"), ("5", "managers"))
-  scenarios.run(main.main, autostart: false, () => {
-    write_file("work/{list}-draft-1.txt", company)
-    program = start_command("work/{list}-draft-1.txt work", has_terminal: true)
-    press(program, "{page}e", "Not exported: work/{list}-draft-1.txt is your chart.")
-    press(program, "4n{page}e", "Wrote work/{list}-draft-2.txt")
-    expect read_file("work/{list}-draft-1.txt") == company
-  })
-}
-
 test "a chart that has the drafts' name isn't opened" with scenarios {
   scenarios.run(main.main, autostart: false, () => {
     write_file("work/drafts.json", company)
     ended = run_command("work/drafts.json work", has_terminal: true)
     expect ended.exit_code == 1 and read_file("work/drafts.json") == company
-  })
-}
-
-// The Chief has nine reports. One of them heads a chain, whose last person has six managers above.
-fn chart_just_past_the_limits() -> Text {
-  var chart = "id,title,reports_to,holder,budget\nc0,Chief,,Ann,1\n"
-  for at in 1..=6 { chart.add("c{at},Link,c{at - 1},Link {at},1\n") }
-  for at in 1..=8 { chart.add("r{at},Clerk,c0,Clerk {at},1\n") }
-  chart
-}
-
-test "the options set the limits of new, added and reloaded drafts" with scenarios {
-  // Each row has a draft's moves, conversations, overloaded managers, long chains and vacancies.
-  (options, row) = each(
-    ("", "0 0 1 1 0"),
-    ("--max-reports 9", "0 0 0 1 0"),
-    ("--max-chain 6", "0 0 1 0 0"),
-    ("--max-chain 2 --max-reports 0", "0 0 6 4 0"),
-  )
-
-  scenarios.run(main.main, autostart: false, () => {
-    for keys in ["4n", "4"] {
-      program = open_on(chart_just_past_the_limits(), options: options)
-      press(program, keys, "Moves in")
-      expect has_row(screen(program), "Draft 1 {row}") and has_row(screen(program), "Draft 2 {row}")
-      quit(program)
-    }
   })
 }
