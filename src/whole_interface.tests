@@ -50,6 +50,66 @@ fn type_move(edit driver: Driver, now: Model, wish: Wish) {
   _ = driver.press(escape)
 }
 
+fn type_action(edit driver: Driver, now: Model, action: Action) {
+  keys = match action {
+    // It has no chart to point at, so this just tries the keys.
+    :move(_) if driver.app.draft().is_outdated() => "1t^o^1p{down}\r1"
+    :move(wish) => return type_move(edit driver, now, wish)
+    :restart => return restart(edit driver, driver.app.org)
+    :undo => "u"
+    :redo => "r"
+    :drop(above) => return type_drop(edit driver, above)
+    :next => "]"
+    :previous => "["
+    :add => "4n"
+    :duplicate => "4c"
+    :delete => "4dy"
+    :next_base => "5b"
+  }
+
+  _ = driver.press(keys)
+}
+
+// Closes the list if the drop was refused.
+fn type_drop(edit driver: Driver, above: Size) {
+  has_list = not driver.app.draft().is_outdated() and driver.app.draft().move_count() > 0
+  expect driver.press("4x").contains("Drop which move?") == has_list
+  if has_list { _ = driver.press(up.repeat(above) + "\r" + escape) }
+}
+
+fn restart(edit driver: Driver, org: Org) {
+  names = driver.app.drafts.map(draft => draft.name)
+  drafts = saved.decode(saved.encode(driver.app.org, driver.app.drafts), org, limits)
+  expect drafts.map(draft => draft.name) == names
+  driver.app = App.new(org, drafts)
+}
+
+// The program and the model side by side. Both begin with one empty draft of the same chart.
+data Trial { chart: Chart, driver: Driver, expected: ModelDrafts }
+
+fn Trial.new(seeds: Seeds) -> Trial {
+  chart = chart_from(seeds[0], seeds[1..])
+  first = ModelDraft { stages: [Stage { chart: model_of(chart) }] }
+  Trial { chart, driver: open(chart), expected: ModelDrafts { all: [first] } }
+}
+
+fn Trial.start(self) -> Model { model_of(@chart) }
+
+// The model's open draft.
+fn Trial.draft(self) -> read ModelDraft { @expected.all[@expected.open] }
+
+// Types the action's keys, and has the model do the same.
+fn Trial.act(edit self, action: Action) {
+  type_action(edit @driver, @draft().now(), action)
+  @expected.act(action)
+}
+
+// Restarts both, on a chart file with the names and titles that the model has been given.
+fn Trial.restart_on_edited_chart(edit self) {
+  restart(edit @driver, org_of(@chart, @expected.renamed, @expected.retitled))
+  @expected.act(:restart)
+}
+
 // The lines from `first` up to the next blank one.
 fn paragraph(lines: [Str], first: Size) -> List<Text> {
   rest = lines[first..].map(line => Text(line.trim_end()))
@@ -116,21 +176,20 @@ fn check_managers(
 }
 
 // Checks which the base is, and what page 5 then lists.
-fn check_base(edit driver: Driver, expected: ModelDrafts) {
-  if not expected.usable().has(expected.open) {
-    screen = driver.press("5")
+fn Trial.check_base(edit self) {
+  if not @expected.usable().has(@expected.open) {
+    screen = @driver.press("5")
     expect screen.contains("is outdated, so") and not screen.contains("Managers (")
     return
   }
 
-  start = expected.all[0].stages[0].chart
-  (name, base): (Text, Model) = match expected.base() {
-    some(at) => (driver.app.drafts[at].name, expected.all[at].now())
-    none => ("the starting chart", start)
+  (name, base): (Text, Model) = match @expected.base() {
+    some(at) => (@driver.app.drafts[at].name, @expected.all[at].now())
+    none => ("the starting chart", @start())
   }
 
-  expect has_row(driver.press("5"), "Compared with {name}")
-  check_managers(edit driver, start, base, expected.all[expected.open].now(), expected.renamed)
+  expect has_row(@driver.press("5"), "Compared with {name}")
+  check_managers(edit @driver, @start(), base, @draft().now(), @expected.renamed)
 }
 
 test "typed moves give the model's chart, details, flags, conversations and managers" (
@@ -149,61 +208,23 @@ test "typed moves give the model's chart, details, flags, conversations and mana
   check_managers(edit driver, model_of(chart), model_of(chart), now)
 }
 
-fn act(edit driver: Driver, now: Model, action: Action) {
-  keys = match action {
-    // It has no chart to point at, so this just tries the keys.
-    :move(_) if driver.app.draft().is_outdated() => "1t^o^1p{down}\r1"
-    :move(wish) => return type_move(edit driver, now, wish)
-    :restart => return restart(edit driver, driver.app.org)
-    :undo => "u"
-    :redo => "r"
-    :drop(above) => return type_drop(edit driver, above)
-    :next => "]"
-    :previous => "["
-    :add => "4n"
-    :duplicate => "4c"
-    :delete => "4dy"
-    :next_base => "5b"
-  }
-
-  _ = driver.press(keys)
-}
-
-// Closes the list if the drop was refused.
-fn type_drop(edit driver: Driver, above: Size) {
-  has_list = not driver.app.draft().is_outdated() and driver.app.draft().move_count() > 0
-  expect driver.press("4x").contains("Drop which move?") == has_list
-  if has_list { _ = driver.press(up.repeat(above) + "\r" + escape) }
-}
-
-fn restart(edit driver: Driver, org: Org) {
-  names = driver.app.drafts.map(draft => draft.name)
-  drafts = saved.decode(saved.encode(driver.app.org, driver.app.drafts), org, limits)
-  expect drafts.map(draft => draft.name) == names
-  driver.app = App.new(org, drafts)
-}
-
 // Each round has a move, or most drafts would have nothing to undo, copy or save.
 test "every draft matches the model's through undos, copies, deletions and restarts" (
   seeds: Seeds,
   rounds: [(Wish, Action, Action); 8],
 ) {
   set_time_limit(120s)
-  chart = chart_from(seeds[0], seeds[1..])
-  start = model_of(chart)
-  var driver = open(chart)
-  var expected = ModelDrafts { all: [ModelDraft { stages: [Stage { chart: start }] }] }
+  var trial = Trial.new(seeds)
   for (wish, first, second) in rounds {
     for action in [Action.move(wish), first, second] {
-      act(edit driver, expected.all[expected.open].now(), action)
-      expected.act(action)
-      expect driver.app.current == expected.open
-      expect driver.app.drafts.map(draft => (model_of(draft.chart), draft.steps.size + 1))
-        == expected.all.map(draft => (draft.now(), draft.stages.size))
+      trial.act(action)
+      expect trial.driver.app.current == trial.expected.open
+      expect trial.driver.app.drafts.map(draft => (model_of(draft.chart), draft.steps.size + 1))
+        == trial.expected.all.map(draft => (draft.now(), draft.stages.size))
     }
   }
 
-  check_pages(edit driver, start, expected.all[expected.open].now())
+  check_pages(edit trial.driver, trial.start(), trial.draft().now())
 }
 
 // All that can be read of the open draft without moving the cursor, and its exported list.
@@ -234,36 +255,30 @@ test "a drop keeps the other moves, matches the model, and looks the same after 
   drops: [Small; 4],
 ) {
   set_time_limit(120s)
-  chart = chart_from(seeds[0], seeds[1..])
-  var driver = open(chart)
-  var expected = ModelDrafts { all: [ModelDraft { stages: [Stage { chart: model_of(chart) }] }] }
-  for wish in wishes {
-    type_move(edit driver, expected.all[0].now(), wish)
-    expected.act(:move(wish))
-  }
+  var trial = Trial.new(seeds)
+  for wish in wishes { trial.act(:move(wish)) }
 
   for choice in drops {
-    var remaining = moves_of(driver.app)
+    var remaining = moves_of(trial.driver.app)
     if remaining.is_empty() { break }
     above = choice % remaining.size
-    act(edit driver, expected.all[0].now(), :drop(above))
-    expected.act(:drop(above))
-    if expected.all[0].stages.size == remaining.size {
+    trial.act(:drop(above))
+    if trial.draft().stages.size == remaining.size {
       _ = remaining.remove(remaining.size - 1 - above)
     }
 
-    expect moves_of(driver.app) == remaining
-    expect model_of(driver.app.draft().chart) == expected.all[0].now()
-    check_moving_up(driver.app, expected.all[0])
+    expect moves_of(trial.driver.app) == remaining
+    expect model_of(trial.driver.app.draft().chart) == trial.draft().now()
+    check_moving_up(trial.driver.app, trial.draft())
 
-    var restarted = copy driver
-    restart(edit restarted, driver.app.org)
-    expect restarted.app.draft().steps == driver.app.draft().steps
-    expect pages(edit restarted) == pages(edit driver)
+    var restarted = copy trial.driver
+    restart(edit restarted, trial.driver.app.org)
+    expect restarted.app.draft().steps == trial.driver.app.draft().steps
+    expect pages(edit restarted) == pages(edit trial.driver)
   }
 
-  check_pages(edit driver, model_of(chart), expected.all[0].now())
-  check_base(edit driver, expected)
+  check_pages(edit trial.driver, trial.start(), trial.draft().now())
+  trial.check_base()
 }
 
 // Each round makes a move in a new draft or a copy, takes another base, and then does anything.
@@ -272,31 +287,29 @@ test "page 5 matches the model's, whatever the base is and whatever happens to i
   rounds: [(Bool, Wish, Small, [Action; 2]); 5],
 ) {
   set_time_limit(120s)
-  chart = chart_from(seeds[0], seeds[1..])
-  var driver = open(chart)
-  var expected = ModelDrafts { all: [ModelDraft { stages: [Stage { chart: model_of(chart) }] }] }
+  var trial = Trial.new(seeds)
   for (is_copy, wish, presses, actions) in rounds {
     added: List<Action> = [if is_copy { :duplicate } else { :add }, :move(wish)]
     for action in added + List.filled(presses % 4, Action.next_base) + actions {
-      act(edit driver, expected.all[expected.open].now(), action)
-      expected.act(action)
-      check_base(edit driver, expected)
+      trial.act(action)
+      trial.check_base()
     }
   }
 }
 
 // Checks which drafts are outdated and from which move, and that the screen names the open one.
-fn check_drafts(edit driver: Driver, expected: ModelDrafts) {
-  expect driver.app.current == expected.open and driver.app.drafts.size == expected.all.size
-  screen = driver.press("4")
-  expect screen.starts_with(driver.app.draft().name + " ")
-  for at, draft in driver.app.drafts {
-    (moves, fitting) = (expected.all[at].stages.size - 1, expected.part_that_fits(expected.all[at]))
+fn Trial.check_drafts(edit self) {
+  expect @driver.app.current == @expected.open and @driver.app.drafts.size == @expected.all.size
+  screen = @driver.press("4")
+  expect screen.starts_with(@driver.app.draft().name + " ")
+  for at, draft in @driver.app.drafts {
+    (moves, fitting) =
+      (@expected.all[at].stages.size - 1, @expected.part_that_fits(@expected.all[at]))
     expect model_of(draft.chart) == fitting.now() and draft.move_count() == moves
 
-    is_outdated = not expected.usable().has(at)
+    is_outdated = not @expected.usable().has(at)
     expect has_row(screen, "{draft.name} {moves} outdated") == is_outdated
-    if at == expected.open {
+    if at == @expected.open {
       expect screen.contains("Move {fitting.stages.size} doesn't fit") == is_outdated
     }
   }
@@ -309,29 +322,24 @@ test "outdated drafts match the model's, as names in the chart are changed and p
   rounds: [(Bool, Wish, [Small; 3], Small, [Action; 2]); 6],
 ) {
   set_time_limit(120s)
-  chart = chart_from(seeds[0], seeds[1..])
-  var driver = open(chart)
-  var expected = ModelDrafts { all: [ModelDraft { stages: [Stage { chart: model_of(chart) }] }] }
+  var trial = Trial.new(seeds)
   for (is_copy, wish, renamed, selected, actions) in rounds {
     for action in [if is_copy { Action.duplicate } else { Action.add }, :move(wish)] {
-      act(edit driver, expected.all[expected.open].now(), action)
-      expected.act(action)
+      trial.act(action)
     }
 
-    expected.renamed = renamed.map(person => Size(person))
-    restart(edit driver, org_of(chart, expected.renamed))
-    expected.act(:restart)
-    check_drafts(edit driver, expected)
+    trial.expected.renamed = renamed.map(person => Size(person))
+    trial.restart_on_edited_chart()
+    trial.check_drafts()
 
-    expected.open = selected % expected.all.size
-    _ = driver.press("4{home}" + down.repeat(expected.open))
+    trial.expected.open = selected % trial.expected.all.size
+    _ = trial.driver.press("4{home}" + down.repeat(trial.expected.open))
     for action in actions {
-      act(edit driver, expected.all[expected.open].now(), action)
-      expected.act(action)
-      check_drafts(edit driver, expected)
+      trial.act(action)
+      trial.check_drafts()
     }
 
-    check_base(edit driver, expected)
+    trial.check_base()
   }
 }
 
@@ -342,20 +350,14 @@ test "a move fits only while its positions keep the title or the holder that the
   rounds: [([Wish; 2], [Small; 3], [Small; 3], Action); 6],
 ) {
   set_time_limit(120s)
-  chart = chart_from(seeds[0], seeds[1..])
-  var driver = open(chart)
-  var expected = ModelDrafts { all: [ModelDraft { stages: [Stage { chart: model_of(chart) }] }] }
+  var trial = Trial.new(seeds)
   for (wishes, renamed, retitled, last) in rounds {
-    for action in wishes.map(wish => Action.move(wish)) + [:undo, :redo, last] {
-      act(edit driver, expected.all[expected.open].now(), action)
-      expected.act(action)
-    }
+    for action in wishes.map(wish => Action.move(wish)) + [:undo, :redo, last] { trial.act(action) }
 
-    for at in renamed { toggle(edit expected.renamed, at) }
-    for at in retitled { toggle(edit expected.retitled, at) }
-    restart(edit driver, org_of(chart, expected.renamed, expected.retitled))
-    expected.act(:restart)
-    check_drafts(edit driver, expected)
+    for at in renamed { toggle(edit trial.expected.renamed, at) }
+    for at in retitled { toggle(edit trial.expected.retitled, at) }
+    trial.restart_on_edited_chart()
+    trial.check_drafts()
   }
 }
 
