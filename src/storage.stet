@@ -71,10 +71,8 @@ pub fn load(chart_file: Path, folder: Path, org: Org, limits: Limits) -> (Storag
   }
 
   last_saved = saved.encode(org, drafts)
-  (
-    Storage { chart_file, folder, last_saved, known: [contents], keeper: Keeper.new(folder) },
-    drafts,
-  )
+  keeper = Keeper.new(folder)
+  (Storage { chart_file, folder, last_saved, known: [contents], keeper }, drafts)
 }
 
 pub fn Storage.has_unsaved_changes(self, app: App) -> Bool {
